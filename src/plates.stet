@@ -1,0 +1,63 @@
+// What goes in each well of one plate.
+import ./wells { Well }
+
+// In degrees Celsius. The wells hold water.
+pub type Temperature = Int where 0 <= it <= 100
+
+// One measurement of a variant, and the tube that it's drawn from.
+pub data Repeat { well: Well, variant: Text, tube: Text }
+
+pub type Content = blank | reference | sample(Repeat) | empty
+
+pub type Plate { pub readonly temperature: Temperature, pub readonly repeats: List<Repeat> }
+  // No sample takes a control's place.
+  claim every repeat in @repeats { wells.role(repeat.well) == :sample }
+
+  // No two repeats of one variant share a plate, and no two repeats share a well.
+  claim every i in 0..@repeats.size {
+    every j in 0..i {
+      @repeats[i].variant != @repeats[j].variant and @repeats[i].well != @repeats[j].well
+    }
+  }
+
+// Returns none if a repeat is in a control's well, or if two have the same well or variant.
+pub fn Plate.of(temperature: Temperature, repeats: [Repeat]) -> Plate? {
+  claim if result is some(plate) {
+    plate.temperature == temperature and plate.repeats == repeats
+  }
+
+  for i, repeat in repeats {
+    if wells.role(repeat.well) != :sample { return none }
+    if repeats[..i].any(other => other.variant == repeat.variant or other.well == repeat.well) {
+      return none
+    }
+  }
+
+  Plate { temperature, repeats }
+}
+
+// Returns what the robot puts in a well.
+pub fn Plate.content(self, well: Well) -> Content {
+  // Whatever else is on the plate, it has all of its controls.
+  claim (result is :blank) == wells.blanks.has(well)
+  claim (result is :reference) == wells.references.has(well)
+
+  // The robot is given each repeat that was booked, in its own well, and no others.
+  claim if result is :sample(repeat) { repeat.well == well and @repeats.has(repeat) }
+  claim every repeat in @repeats {
+    if repeat.well == well { result == :sample(repeat) }
+  }
+
+  match wells.role(well) {
+    :blank => :blank
+    :reference => :reference
+    :sample => :sample(@repeats.first_where(repeat => repeat.well == well) else return :empty)
+  }
+}
+
+// Plates are numbered from 1, in the order that they're launched.
+pub fn name(number: Int) -> Text { "P{number.zero_pad(5)}" }
+
+pub fn parse_name(text: Str) -> Int? {
+  Int.of(try (try text.upper_ascii().strip_prefix("P")).parse_digits(10))
+}

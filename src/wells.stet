@@ -1,0 +1,58 @@
+// The grid of a 96-well plate, and which of its wells are kept for controls.
+
+pub const rows = 8
+pub const columns = 12
+pub const per_plate = rows * columns
+pub const controls_of_each_kind = rows
+pub const for_samples = per_plate - 2 * controls_of_each_kind
+
+// Wells are numbered along the rows, from A1 to H12.
+pub type Well = Int where 0 <= it < per_plate
+
+pub type Role = blank | reference | sample
+
+// Each row has one control of each kind. They're staggered, so that a gradient across the plate or
+// a drying edge shows in the controls as it does in the samples.
+pub const blanks: [Well; 8] = [0, 15, 30, 45, 50, 65, 80, 95]
+pub const references: [Well; 8] = [6, 21, 24, 39, 56, 71, 74, 89]
+
+pub fn role(well: Well) -> Role {
+  if blanks.has(well) { :blank } else if references.has(well) { :reference } else { :sample }
+}
+
+pub fn all() -> List<Well> { List.filled_by(per_plate, index => Well(index)) }
+
+pub fn row(well: Well) -> Int { well / columns }
+pub fn column(well: Well) -> Int { well % columns }
+
+pub fn is_on_edge(well: Well) -> Bool {
+  row(well) == 0 or row(well) == rows - 1 or column(well) == 0 or column(well) == columns - 1
+}
+
+const row_letters = "ABCDEFGH"
+
+pub fn name(well: Well) -> Text { "{Char(row_letters[row(well)])}{column(well) + 1}" }
+
+// Reads a name such as B7, b7 or B07.
+pub fn parse(text: Str) -> Well? {
+  upper = text.upper_ascii()
+  row_index = try row_letters.bytes.find(try upper.get(0))
+  number = try upper[1..].parse_digits(10)
+  if 1 <= number <= columns { Well(row_index * columns + Int(number) - 1) } else { none }
+}
+
+test "every well's name reads back" {
+  for well in all() { expect parse(name(well)) == well }
+  expect name(0) == "A1" and name(95) == "H12" and parse("b07") == 18
+}
+
+test "a name outside the grid is refused" {
+  expect parse(each("", "A", "A0", "A13", "I1", "1A", "Å1", "A-1")) is none
+}
+
+test "each row has one blank, one reference and ten samples" {
+  wanted = each(0..rows)
+  roles = all().filter(well => row(well) == wanted).map(well => role(well))
+  expect roles.count(it => it == :blank) == 1 and roles.count(it => it == :reference) == 1
+  expect roles.count(it => it == :sample) == 10
+}
