@@ -1,0 +1,75 @@
+// The tubes of sample, and the plates that have drawn on them.
+import ./plates { Plate, Repeat }
+
+// The upper limit, a liter, is far beyond any tube.
+pub type Microliters = Int where 0 <= it <= 1_000_000
+
+// How much sample one repeat takes.
+pub const dose: Microliters = 20
+
+pub data Tube { variant: Text, volume: Microliters, left: Microliters, arrived: Moment }
+
+pub type Ledger { pub readonly tubes: Map<Text, Tube>, pub readonly plates: List<Plate> }
+  // Each tube has lost one dose for each repeat that was ever booked from it.
+  claim every id: Text { used(@tubes, id) == dose * draws(@plates, id) }
+
+  // So no tube is booked for more than it held, on all the plates together.
+  claim every id, tube in @tubes { dose * draws(@plates, id) <= tube.volume }
+
+  // Each repeat comes from a tube of its own variant.
+  claim every plate in @plates {
+    every repeat in plate.repeats {
+      @tubes.get(repeat.tube) is some(tube) and tube.variant == repeat.variant
+    }
+  }
+
+spec fn used(tubes: Map<Text, Tube>, id: Text) -> Int {
+  if tubes.get(id) is some(tube) { tube.volume - tube.left } else { 0 }
+}
+
+spec fn draws(booked: [Plate], id: Text) -> Int {
+  booked.sum(plate => plate.repeats.count(repeat => repeat.tube == id))
+}
+
+pub fn Ledger.new() -> Ledger { Ledger { tubes: Map(), plates: [] } }
+
+// Returns false if the tube is already known. It's never refilled.
+pub fn Ledger.add_tube(
+  edit self,
+  id: Text,
+  variant: Text,
+  volume: Microliters,
+  now: Moment,
+) -> Bool {
+  claim result == not (old @tubes).has(id)
+  claim if not result { identical(self, old self) }
+
+  if @tubes.has(id) { return false }
+  @tubes[id] = Tube { variant, volume, left: volume, arrived: now }
+  true
+}
+
+fn can_draw(tubes: Map<Text, Tube>, repeat: Repeat) -> Bool {
+  tubes.get(repeat.tube) is some(tube) and tube.variant == repeat.variant and tube.left >= dose
+}
+
+// Takes a dose for each of the plate's repeats. Returns false, and takes none, if a tube is short.
+pub fn Ledger.book(edit self, plate: Plate) -> Bool {
+  claim result == plate.repeats.all(repeat => can_draw(old @tubes, repeat))
+  claim if result { @plates == old @plates + [plate] } else { identical(self, old self) }
+
+  if not plate.repeats.all(repeat => can_draw(@tubes, repeat)) { return false }
+  for at, repeat in plate.repeats {
+    invariant every later in at..plate.repeats.size { can_draw(@tubes, plate.repeats[later]) }
+    invariant every id: Text { @tubes.get(id)?.variant == (old @tubes).get(id)?.variant }
+    invariant every id: Text {
+      used(@tubes, id)
+        == used(old @tubes, id) + dose * plate.repeats[..at].count(each => each.tube == id)
+    }
+
+    @tubes[repeat.tube].left -= dose
+  }
+
+  @plates.push(plate)
+  true
+}
