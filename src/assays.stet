@@ -1,0 +1,107 @@
+// An assay is the test of one variant at one temperature. This follows its repeats.
+import ./plates { Temperature }
+import ./readings { Percent }
+import ./wells { Well }
+
+// A plate has only so many positions to spread an assay's repeats over.
+pub type RepeatCount = Int where 1 <= it <= wells.for_samples
+
+pub data AssayKey { variant: Text, temperature: Temperature }
+
+// `plate` is the plate's number.
+pub data Measurement { plate: Int, well: Well, activity: Percent }
+
+pub type Assay {
+  pub readonly wanted: Size = 0,
+  // When each waiting repeat was queued, in the order that they were.
+  pub readonly queue: List<Moment> = [],
+  pub readonly running: Size = 0,
+  pub readonly measurements: List<Measurement> = [],
+  pub readonly spoiled: Size = 0,
+  pub readonly used_wells: List<Well> = [],
+}
+  // No repeat is forgotten: each is waiting, on a plate or measured.
+  claim @wanted == @queue.size + @running + @measurements.size
+
+pub fn Assay.new() -> Assay { Assay {} }
+
+// Raises the number of good repeats that are wanted. Asking for the same again adds none.
+pub fn Assay.want(edit self, repeats: RepeatCount, now: Moment) {
+  claim @wanted == max(old @wanted, repeats)
+
+  if repeats <= @wanted { return }
+  @queue.grow_by(repeats - @wanted, now)
+  @wanted = repeats
+}
+
+pub fn Assay.start(edit self, well: Well) {
+  require not @queue.is_empty()
+
+  _ = @queue.remove(0)
+  @running += 1
+  @used_wells.push(well)
+}
+
+pub fn Assay.measure(edit self, measurement: Measurement) {
+  require @running > 0
+
+  @running -= 1
+  @measurements.push(measurement)
+}
+
+// The repeat starts a new wait, so that one bad well doesn't launch a plate all by itself.
+pub fn Assay.requeue(edit self, now: Moment) {
+  require @running > 0
+
+  @running -= 1
+  @spoiled += 1
+  @queue.push(now)
+}
+
+pub data Summary { median: Percent, lowest: Percent, highest: Percent }
+
+// The result is the median, so that one stray repeat among three can't move it far.
+pub fn Assay.summary(self) -> Summary? {
+  claim (result is none) == @measurements.is_empty()
+
+  // The result lies between two of the assay's own measurements.
+  claim if result is some(summary) {
+    summary.lowest <= summary.median <= summary.highest
+      and @measurements.any(each => each.activity == summary.lowest)
+      and @measurements.any(each => each.activity == summary.highest)
+  }
+
+  if @measurements.is_empty() { return none }
+  sorted = @measurements.map(each => each.activity).sorted()
+  last = sorted.size - 1
+  median = (sorted[last / 2] + sorted[sorted.size / 2]).div(2, :half_even)
+  Summary { median, lowest: sorted[0], highest: sorted[last] }
+}
+
+fn summary_of(activities: [Percent]) -> Summary? {
+  var assay = Assay.new()
+  assay.want(4, Moment.epoch())
+  for plate, activity in activities {
+    assay.start(1)
+    assay.measure(Measurement { plate, well: 1, activity })
+  }
+
+  assay.summary()
+}
+
+test "the result is the median of the good repeats" {
+  expect summary_of([]) is none
+  expect summary_of([7]) == Summary { median: 7, lowest: 7, highest: 7 }
+  expect summary_of([900, 50, 52]) == Summary { median: 52, lowest: 50, highest: 900 }
+  expect summary_of([10, -1, 3, 4]) == Summary { median: 3.5, lowest: -1, highest: 10 }
+}
+
+test "a spoiled repeat waits again, behind the others" {
+  var assay = Assay.new()
+  start = Moment.epoch()
+  assay.want(2, start)
+  assay.start(1)
+  assay.requeue(start + 1h)
+  assay.want(2, start + 2h)
+  expect assay.queue == [start, start + 1h] and assay.spoiled == 1 and assay.running == 0
+}
