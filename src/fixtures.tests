@@ -1,4 +1,5 @@
 // Values that several modules' tests use.
+import ./events { Event, Readout, Request, Submission }
 import ./readings { Signal, Signals }
 import ./wells
 
@@ -16,3 +17,14 @@ pub fn good_signals() -> Signals { even_signals(0.1, 1.1, 0.6) }
 
 // The references are dead, and the samples would seem very active if they were scaled by them.
 pub fn failed_signals() -> Signals { even_signals(0.1, 0.11, 0.6) }
+
+pub const start = Moment.epoch()
+
+// Three repeats at 30 °C, from a tube of ten doses.
+pub fn request(variant: Str) -> Request {
+  Request { tube: "T-{variant}", variant, volume: 200, temperature: 30, repeats: 3 }
+}
+
+pub fn submitted(requests: [Request]) -> Event { :submitted(Submission { requests }) }
+
+pub fn readout(plate: Int, signals: Signals) -> Event { :read(Readout { plate, signals }) }

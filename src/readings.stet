@@ -64,7 +64,7 @@ pub type Reading { signals: Signals }
 
 pub fn Reading.new(take signals: Signals) -> Reading { Reading { signals } }
 
-pub fn Reading.has_signals(self, signals: Signals) -> Bool { @signals == signals }
+Reading is Equal
 
 // Returns why the controls failed, or none if they passed.
 pub fn Reading.fault(self) -> Fault? {

@@ -1,0 +1,23 @@
+// Everything that can happen in the lab. Its state is the result of these, in order.
+import ./assays { AssayKey, RepeatCount }
+import ./ledger { Microliters }
+import ./plates { Repeat, Temperature }
+import ./readings { Signals }
+
+// A researcher's tube, and a test that they want of its variant.
+pub data Request {
+  tube: Text,
+  variant: Text,
+  volume: Microliters,
+  temperature: Temperature,
+  repeats: RepeatCount,
+}
+
+pub fn Request.assay(self) -> AssayKey { AssayKey { variant: @variant, temperature: @temperature } }
+
+pub type Event = submitted(Submission) | launched(Launch) | read(Readout) | lost(Loss)
+
+pub data Submission { requests: List<Request> }
+pub data Launch { temperature: Temperature, repeats: List<Repeat> }
+pub data Readout { plate: Int, signals: Signals }
+pub data Loss { plate: Int }

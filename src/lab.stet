@@ -1,0 +1,168 @@
+// The lab's state, and the one way to change it, which is to apply an event.
+import ./assays { Assay, AssayKey, Measurement }
+import ./events { Event, Launch, Request }
+import ./ledger { Ledger, Microliters }
+import ./plates { Plate, Repeat }
+import ./readings { Reading }
+
+pub type Outcome = running | read(Reading) | lost
+
+pub data Run { launched: Moment, outcome: Outcome }
+
+pub type Lab {
+  pub readonly ledger: Ledger,
+  // How each of the ledger's plates has gone.
+  pub readonly runs: List<Run>,
+  pub readonly assays: Map<AssayKey, Assay>,
+  // Each variant's tubes, oldest first.
+  tubes_by_variant: Map<Text, List<Text>>,
+}
+  claim @runs.size == @ledger.plates.size
+
+  // Each repeat is on a plate whose temperature was asked for.
+  claim every plate in @ledger.plates {
+    every repeat in plate.repeats { @assays.has(assay_of(plate, repeat)) }
+  }
+
+  // Every measurement in a result is from a plate whose controls passed.
+  claim every _, assay in @assays {
+    every measurement in assay.measurements { is_trusted(@runs, measurement) }
+  }
+
+spec fn is_trusted(runs: [Run], measurement: Measurement) -> Bool {
+  1 <= measurement.plate <= runs.size
+    and runs[measurement.plate - 1].outcome is :read(reading)
+    and reading.fault() is none
+    and reading.activity(measurement.well) == measurement.activity
+}
+
+fn assay_of(plate: Plate, repeat: Repeat) -> AssayKey {
+  AssayKey { variant: repeat.variant, temperature: plate.temperature }
+}
+
+pub type Refusal =
+  | tube_differs(tube: Text, variant: Text, volume: Microliters)
+  | invalid_layout
+  | not_asked_for
+  | not_enough_sample
+  | unknown_plate(Int)
+  | already_settled(Int)
+
+pub fn Refusal.message(self) -> Text {
+  match self {
+    :tube_differs(tube, variant, volume) =>
+      "tube {tube} was already given as {volume} µl of {variant}"
+    :invalid_layout => "a plate uses a well or a variant twice, or displaces a control"
+    :not_asked_for => "a plate has a repeat that isn't waiting at its temperature"
+    :not_enough_sample => "a plate draws on a tube that doesn't have the sample"
+    :unknown_plate(number) => "plate {plates.name(number)} hasn't been launched"
+    :already_settled(number) => "plate {plates.name(number)} was already read or declared lost"
+  }
+}
+
+pub fn Lab.new() -> Lab {
+  Lab { ledger: Ledger.new(), runs: [], assays: Map(), tubes_by_variant: Map() }
+}
+
+// Returns the ids of a variant's tubes that still have a dose, oldest first.
+pub fn Lab.usable_tubes(self, variant: Str) -> List<Text> {
+  ids = @tubes_by_variant.get(variant) else return []
+  ids.filter(id => @ledger.tubes[id].left >= ledger.dose)
+}
+
+pub fn Lab.doses_left(self, variant: Str) -> Int {
+  @usable_tubes(variant).sum(id => @ledger.tubes[id].left / ledger.dose)
+}
+
+// Returns false if the event says nothing new. So a file that's taken in twice, by mistake or after
+// a crash, only counts once.
+pub fn Lab.apply(edit self, event: Event, now: Moment) -> Bool {
+  claim if fails { identical(self, old self) }
+
+  match event {
+    :submitted(submission) => @submit(submission.requests, now)
+    :launched(launch) => {
+      @launch(launch, now)
+      true
+    }
+    :read(readout) => @settle(readout.plate, :read(Reading(readout.signals)), now)
+    :lost(loss) => @settle(loss.plate, :lost, now)
+  }
+}
+
+// Fails if a request disagrees about a tube with the ledger, or with an earlier request.
+fn Lab.check_tubes(self, requests: [Request]) {
+  var new_tubes = Map<Text, (Text, Microliters)>()
+  for request in requests {
+    (variant, volume) = if @ledger.tubes.get(request.tube) is some(tube) {
+      (copy tube.variant, tube.volume)
+    } else {
+      copy new_tubes.get_or_insert(request.tube, (copy request.variant, request.volume))
+    }
+
+    if variant != request.variant or volume != request.volume {
+      fail Refusal.tube_differs(request.tube, variant, volume)
+    }
+  }
+}
+
+fn Lab.submit(edit self, requests: [Request], now: Moment) -> Bool {
+  claim if fails { identical(self, old self) }
+
+  @check_tubes(requests)
+  var is_new = false
+  for request in requests {
+    if @add_request(request, now) { is_new = true }
+  }
+
+  is_new
+}
+
+fn Lab.add_request(edit self, request: Request, now: Moment) -> Bool {
+  is_new_tube = @ledger.add_tube(request.tube, request.variant, request.volume, now)
+  if is_new_tube {
+    @tubes_by_variant.get_or_insert(request.variant, []).push(request.tube)
+  }
+
+  edit assay = @assays.get_or_insert(request.assay(), Assay.new())
+  wants_more = request.repeats > assay.wanted
+  assay.want(request.repeats, now)
+  is_new_tube or wants_more
+}
+
+fn Lab.launch(edit self, launch: Launch, now: Moment) {
+  claim if fails { identical(self, old self) }
+
+  plate = Plate.of(launch.temperature, launch.repeats) else fail Refusal.invalid_layout
+  is_asked_for = plate.repeats.all(repeat => {
+    @assays.get(assay_of(plate, repeat)) is some(assay) and not assay.queue.is_empty()
+  })
+
+  if not is_asked_for { fail Refusal.not_asked_for }
+  if not @ledger.book(plate) { fail Refusal.not_enough_sample }
+
+  @runs.push(Run { launched: now, outcome: :running })
+  for repeat in plate.repeats { @assays[assay_of(plate, repeat)].start(repeat.well) }
+}
+
+// Ends a plate's run. Each of its repeats is either measured or queued again.
+fn Lab.settle(edit self, number: Int, outcome: Outcome, now: Moment) -> Bool {
+  claim if fails { identical(self, old self) }
+
+  if not 1 <= number <= @runs.size { fail Refusal.unknown_plate(number) }
+  if @runs[number - 1].outcome == outcome { return false }
+  if @runs[number - 1].outcome is not :running { fail Refusal.already_settled(number) }
+
+  @runs[number - 1].outcome = outcome
+  plate = @ledger.plates[number - 1]
+  for repeat in plate.repeats {
+    edit assay = @assays[assay_of(plate, repeat)]
+    if outcome is :read(reading) and reading.activity(repeat.well) is some(activity) {
+      assay.measure(Measurement { plate: number, well: repeat.well, activity })
+    } else {
+      assay.requeue(now)
+    }
+  }
+
+  true
+}

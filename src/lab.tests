@@ -1,0 +1,89 @@
+import ./events { Loss }
+import ./fixtures { failed_signals, good_signals, readout, request, start, submitted }
+import ./plates { Temperature }
+
+fn launched(temperature: Temperature, variants: [Str]) -> Event {
+  var repeats = List<Repeat>()
+  for i, variant in variants {
+    repeats.push(Repeat { well: 1 + i, variant, tube: "T-{variant}" })
+  }
+
+  :launched(Launch { temperature, repeats })
+}
+
+fn Lab.assay(self, variant: Str) -> Assay { @assays[AssayKey { variant, temperature: 30 }] }
+
+// A is in well 1 of the plate, and B is in well 2.
+fn lab_with_one_plate() -> Lab {
+  var lab = Lab.new()
+  expect lab.apply(submitted([request("A"), request("B")]), start)
+  expect lab.apply(launched(30, ["A", "B"]), start)
+  lab
+}
+
+test "a plate that passes gives measurements, and only its unread wells are queued again" {
+  var lab = lab_with_one_plate(), signals = good_signals()
+  signals[2] = none
+  expect lab.apply(readout(1, signals), start + 1h)
+  expect lab.assay("A").measurements == [Measurement { plate: 1, well: 1, activity: 50 }]
+  expect lab.assay("A").queue == [start, start]
+  expect lab.assay("B").measurements.is_empty()
+  expect lab.assay("B").queue == [start, start, start + 1h]
+}
+
+test "all of a failed or lost plate is queued again, and its sample stays spent" {
+  var lab = lab_with_one_plate()
+  expect lab.apply(each(readout(1, failed_signals()), Event.lost(Loss { plate: 1 })), start)
+  for variant in ["A", "B"] {
+    expect lab.assay(variant).measurements.is_empty() and lab.assay(variant).queue.size == 3
+    expect lab.doses_left(variant) == 9
+  }
+}
+
+test "a plate is settled once" {
+  var lab = lab_with_one_plate()
+  expect lab.apply(readout(1, failed_signals()), start)
+  expect not lab.apply(readout(1, failed_signals()), start)
+  expect lab.apply(readout(1, good_signals()), start) fails :already_settled(1)
+  expect lab.apply(:lost(Loss { plate: 1 }), start) fails :already_settled(1)
+  expect lab.apply(readout(each(0, 2), good_signals()), start) fails :unknown_plate(_)
+  expect lab.assay("A").queue.size == 3
+}
+
+test "a request that's sent again adds no sample and no repeats" {
+  var lab = lab_with_one_plate()
+  expect not lab.apply(submitted([request("A"), request("A")]), start)
+  expect lab.doses_left("A") == 9 and lab.assay("A").queue.size == 2
+}
+
+test "a new tube adds sample, and a higher count or a new temperature adds repeats" {
+  var lab = lab_with_one_plate()
+  expect lab.apply(submitted([Request { ..request("A"), tube: "T2", volume: 39 }]), start)
+  expect lab.doses_left("A") == 10 and lab.assay("A").queue.size == 2
+
+  expect lab.apply(submitted([Request { ..request("A"), repeats: 5 }]), start)
+  expect lab.apply(submitted([Request { ..request("A"), temperature: 40 }]), start)
+  expect lab.doses_left("A") == 10 and lab.assay("A").queue.size == 4 and lab.assays.size == 3
+}
+
+test "a disagreement about a tube refuses the whole submission" {
+  var lab = lab_with_one_plate()
+  wrong = each(
+    Request { ..request("A"), volume: 500 },
+    Request { ..request("A"), variant: "B" },
+    Request { ..request("C"), volume: 500 },
+  )
+  expect lab.apply(submitted([request("C"), wrong]), start) fails :tube_differs(_, _, 200)
+  expect lab.doses_left("C") == 0 and lab.assays.size == 2
+}
+
+test "a plate that breaks a rule isn't launched" {
+  var lab = Lab.new()
+  requests = [Request { ..request("A"), repeats: 1 }, Request { ..request("B"), volume: 19 }]
+  expect lab.apply(submitted(requests), start)
+  expect lab.apply(launched(30, ["A", "A"]), start) fails :invalid_layout
+  expect lab.apply(launched(40, ["A"]), start) fails :not_asked_for
+  expect lab.apply(launched(30, ["A", "B"]), start) fails :not_enough_sample
+  expect lab.apply(launched(30, ["A"]), start)
+  expect lab.apply(launched(30, ["A"]), start) fails :not_asked_for
+}
