@@ -28,3 +28,13 @@ pub fn request(variant: Str) -> Request {
 pub fn submitted(requests: [Request]) -> Event { :submitted(Submission { requests }) }
 
 pub fn readout(plate: Int, signals: Signals) -> Event { :read(Readout { plate, signals }) }
+
+// Writes signals as the reader does.
+pub fn readings_file(signals: Signals) -> Text {
+  var file = "well,signal\n"
+  for well in wells.all() {
+    file.add("{wells.name(well)},{signals[well].map(signal => signal.text()) else "OVER"}\n")
+  }
+
+  file
+}

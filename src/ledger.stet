@@ -1,8 +1,8 @@
 // The tubes of sample, and the plates that have drawn on them.
 import ./plates { Plate, Repeat }
 
-// The upper limit, a liter, is far beyond any tube.
-pub type Microliters = Int where 0 <= it <= 1_000_000
+pub const max_volume = 1_000_000  // A liter is far beyond any tube.
+pub type Microliters = Int where 0 <= it <= max_volume
 
 // How much sample one repeat takes.
 pub const dose: Microliters = 20

@@ -1,8 +1,8 @@
 // What goes in each well of one plate.
 import ./wells { Well }
 
-// In degrees Celsius. The wells hold water.
-pub type Temperature = Int where 0 <= it <= 100
+pub const max_temperature = 100  // The wells hold water, and this is in degrees Celsius.
+pub type Temperature = Int where 0 <= it <= max_temperature
 
 // One measurement of a variant, and the tube that it's drawn from.
 pub data Repeat { well: Well, variant: Text, tube: Text }

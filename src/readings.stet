@@ -1,8 +1,10 @@
 // Judges a plate's controls, and scales its other wells by them.
 import ./wells { Well }
 
+pub type Millionths = Decimal(6)
+
 // What the reader measured in a well, in whatever unit it uses.
-pub type Signal = Decimal(6) where -1_000_000_000 <= it <= 1_000_000_000
+pub type Signal = Millionths where -1_000_000_000 <= it <= 1_000_000_000
 
 // A plate's signals, by well. A well is none if the reader couldn't measure it.
 pub type Signals = List<Signal?> where it.size == wells.per_plate

@@ -1,0 +1,130 @@
+// Turns the files that researchers and the reader send into events.
+import csv
+import unicode
+import ./assays { RepeatCount }
+import ./events { Event, Loss, Readout, Request, Submission }
+import ./ledger
+import ./plates
+import ./readings { Signal }
+import ./wells { Well }
+
+const default_repeats: RepeatCount = 3
+
+// The reason is for whoever sent the file.
+pub data Invalid { reason: Text }
+
+// One row of a file, with the cells of the columns that were asked for.
+data Row { line: Int, cells: Map<Text, Text>, has_decimal_comma: Bool }
+
+fn Row.invalid(self, problem: Str) -> Invalid { Invalid { reason: "line {@line}: {problem}" } }
+
+// Reads CSV as it comes from an instrument, or from an English or a Danish spreadsheet.
+fn each_row(contents: [u8], required: [Str], optional: [Str], handle: fn(Row) fails Invalid) {
+  text = contents.utf8() else fail Invalid { reason: "the file isn't CSV in UTF-8" }
+  separator = csv.guess_separator(text)
+  {
+    var reader = csv.named_reader(text, separator)
+    reader.rename_columns(name => name.trim().lower_ascii())
+    for column in required {
+      if not reader.names.has(column) { fail Invalid { reason: "there's no column {column}" } }
+    }
+
+    while reader.next() {
+      if reader.row.all(cell => cell.is_blank()) { continue }
+      var cells = Map<Text, Text>()
+      for column in required + optional { cells[column] = unicode.trim(reader.get(column) else "") }
+      handle(Row { line: reader.line, cells, has_decimal_comma: separator == ';' })
+    }
+  } catch csv.ParseError(e) {
+    fail Invalid { reason: "line {e.line}: {e.kind.message()}" }
+  }
+}
+
+// Names are kept in one spelling, or "ab1" and "AB1" could share a plate or count a tube twice. The
+// first character keeps a name from being run as a formula in a spreadsheet.
+fn Row.name(self, column: Str) -> Text {
+  name = unicode.upper(unicode.name_key(@cells[column]))
+  characters = name.char_list()
+  starts_well = characters.first() is some(first) and (unicode.is_letter(first) or first.is_digit())
+  if not starts_well or characters.any(character => character.is_unsafe_to_print()) {
+    fail @invalid("{column} has to be printable, and begin with a letter or a digit")
+  }
+
+  name
+}
+
+fn Row.number(self, column: Str, low: Int, high: Int) -> Int {
+  claim if succeeds { low <= result <= high }
+
+  if @cells[column].to_int() is some(number) and low <= number <= high { return number }
+  fail @invalid("{column} has to be a whole number from {low} to {high}")
+}
+
+fn Row.request(self) -> Request {
+  Request {
+    tube: @name("tube"),
+    variant: @name("variant"),
+    volume: @number("volume_ul", 0, ledger.max_volume),
+    temperature: @number("temperature_c", 0, plates.max_temperature),
+    repeats: if @cells["repeats"].is_empty() {
+      default_repeats
+    } else {
+      @number("repeats", 1, wells.for_samples)
+    },
+  }
+}
+
+pub fn samples_event(contents: [u8]) -> Event {
+  var requests = List<Request>()
+  columns: List<Str> = ["tube", "variant", "volume_ul", "temperature_c"]
+  each_row(contents, columns, ["repeats"], row => requests.push(row.request()))
+  if requests.is_empty() { fail Invalid { reason: "the file has no samples" } }
+  :submitted(Submission { requests })
+}
+
+// Returns none for a reader's mark, such as OVER, >4.0 or an empty cell. What only looks like a
+// number refuses the file, which can be mended, while a spoiled well costs sample.
+fn Row.signal(self) -> Signal? {
+  cell = @cells["signal"]
+  if not (cell.trim_chars(signs_and_points).get(0) is some(first) and first.is_digit()) {
+    return none
+  }
+
+  // Where the comma is the decimal mark, 1.234 may mean 1234.
+  if @has_decimal_comma and cell.contains(".") {
+    fail @invalid("a file with semicolons has to use decimal commas, and no points")
+  }
+
+  digits = if @has_decimal_comma { cell.replace(",", ".") } else { copy cell }
+  parse_signal(digits) else fail @invalid("signal has to be a number between -1e9 and 1e9")
+}
+
+const signs_and_points = ascii_set("+-.,")
+
+fn parse_signal(digits: Str) -> Signal? {
+  Signal.of(try readings.Millionths.from_float(try digits.to_float(), :half_even))
+}
+
+// The name says which plate the file is about: P00001.csv has its readings, and P00001.lost says
+// that none will come.
+pub fn readings_event(file_name: Str, contents: [u8]) -> Event {
+  misnamed = Invalid { reason: "the name has to be like P00001.csv or P00001.lost" }
+  (stem, some(extension)) = file_name.cut('.') else fail misnamed
+  plate = plates.parse_name(stem) else fail misnamed
+  if extension.equals_no_case_ascii("lost") { return :lost(Loss { plate }) }
+  if not extension.equals_no_case_ascii("csv") { fail misnamed }
+
+  var signals = Map<Well, Signal?>()
+  each_row(contents, ["well", "signal"], [], row => {
+    well = wells.parse(row.cells["well"]) else fail row.invalid("well has to be from A1 to H12")
+    if signals.has(well) { fail row.invalid("{wells.name(well)} is listed twice") }
+    signals[well] = row.signal()
+  })
+
+  // A file that was cut short mustn't pass for a plate that failed.
+  if wells.all().first_where(well => not signals.has(well)) is some(missing) {
+    fail Invalid { reason: "there's no row for {wells.name(missing)}" }
+  }
+
+  :read(Readout { plate, signals: wells.all().map(well => signals[well]) })
+}

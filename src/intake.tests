@@ -1,0 +1,99 @@
+import ./fixtures { good_signals, readings_file, readout, request, submitted }
+
+const header = "tube,variant,volume_ul,temperature_c,repeats\n"
+
+fn samples_problem(contents: [u8]) -> Text {
+  _ = samples_event(contents) catch e { return e.reason }
+  "accepted"
+}
+
+fn readings_problem(name: Str, contents: Str) -> Text {
+  _ = readings_event(name, contents) catch e { return e.reason }
+  "accepted"
+}
+
+test "samples are read from English and Danish spreadsheets" {
+  file = each(
+    "tube,variant,volume_ul,temperature_c,repeats\nT-A,A,200,30,3\n",
+    "tube,variant,volume_ul,temperature_c,repeats\nT-A,A,200,30,",
+    "\u{feff}Variant; Tube;Volume_ul;Temperature_C;Note\r\n a ;t-a;200;30;ny, frisk\r\n;;;;\r\n",
+  )
+  expect samples_event(file) == submitted([request("A")])
+}
+
+test "a name is the same however it's typed" {
+  variant = each("BLÅ", "blå", "bla\u{30a}", "\u{a0}Blå ")
+  expect samples_event("{header}T-BLÅ,{variant},200,30,3") == submitted([request("BLÅ")])
+}
+
+test "a bad row is refused by its line" {
+  (row, problem) = each(
+    ("T,A,-1,30,3", "volume_ul"),
+    ("T,A,1.500,30,3", "volume_ul"),
+    ("T,A,200,101,3", "temperature_c"),
+    ("T,A,200,,3", "temperature_c"),
+    ("T,A,200,30,0", "repeats"),
+    ("T,A,200,30,81", "repeats"),
+    (",A,200,30,3", "tube"),
+    ("T,=A1,200,30,3", "variant"),
+    ("T,\"A\nB\",200,30,3", "variant"),
+    ("T,A\tB,200,30,3", "variant"),
+    ("T,A,200", ""),
+  )
+  expect samples_problem("{header}T0,B,200,30,3\n{row}\n").starts_with("line 3: {problem}")
+}
+
+test "a file that isn't a list of samples is refused" {
+  expect samples_problem(header) == "the file has no samples"
+  expect samples_problem("") == "there's no column tube"
+  expect samples_problem("tube,variant,volume_ul\n") == "there's no column temperature_c"
+  expect samples_problem([0xff]) == "the file isn't CSV in UTF-8"
+}
+
+test "any signals read back, with points or with decimal commas" (drawn: [Signal?; 96]) {
+  signals = drawn.map(signal => signal)
+  file = readings_file(signals)
+  expect readings_event("P00007.csv", file) == readout(7, signals)
+  expect readings_event("p7.CSV", file.replace(",", ";").replace(".", ",")) == readout(7, signals)
+}
+
+fn with_a2(cell: Str) -> Text {
+  readings_file(good_signals()).replace("A2,0.600000", "A2,{cell}")
+}
+
+test "a reader's mark spoils just that well" {
+  var signals = good_signals()
+  signals[1] = none
+  mark = each("", "OVER", "NaN", "-inf", ">4.0", "---", "#DIV/0!")
+  expect readings_event("P1.csv", with_a2(mark)) == readout(1, signals)
+  expect readings_event("P1.csv", with_a2(each("6E-1", ".6"))) == readout(1, good_signals())
+}
+
+test "damaged readings are refused, and don't fail the plate" {
+  good = readings_file(good_signals())
+  expect readings_problem("P1.csv", with_a2(each("1e10", "1e999", "0.6x", "\"0,6\"")))
+    == "line 3: signal has to be a number between -1e9 and 1e9"
+  expect readings_problem("P1.csv", good.replace(",", ";")).contains("decimal commas")
+  expect readings_problem("P1.csv", good.cut_text("H12").0) == "there's no row for H12"
+  expect readings_problem("P1.csv", good + "A01,1\n") == "line 98: A1 is listed twice"
+  expect readings_problem("P1.csv", good + "I1,1\n") == "line 98: well has to be from A1 to H12"
+  expect readings_problem(each("P1", "plate.csv", "P1.xlsx"), good).starts_with("the name")
+}
+
+test "a plate is declared lost by a file's name" {
+  expect readings_event("P00002.lost", "dropped on the floor") == :lost(Loss { plate: 2 })
+}
+
+test "no damage to a file makes the parser panic" (position: u16, new_byte: u8?, is_samples: Bool) {
+  valid = if is_samples { "{header}T,\"Blå\",200,30,3\n" } else { with_a2("OVER") }
+  var contents = copy valid.bytes
+  index = Int(position) % contents.size
+  if new_byte is some(byte) { contents[index] = byte } else { contents.truncate(index) }
+  _ = (if is_samples {
+    samples_event(contents)
+  } else {
+    readings_event("P1.csv", contents)
+  }) catch Invalid(_) {
+    return
+  }
+}
