@@ -1,4 +1,5 @@
 // Everything that can happen in the lab. Its state is the result of these, in order.
+import json { Json }
 import ./assays { AssayKey, RepeatCount }
 import ./ledger { Microliters }
 import ./plates { Repeat, Temperature }
@@ -16,6 +17,7 @@ pub data Request {
 pub fn Request.assay(self) -> AssayKey { AssayKey { variant: @variant, temperature: @temperature } }
 
 pub type Event = submitted(Submission) | launched(Launch) | read(Readout) | lost(Loss)
+pub Event is Json { tag = :member("event") }
 
 pub data Submission { requests: List<Request> }
 pub data Launch { temperature: Temperature, repeats: List<Repeat> }

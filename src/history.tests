@@ -1,0 +1,56 @@
+import system { FakeDisk }
+import ./events { Loss }
+import ./fixtures { good_signals, readout, request, start, submitted }
+import ./planner
+import ./sheets
+
+with Fs, Disk, FileInfo, FileControl = FakeDisk.new()
+
+// Saves a submission, three plates, and then one's readings and another's loss.
+fn save_some() -> Lab {
+  io.make_folders("history")
+  var (saved, state) = load("history")
+  submission = submitted([request("A"), request("B")])
+  _ = state.apply(submission, start)
+  saved.append(start, [submission])
+  saved.append(start + 1h, planner.launch_due(edit state, start + 1h, 1h))
+
+  var signals = good_signals()
+  signals[state.ledger.plates[0].repeats[0].well] = none
+  for event in [readout(1, signals), :lost(Loss { plate: 2 })] {
+    _ = state.apply(event, start + 2h)
+    saved.append(start + 2h, [event])
+  }
+
+  state
+}
+
+test "the history gives back the lab that was saved" {
+  state = save_some()
+  io.save("history/notes.txt", "Other files are left alone.")
+  (saved, loaded) = load("history")
+  expect saved.size == 4 and sheets.report(loaded) == sheets.report(state)
+  expect sheets.plate_list(loaded) == sheets.plate_list(state)
+  expect planner.next_deadline(loaded, start, 4h) == start + 6h
+}
+
+test "a gap, a cut file or an event that breaks a rule stops the load" {
+  _ = save_some()
+  match each(0..3) {
+    0 => io.remove("history/00000002.json")
+    1 => io.save("history/00000002.json", io.read("history/00000002.json")[..40])
+    else => {
+      first = io.read_text("history/00000001.json")
+      io.save("history/00000001.json", first.replace(`"volume":200`, `"volume":59`))
+    }
+  }
+
+  expect load("history") fails Damaged { file: "00000002.json", .. }
+}
+
+test "an entry is never replaced" {
+  io.make_folders("history")
+  var (late, _) = load("history")
+  _ = save_some()
+  expect late.append(start, []) fails io.Error { reason: :exists, .. }
+}
