@@ -1,0 +1,88 @@
+// The folders that files arrive in. A file is moved aside before it's read, so that its sender
+// can't replace it meanwhile, and it's only filed away once its news has been saved.
+import io
+import tasks
+
+pub type Source = samples | readings
+
+pub type Inbox { top: Path, pub readonly source: Source }
+
+// A file as it was when it was seen to be complete.
+pub data Arrival { source: Source, entry: io.Entry }
+
+pub fn Inbox.new(top: Path, source: Source) -> Inbox { Inbox { top, source } }
+
+fn Inbox.folder(self) -> Path { "{@top}/{@source.name}" }
+fn Inbox.held_folder(self) -> Path { "{@top}/.work/{@source.name}" }
+
+pub fn Inbox.create(self) {
+  io.make_folders(@folder())
+  io.make_folders(@held_folder())
+}
+
+// The names that editors, spreadsheets and copying tools give to unfinished files.
+fn is_temporary(name: Str) -> Bool {
+  name.starts_with(".")
+    or name.starts_with("~$")
+    or name.ends_with("~")
+    or name.ends_with(".tmp")
+    or name.ends_with(".part")
+}
+
+fn Inbox.list(self) -> List<io.Entry> {
+  io.list(@folder()).filter(entry => entry.stat.kind == :file and not is_temporary(entry.name))
+}
+
+// Watches for the given time, and returns the files that were unchanged throughout. This
+// polls, since the system doesn't report what another machine writes to a shared folder.
+pub fn Inbox.watch_for(self, settle: Duration) -> List<Arrival> {
+  before = Map.of(@list(), entry => (copy entry.name, entry.stat))
+  if tasks.sleep(settle) is not :woke { fail NoAnswer {} }
+  @list()
+    .filter(entry => before.get(entry.name) == entry.stat)
+    .filter(entry => io.is_open_for_writing("{@folder()}/{entry.name}") != true)
+    .map(entry => Arrival { source: @source, entry })
+}
+
+// Moves a file aside. Returns false if it has changed or gone since it was seen.
+pub fn Inbox.hold(self, entry: io.Entry) -> Bool {
+  path: Path = "{@folder()}/{entry.name}"
+  if io.stat_no_follow(path) != entry.stat { return false }
+  io.rename(path, "{@held_folder()}/{entry.name}") catch e {
+    if e.reason is :missing and not io.exists(path) { return false }
+    fail e
+  }
+
+  true
+}
+
+// The files that an earlier run moved aside and didn't finish.
+pub fn Inbox.held(self) -> List<Text> { io.list_names(@held_folder()) }
+
+pub fn Inbox.read(self, name: Str) -> List<u8> { io.read("{@held_folder()}/{name}") }
+
+pub fn Inbox.accept(self, name: Str) {
+  io.rename("{@held_folder()}/{name}", free_path("{@top}/accepted", name))
+}
+
+pub fn Inbox.reject(self, name: Str, reason: Str) {
+  path = free_path("{@top}/rejected", name)
+  io.save("{path}.reason.txt", "{reason}\n")
+  io.rename("{@held_folder()}/{name}", path)
+}
+
+// This leaves room for a number and for ".reason.txt" in the 255 bytes that a name can have.
+const max_kept_name_bytes = 200
+
+// A name that's taken gets a number in front, so that no earlier file is replaced.
+fn free_path(folder: Path, name: Str) -> Path {
+  io.make_folders(folder)  // Someone may have tidied it away.
+  kept = name.last_bytes(max_kept_name_bytes)
+  var path: Path = "{folder}/{kept}", number = 1
+  while io.stat_no_follow(path) is not none {
+    number += 1
+    path = "{folder}/{number}-{kept}"
+  }
+
+  path
+}
