@@ -62,27 +62,29 @@ pub fn Inbox.held(self) -> List<Text> { io.list_names(@held_folder()) }
 pub fn Inbox.read(self, name: Str) -> List<u8> { io.read("{@held_folder()}/{name}") }
 
 pub fn Inbox.accept(self, name: Str) {
-  io.rename("{@held_folder()}/{name}", free_path("{@top}/accepted", name))
+  folder: Path = "{@top}/accepted"
+  io.rename("{@held_folder()}/{name}", "{folder}/{free_name(folder, name)}")
 }
 
 pub fn Inbox.reject(self, name: Str, reason: Str) {
-  path = free_path("{@top}/rejected", name)
-  io.save("{path}.reason.txt", "{reason}\n")
-  io.rename("{@held_folder()}/{name}", path)
+  folder: Path = "{@top}/rejected"
+  kept = free_name(folder, name)
+  io.save("{folder}/{kept}.reason.txt", "{reason}\n")
+  io.rename("{@held_folder()}/{name}", "{folder}/{kept}")
 }
 
 // This leaves room for a number and for ".reason.txt" in the 255 bytes that a name can have.
 const max_kept_name_bytes = 200
 
 // A name that's taken gets a number in front, so that no earlier file is replaced.
-fn free_path(folder: Path, name: Str) -> Path {
+fn free_name(folder: Path, name: Str) -> Text {
   io.make_folders(folder)  // Someone may have tidied it away.
-  kept = name.last_bytes(max_kept_name_bytes)
-  var path: Path = "{folder}/{kept}", number = 1
-  while io.stat_no_follow(path) is not none {
+  shortened = name.last_bytes(max_kept_name_bytes)
+  var free = copy shortened, number = 1
+  while io.stat_no_follow("{folder}/{free}") is not none {
     number += 1
-    path = "{folder}/{number}-{kept}"
+    free = "{number}-{shortened}"
   }
 
-  path
+  free
 }

@@ -1,0 +1,99 @@
+// The keeper owns the lab's state, and makes every change to it. After any failure the state may be
+// ahead of what's saved, so the program has to end, and the next run picks up from the history.
+import io
+import system
+import ./events { Event }
+import ./history { History }
+import ./inbox { Arrival, Inbox, Source }
+import ./intake { Invalid }
+import ./lab { Lab }
+import ./outbox { Outbox }
+import ./planner
+import ./sheets
+import ./plates
+
+pub type Keeper { top: Path, max_wait: Duration, state: Lab, history: History, outbox: Outbox }
+
+pub fn history_folder(top: Path) -> Path { "{top}/history" }
+
+// Loads the lab, and finishes what an earlier run left half done. The caller holds the lock.
+pub fn Keeper.open(top: Path, max_wait: Duration) -> Keeper {
+  // A killed run's last entry may not have reached the disk, and this run is about to act on it.
+  io.sync(history_folder(top))
+  (saved, state) = history.load(history_folder(top))
+  var keeper = Keeper { top, max_wait, state, history: saved, outbox: Outbox.create(top) }
+  keeper.outbox.release(keeper.state.runs.size)
+  for source in Source.all {
+    from = Inbox(top, source)
+    from.create()
+    for name in from.held() { keeper.take_in(from, name) }
+  }
+
+  keeper
+}
+
+pub fn Keeper.receive(edit self, arrival: Arrival) {
+  from = Inbox(@top, arrival.source)
+  if from.hold(arrival.entry) { @take_in(from, arrival.entry.name) }
+}
+
+fn read_event(from: Inbox, name: Str) -> Event {
+  contents = from.read(name) catch io.Error { reason: :denied, .. } {
+    fail Invalid { reason: "the worker isn't allowed to read the file" }
+  }
+
+  match from.source {
+    :samples => intake.samples_event(contents)
+    :readings => intake.readings_event(name, contents)
+  }
+}
+
+fn Keeper.take_in(edit self, from: Inbox, name: Str) {
+  now = Clock.now()
+  event = read_event(from, name) catch Invalid(e) { return reject(from, name, e.reason) }
+  is_new = @state.apply(event, now) catch e { return reject(from, name, e.message()) }
+  if is_new { @history.append(now, [event]) }
+
+  from.accept(name)
+  log(from, name, if is_new { @describe(event) } else { "nothing new" })
+}
+
+fn Keeper.describe(self, event: Event) -> Text {
+  match event {
+    :submitted(_) | :launched(_) => "accepted"
+    :read(readout) => sheets.describe(@state.runs[readout.plate - 1].outcome)
+    :lost(_) => "lost"
+  }
+}
+
+fn reject(from: Inbox, name: Str, reason: Str) {
+  from.reject(name, reason)
+  log(from, name, "rejected: {reason}")
+}
+
+fn log(from: Inbox, name: Str, message: Str) {
+  Log.line(system.unquoted_line("{from.source.name}/{name}: {message}"))
+}
+
+pub fn Keeper.launch_due(edit self) {
+  // The robot never gets a plate before its sample has been booked on disk.
+  claim before Outbox.release(_, _) { History.append returned _ }
+
+  now = Clock.now()
+  first = @state.runs.size
+  launched = planner.launch_due(edit @state, now, @max_wait)
+  if launched.is_empty() { return }
+
+  new_plates = @state.ledger.plates[first..]
+  for i, plate in new_plates { @outbox.stage(first + i + 1, plate) }
+  @history.append(now, launched)
+  @outbox.release(@state.runs.size)
+
+  for i, plate in new_plates {
+    samples = plate.repeats.size.with_noun("sample", "samples")
+    line = "{plates.name(first + i + 1)}: launched with {samples} at {plate.temperature} °C"
+    Log.line(system.unquoted_line(line))
+  }
+}
+
+pub fn Keeper.write_report(self) { io.save("{@top}/report.csv", sheets.report(@state)) }
