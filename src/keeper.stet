@@ -32,9 +32,11 @@ pub fn Keeper.open(top: Path, max_wait: Duration) -> Keeper {
   keeper
 }
 
-pub fn Keeper.receive(edit self, arrival: Arrival) {
-  from = Inbox(@top, arrival.source)
-  if from.hold(arrival.entry) { @take_in(from, arrival.entry.name) }
+pub fn Keeper.receive(edit self, arrivals: [Arrival]) {
+  for arrival in arrivals {
+    from = Inbox(@top, arrival.source)
+    if from.hold(arrival.entry) { @take_in(from, arrival.entry.name) }
+  }
 }
 
 fn read_event(from: Inbox, name: Str) -> Event {
@@ -75,14 +77,20 @@ fn log(from: Inbox, name: Str, message: Str) {
   Log.line(system.unquoted_line("{from.source.name}/{name}: {message}"))
 }
 
-pub fn Keeper.launch_due(edit self) {
+pub fn Keeper.time_to_next_launch(self) -> Duration? {
+  now = Clock.now()
+  planner.next_deadline(@state, now, @max_wait).map(deadline => max(deadline - now, 0s))
+}
+
+// Returns whether any plate was launched.
+pub fn Keeper.launch_due(edit self) -> Bool {
   // The robot never gets a plate before its sample has been booked on disk.
   claim before Outbox.release(_, _) { History.append returned _ }
 
   now = Clock.now()
   first = @state.runs.size
   launched = planner.launch_due(edit @state, now, @max_wait)
-  if launched.is_empty() { return }
+  if launched.is_empty() { return false }
 
   new_plates = @state.ledger.plates[first..]
   for i, plate in new_plates { @outbox.stage(first + i + 1, plate) }
@@ -94,6 +102,8 @@ pub fn Keeper.launch_due(edit self) {
     line = "{plates.name(first + i + 1)}: launched with {samples} at {plate.temperature} °C"
     Log.line(system.unquoted_line(line))
   }
+
+  true
 }
 
 pub fn Keeper.write_report(self) { io.save("{@top}/report.csv", sheets.report(@state)) }

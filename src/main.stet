@@ -1,9 +1,11 @@
-// platefiller run LAB [--max-wait DURATION] [--settle DURATION]
+// platefiller run LAB [--max-wait DURATION] [--settle DURATION] [--once]
 // platefiller report LAB
 // platefiller plates LAB
 import cli
 import io
+import sockets
 import system
+import tasks
 import ./history
 import ./keeper
 import ./lab { Lab }
@@ -21,6 +23,7 @@ type Command =
 data Run {
   max_wait: MaxWait = 4h,  // how long a sample may wait for a full plate
   settle: Settle = 2s,     // how long a file has to stay unchanged before it's read
+  once: Bool,              // do what's due now, and exit
 }
 
 type MaxWait = Duration where 0s <= it, "can't be negative"
@@ -34,10 +37,22 @@ Run is cli.Cli {
 
 fn load(folder: cli.File) -> Lab { history.load(keeper.history_folder(folder.path())).1 }
 
+// The worker can be stopped at any step, so a signal has nothing to wait for.
+fn work_until_signal(top: Path, run: Run) {
+  options = worker.Options { max_wait: run.max_wait, settle: run.settle, once: run.once }
+  (_, signal) = sockets.until_signal([:int, :term, :hup], 10s, () => {
+    worker.run(top, options) catch e {
+      if not tasks.is_canceled() { fail e }
+    }
+  })
+
+  // A single pass that was cut short mustn't look finished.
+  if run.once and signal is some(received) { Signals.exit_with_signal(received) }
+}
+
 fn execute(command: Command) {
   match command {
-    :run(folder, run) =>
-      worker.run(folder.path(), worker.Options { max_wait: run.max_wait, settle: run.settle })
+    :run(folder, run) => work_until_signal(folder.path(), run)
     :report(folder) => io.with_stdout(add => add(sheets.report(load(folder))))
     :plates(folder) => io.with_stdout(add => add(sheets.plate_list(load(folder))))
   }

@@ -1,5 +1,8 @@
 // These tests run the real main on a simulated machine.
-import server/scenarios { CommandResult, read_file, remove_file, run_command, wait, write_file }
+import tasks
+import server/scenarios {
+  CommandResult, read_file, remove_file, run_command, start_command, wait, write_file,
+}
 import ./fixtures { even_signals, failed_signals, good_signals, readings_file }
 
 const header = "tube,variant,volume_ul,temperature_c,repeats\n"
@@ -11,7 +14,7 @@ fn with_lab(scene: fn()) {
 
 // Runs the worker over what's there, and returns its log.
 fn work(options: Str = "--max-wait 0s") -> Text {
-  ended = run_command("run lab {options}")
+  ended = run_command("run lab --once {options}")
   expect ended.exit_code == 0
   ended.stderr
 }
@@ -107,5 +110,75 @@ test "a missing lab, a damaged history and a wrong option are reported" with sce
       exit_code: 1,
       stderr: "platefiller: history/00000001.json is damaged: it's missing\n",
     }
+  })
+}
+
+fn has_plate(number: Int) -> Bool { read_file("lab/plates/P0000{number}.csv") is not none }
+
+test "a running worker launches partial plates on time, and stops at a signal" with scenarios {
+  set_time_limit(120s)
+  with_lab(() => {
+    process = start_command("run lab --max-wait 150s")
+    wait(145s)
+    expect not has_plate(1)
+    wait(10s)
+    expect has_plate(2) and not has_plate(3)
+
+    // The repeat of a lost plate starts a new wait.
+    write_file("lab/readings/P00001.lost", "")
+    wait(145s)
+    expect not has_plate(3)
+    wait(15s)
+    expect has_plate(3) and read_file("lab/report.csv") == run_command("report lab").stdout
+
+    process.signal(:term)
+    expect process.wait_for_exit(1s) == 0
+  })
+}
+
+test "a second worker on the same lab refuses to start" with scenarios {
+  with_lab(() => {
+    _ = start_command("run lab")
+    wait(1s)
+    expect run_command("run lab")
+      == CommandResult { exit_code: 1, stderr: "platefiller: another worker is using this lab\n" }
+  })
+}
+
+test "a single pass that's interrupted doesn't report success" with scenarios {
+  with_lab(() => {
+    process = start_command("run lab --once")
+    wait(1s)
+    process.signal(:term)
+    expect process.wait_for_exit(1s) == 143
+  })
+}
+
+test "researchers, the reader and someone checking can all act at once" with scenarios {
+  set_time_limit(120s)
+  with_lab(() => {
+    _ = start_command("run lab --max-wait 1h")
+    wait(3s)
+
+    // Six researchers together bring the 78 variants that fill the first two plates.
+    _ = tasks.all(
+      () => tasks.each_index(6, who => {
+        _ = tasks.sleep(700ms * who)
+        rows = List.filled_by(13, i => "T{who}-{i},V{who}-{i},40,30,2\n").join("")
+        write_file("lab/samples/{who}.csv", header + rows)
+      }),
+      () => tasks.each_index(2, i => {
+        while not has_plate(i + 1) { _ = tasks.sleep(500ms) }
+        write_file("lab/readings/P0000{i + 1}.csv", readings_file(good_signals()))
+      }),
+      () => for _ in 0..10 {
+        // A file's samples are all in the report, or none of them.
+        expect results().size % 13 == 2
+        _ = tasks.sleep(1s)
+      },
+    )
+
+    wait(10s)
+    expect results().count(row => row.contains(",done,50.0,")) == 80 and not has_plate(3)
   })
 }
