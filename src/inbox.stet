@@ -14,10 +14,16 @@ pub fn Inbox.new(top: Path, source: Source) -> Inbox { Inbox { top, source } }
 
 fn Inbox.folder(self) -> Path { "{@top}/{@source.name}" }
 fn Inbox.held_folder(self) -> Path { "{@top}/.work/{@source.name}" }
+fn Inbox.accepted_folder(self) -> Path { "{@top}/accepted" }
+fn Inbox.rejected_folder(self) -> Path { "{@top}/rejected" }
 
+// A killed run may have left a move unsynced. The folders are synced against the way that files
+// travel, so that a power cut can't find a file gone from one and not yet in the next.
 pub fn Inbox.create(self) {
-  io.make_folders(@folder())
-  io.make_folders(@held_folder())
+  for folder in [@accepted_folder(), @rejected_folder(), @held_folder(), @folder()] {
+    io.make_folders(folder)
+    io.sync(folder)
+  }
 }
 
 // The names that editors, spreadsheets and copying tools give to unfinished files.
@@ -62,12 +68,12 @@ pub fn Inbox.held(self) -> List<Text> { io.list_names(@held_folder()) }
 pub fn Inbox.read(self, name: Str) -> List<u8> { io.read("{@held_folder()}/{name}") }
 
 pub fn Inbox.accept(self, name: Str) {
-  folder: Path = "{@top}/accepted"
+  folder = @accepted_folder()
   io.rename("{@held_folder()}/{name}", "{folder}/{free_name(folder, name)}")
 }
 
 pub fn Inbox.reject(self, name: Str, reason: Str) {
-  folder: Path = "{@top}/rejected"
+  folder = @rejected_folder()
   kept = free_name(folder, name)
   io.save("{folder}/{kept}.reason.txt", "{reason}\n")
   io.rename("{@held_folder()}/{name}", "{folder}/{kept}")

@@ -1,7 +1,8 @@
 // These tests run the real main on a simulated machine.
 import tasks
 import server/scenarios {
-  CommandResult, read_file, remove_file, run_command, start_command, wait, write_file,
+  CommandResult, power_loss, read_file, set_disk_fault, remove_file, run_command, start_command,
+  wait, write_file,
 }
 import ./fixtures { even_signals, failed_signals, good_signals, readings_file }
 
@@ -180,5 +181,63 @@ test "researchers, the reader and someone checking can all act at once" with sce
 
     wait(10s)
     expect results().count(row => row.contains(",done,50.0,")) == 80 and not has_plate(3)
+  })
+}
+
+// Takes away the layouts, as a robot may, and returns a "plate tube" for each dose that it draws.
+fn run_robot() -> List<Text> {
+  var drawn = List<Text>()
+  for number in 1..=9 {
+    path = "lab/plates/P0000{number}.csv"
+    layout = read_file(path) else continue
+    remove_file(path)
+    expect layout.lines().size == 97
+    for tube in ["T1", "T2", "T3"] {
+      if layout.contains(",{tube},") { drawn.push("P{number} {tube}") }
+    }
+  }
+
+  drawn
+}
+
+test "whatever fails, each file counts once and each plate is made once" with scenarios {
+  set_time_limit(300s)
+  with_lab(() => {
+    _ = work()
+    expect run_robot() == ["P1 T1", "P1 T2", "P2 T1", "P2 T2"]
+    write_file("lab/readings/P00001.csv", readings_file(good_signals()))
+    write_file("lab/readings/P00002.csv", readings_file(failed_signals()))
+    write_file("lab/samples/second.csv", header + "T3,C,40,30,3\n")
+    write_file("lab/samples/bad.csv", "nonsense")
+
+    simulate(() => { _ = run_command("run lab --once --max-wait 0s") })
+    early = run_robot()
+    _ = work()
+    expect (early + run_robot()).sorted() == ["P3 T1", "P3 T3", "P4 T3"]
+
+    power_loss()
+    expect results() == [
+      "A,30,testing,50.0,50.0,50.0,2,1,1,0,1,7",
+      "B,30,needs_sample,50.0,50.0,50.0,2,1,0,1,1,0",
+      "C,30,needs_sample,,,,3,0,2,1,0,0",
+    ]
+    expect read_file("lab/report.csv") == run_command("report lab").stdout
+    expect read_file("lab/accepted/second.csv") is not none
+    expect read_file("lab/rejected/bad.csv") == "nonsense"
+    expect read_file("lab/rejected/bad.csv.reason.txt") == "there's no column tube\n"
+  })
+}
+
+test "a worker whose disk fills up says so and exits, and loses nothing" with scenarios {
+  with_lab(() => {
+    process = start_command("run lab --max-wait 0s")
+    wait(3s)
+    write_file("lab/samples/second.csv", header + "T3,C,40,30,1\n")
+    set_disk_fault(:full)
+    expect process.wait_for_exit(10s) == 1 and process.stderr().contains("platefiller: ")
+
+    set_disk_fault(:ok)
+    _ = work()
+    expect run_robot() == ["P1 T1", "P1 T2", "P2 T1", "P2 T2", "P3 T3"]
   })
 }
