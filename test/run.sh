@@ -1,9 +1,56 @@
 #!/bin/sh
-# Runs the built program, $PROGRAM, on real files. It starts in an empty folder.
+# Runs the built program, $PROGRAM, with real files and signals. It starts in an empty folder.
 set -eu
+demo=$(dirname "$0")/../demo
 
-mkdir -p lab/samples
-printf 'tube,variant,volume_ul,temperature_c\nT1,A,200,30\n' > lab/samples/first.csv
-"$PROGRAM" run lab --once --max-wait 0s --settle 50ms
-[ "$(ls lab/plates | wc -l)" -eq 3 ]
-"$PROGRAM" report lab | grep -qF 'A,30,testing,,,,3,0,3,0,0,7,'
+worker=
+trap 'code=$?; [ -z "$worker" ] || kill "$worker"; [ $code = 0 ] || cat log' EXIT
+
+start() {
+  "$PROGRAM" run lab --max-wait 200ms --settle 50ms 2>> log &
+  worker=$!
+}
+
+wait_until() {
+  for _ in $(seq 600); do
+    if "$@"; then return; fi
+    sleep 0.1
+  done
+  echo "timed out: $*"
+  exit 1
+}
+
+start
+wait_until test -e lab/report.csv
+
+# A file is left alone while its writer has it open, however long that stalls.
+{
+  head -n 2 "$demo/samples.csv"
+  sleep 0.5
+  tail -n +3 "$demo/samples.csv"
+} > lab/samples/demo.csv
+wait_until test -e lab/plates/P00006.csv
+cmp "$demo/samples.csv" lab/accepted/demo.csv
+
+kill -KILL "$worker"
+wait "$worker" || true
+start
+
+has_finished() { "$demo/reader.sh" lab && ! grep -q ',testing,' lab/report.csv && ! is_running; }
+is_running() { "$PROGRAM" plates lab | grep -q ',running$'; }
+wait_until has_finished
+[ "$(grep -c ',done,' lab/report.csv)" -eq 4 ]
+grep -q '^V104I,20,needs_sample,' lab/report.csv
+"$PROGRAM" plates lab | grep -q '^P00002,.*,failed: '
+[ "$(grep -c P00002 lab/report.csv)" -eq 0 ]
+
+# Names that aren't text, or are as long as they can be, don't stop the worker. Nor does a pipe.
+mkfifo lab/samples/pipe
+echo nonsense > "lab/samples/$(printf 'bad\377\nname')"
+echo nonsense > "lab/readings/$(printf 'x%.0s' $(seq 255))"
+has_two_reasons() { [ "$(cat lab/rejected/*.reason.txt 2> /dev/null | wc -l)" -eq 2 ]; }
+wait_until has_two_reasons
+
+kill -TERM "$worker"
+wait "$worker"
+worker=
