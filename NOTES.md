@@ -15,3 +15,27 @@ SPEC.md is a brief, so these were decided without the lab. Each needs a look fro
 5. A repeat only goes on a plate of the temperature that was asked for.
 6. No repeat is forgotten: while there's sample for it, it's launched by the end of its wait, and queued again if it's spoiled.
 7. A crash loses no file, counts no tube twice, and sends no plate to the robot twice.
+
+## Other rules
+Samples
+- A tube's id is never reused. A row that repeats a tube adds no sample, and one that gives it another variant or volume is refused. More sample comes in a new tube.
+- `volume_ul` is what can be pipetted, without the dead volume. A dose comes from one tube, the oldest that has enough, and it stays spent if the repeat is spoiled.
+- A variant's tubes serve all of its temperatures. Its repeats at a temperature are the most that any row has asked for, so raise `repeats` to measure it again.
+- Volumes (0 to 1,000,000), temperatures (0 to 100) and repeats (1 to 80) are whole numbers. Only equal temperatures share a plate.
+- Names of tubes and variants are put in capitals and trimmed, and have to begin with a letter or a digit.
+
+Plates
+- Overdue repeats get wells first, then variants with the most repeats waiting, then the oldest. A partial plate also takes all the newer compatible samples that fit.
+- A wait starts when a repeat is asked for or requeued, or when its tube arrives if that's later. It goes on while the worker is down. If the clock is put back to more than `--max-wait` before its start, it ends.
+- A variant's repeats get different wells, rows and columns, and at most one is on the edge, as far as the plate allows.
+
+Readings
+- A signal that isn't a number, such as OVER, >4.0 or an empty cell, spoils its well. Repeats that merely disagree are all kept, and the range shows it.
+- Signals are from -1e9 to 1e9, and are rounded to six places. A missing well or a malformed number rejects the file, and the plate goes on waiting.
+- A plate's first readings, or its loss, are final. The same file again changes nothing, and a different one is rejected.
+
+Files
+- A file is accepted or rejected whole. It has to be UTF-8. Columns can be in any order and any case, and unknown ones are ignored.
+- A file with semicolons has to use decimal commas, as a Danish spreadsheet does. What the worker writes has commas and decimal points.
+- Folders, links, and names that begin with `.` or `~$` or end in `~`, `.tmp` or `.part` are left alone. So is a file that's known to be open for writing. If a copy from another machine may stall, give it such a name until it's complete.
+- Only one worker runs on a folder. It refuses to start if the history has a gap or can't be replayed.
