@@ -60,6 +60,18 @@ pub fn Assay.requeue(edit self, now: Moment) {
 
 pub data Summary { median: Percent, lowest: Percent, highest: Percent }
 
+// Whether `activity` could be at this position, from 0, if the measurements were put in order.
+spec fn has_rank(measurements: [Measurement], activity: Percent, rank: Int) -> Bool {
+  measurements.count(each => each.activity < activity) <= rank
+    and rank < measurements.count(each => each.activity <= activity)
+}
+
+// Whether `mean` is halfway between the others, with a half rounded to the even tenth.
+spec fn is_halfway(mean: Percent, low: Percent, high: Percent) -> Bool {
+  error = 2 * mean.units - low.units - high.units
+  error == 0 or (-1 <= error <= 1 and mean.units % 2 == 0)
+}
+
 // The result is the median, so that one stray repeat among three can't move it far.
 pub fn Assay.summary(self) -> Summary? {
   claim (result is none) == @measurements.is_empty()
@@ -71,11 +83,67 @@ pub fn Assay.summary(self) -> Summary? {
       and @measurements.any(each => each.activity == summary.highest)
   }
 
+  // The range leaves out no measurement.
+  claim if result is some(summary) {
+    every each in @measurements { summary.lowest <= each.activity <= summary.highest }
+  }
+
+  // The median is the middle measurement, or is halfway between the middle two.
+  claim if result is some(summary) {
+    any low in @measurements {
+      any high in @measurements {
+        has_rank(@measurements, low.activity, (@measurements.size - 1) / 2)
+          and has_rank(@measurements, high.activity, @measurements.size / 2)
+          and is_halfway(summary.median, low.activity, high.activity)
+      }
+    }
+  }
+
+  // So stray repeats can't carry the result past most of the others.
+  claim if result is some(summary) {
+    2 * @measurements.count(each => each.activity < summary.median) <= @measurements.size
+      and 2 * @measurements.count(each => each.activity > summary.median) <= @measurements.size
+  }
+
   if @measurements.is_empty() { return none }
   sorted = @measurements.map(each => each.activity).sorted()
   last = sorted.size - 1
+  proof sorted_rank(@measurements, sorted, last / 2)
+  proof sorted_rank(@measurements, sorted, sorted.size / 2)
   median = (sorted[last / 2] + sorted[sorted.size / 2]).div(2, :half_even)
+  proof splits_in_half(@measurements, sorted[last / 2], median, sorted[sorted.size / 2])
   Summary { median, lowest: sorted[0], highest: sorted[last] }
+}
+
+proof fn sorted_rank(measurements: [Measurement], sorted: [Percent], rank: Int) {
+  require is_permutation(sorted, measurements.map(each => each.activity)), 0 <= rank < sorted.size
+  require every i in 0..sorted.size {
+    every j in 0..i { sorted[j] <= sorted[i] }
+  }
+
+  claim has_rank(measurements, sorted[rank], rank)
+  claim any each in measurements { each.activity == sorted[rank] }
+
+  activity = sorted[rank]
+  prove sorted[rank..].count(it => it < activity) == 0
+  prove sorted.count(it => it < activity) <= rank
+  prove sorted[..rank + 1].count(it => it <= activity) == rank + 1
+  prove sorted.count(it => it <= activity) > rank
+  prove sorted.count(it => it < activity) == measurements.count(each => each.activity < activity)
+  prove sorted.count(it => it <= activity) == measurements.count(each => each.activity <= activity)
+}
+
+proof fn splits_in_half(measurements: [Measurement], low: Percent, median: Percent, high: Percent) {
+  require has_rank(measurements, low, (measurements.size - 1) / 2), low <= median
+  require has_rank(measurements, high, measurements.size / 2), median <= high
+  claim 2 * measurements.count(each => each.activity < median) <= measurements.size
+  claim 2 * measurements.count(each => each.activity > median) <= measurements.size
+
+  prove measurements.count(each => each.activity < median)
+    <= measurements.count(each => each.activity < high)
+  prove measurements.count(each => each.activity > median)
+      + measurements.count(each => each.activity <= low)
+    <= measurements.size
 }
 
 fn summary_of(activities: [Percent]) -> Summary? {
@@ -94,6 +162,8 @@ test "the result is the median of the good repeats" {
   expect summary_of([7]) == Summary { median: 7, lowest: 7, highest: 7 }
   expect summary_of([900, 50, 52]) == Summary { median: 52, lowest: 50, highest: 900 }
   expect summary_of([10, -1, 3, 4]) == Summary { median: 3.5, lowest: -1, highest: 10 }
+  expect summary_of([5, 5, 1, 5]) == Summary { median: 5, lowest: 1, highest: 5 }
+  expect summary_of([0.1, 0.2])?.median == 0.2 and summary_of([0.2, 0.3])?.median == 0.2
 }
 
 test "a spoiled repeat waits again, behind the others" {
