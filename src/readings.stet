@@ -1,4 +1,5 @@
 // Judges a plate's controls, and scales its other wells by them.
+import big { Integer }
 import ./wells { Well }
 
 pub type Millionths = Decimal(6)
@@ -13,7 +14,9 @@ pub type Signals = List<Signal?> where it.size == wells.per_plate
 pub type Percent = Decimal(1)
 
 const min_signal_to_background = 2
-const min_z_prime = 0.5
+
+// Floats get Z′ right to about 1e-15, so they can be trusted this far from the limit.
+const z_prime_margin = 1e-9
 
 pub table Fault | message: Str {
   unread        | "a control has no reading"
@@ -27,6 +30,12 @@ type Levels = List<Level> where it.size == wells.controls_of_each_kind
 data Controls { blanks: Levels, references: Levels }
 
 fn levels_at(signals: Signals, positions: [Well; 8]) -> Levels? {
+  claim (result is not none) == every well in positions { signals[well] is not none }
+  claim if result is some(levels) {
+    levels.sum() == total(signals, positions)
+      and every i in 0..8 { levels[i] == level(signals, positions[i]) }
+  }
+
   var levels = List<Level>()
   for well in positions { levels.push((try signals[well]).units) }
   levels
@@ -55,10 +64,30 @@ fn Controls.z_prime(self) -> F64 {
   1.0 - 3.0 * scatter / (mean(@references) - mean(@blanks))
 }
 
+// Returns 56 times the variance, which is a whole number.
+fn exact_variance(levels: Levels) -> Integer {
+  var squares = Integer.from_int(0)
+  for level in levels { squares = squares.add(Integer.from_int(level).pow(2)) }
+  squares.mul_int(levels.size).sub(Integer.from_int(levels.sum()).pow(2))
+}
+
+// Returns whether Z′ is at least 0.5. The references have to be above the blanks.
+fn Controls.is_quiet(self) -> Bool {
+  excess = @z_prime() - 0.5
+  if excess.abs() > z_prime_margin { return excess > 0.0 }
+
+  // The means have to be six times the two deviations apart. With a window that's eight times
+  // their distance, that's 288 (√a + √b)² <= 7 window², and one more squaring leaves no roots.
+  a = exact_variance(@blanks).mul_int(288)
+  b = exact_variance(@references).mul_int(288)
+  rest = Integer.from_int(@references.sum() - @blanks.sum()).pow(2).mul_int(7).sub(a).sub(b)
+  rest.sign() >= 0 and a.mul(b).mul_int(4).compare(rest.pow(2)) <= 0
+}
+
 fn Controls.fault(self) -> Fault? {
   is_apart = @references.all(reference => @blanks.all(blank => reference > blank))
   if not is_apart or @references.sum() < min_signal_to_background * @blanks.sum() { return :weak }
-  if @z_prime() >= min_z_prime { none } else { :noisy }
+  if @is_quiet() { none } else { :noisy }
 }
 
 // The signals are private, so `activity` is the only way for one to reach a result.
@@ -68,8 +97,40 @@ pub fn Reading.new(take signals: Signals) -> Reading { Reading { signals } }
 
 Reading is Equal
 
+spec fn level(signals: [Signal?], well: Int) -> Int {
+  if signals.get(well) is some(some(signal)) { signal.units } else { 0 }
+}
+
+spec fn total(signals: [Signal?], positions: [Well; 8]) -> Int {
+  positions.sum(well => level(signals, well))
+}
+
+spec fn has_controls(signals: Signals) -> Bool {
+  (every well in wells.blanks { signals[well] is not none })
+    and (every well in wells.references { signals[well] is not none })
+}
+
+// The references are all above the blanks, and at least twice as strong on average.
+spec fn is_strong(signals: [Signal?]) -> Bool {
+  total(signals, wells.references) >= 2 * total(signals, wells.blanks)
+    and every blank in wells.blanks {
+      every reference in wells.references { level(signals, blank) < level(signals, reference) }
+    }
+}
+
+// Whether `activity` is 100 × (signal - blanks' mean) / (references' mean - blanks' mean), to the
+// nearest tenth. The fraction is multiplied out, so that nothing is rounded here.
+spec fn is_scaled(signals: [Signal?], well: Well, activity: Percent) -> Bool {
+  window = total(signals, wells.references) - total(signals, wells.blanks)
+  exact = 1000 * (8 * level(signals, well) - total(signals, wells.blanks))
+  window > 0 and -window <= 2 * (activity.units * window - exact) <= window
+}
+
 // Returns why the controls failed, or none if they passed.
 pub fn Reading.fault(self) -> Fault? {
+  claim (result == :unread) == not has_controls(@signals)
+  claim (result == :weak) == (has_controls(@signals) and not is_strong(@signals))
+
   controls = Controls.of(@signals) else return :unread
   controls.fault()
 }
@@ -80,13 +141,11 @@ pub fn Reading.z_prime(self) -> F64? {
   if controls.fault() == :weak { none } else { controls.z_prime() }
 }
 
-spec fn level(signals: [Signal?], well: Int) -> Int {
-  if signals.get(well) is some(some(signal)) { signal.units } else { 0 }
-}
-
 // Returns a well's activity, or none if that measurement is spoiled.
 pub fn Reading.activity(self, well: Well) -> Percent? {
+  claim never panics except ["deep recursion"]  // big only recurses on far longer numbers.
   claim (result is not none) == (@fault() is none and @signals[well] is not none)
+  claim if result is some(activity) { is_scaled(@signals, well, activity) }
 
   // Whatever the thresholds are, nothing is scaled by a missing, dead or swapped control.
   claim if result is not none {
@@ -106,6 +165,11 @@ pub fn Reading.activity(self, well: Well) -> Percent? {
   // Working with totals in place of means keeps this exact until the one rounding.
   above_blank = signal.units * controls.blanks.size - controls.blanks.sum()
   window = controls.references.sum() - controls.blanks.sum()
+
+  // Each reference is at least a unit above each blank, which keeps the quotient within an Int.
+  prove every i in 0..8 { controls.references[i] > controls.blanks[i] }
+  prove window >= 8
+  prove -16_000_000_000_000_000 <= above_blank <= 16_000_000_000_000_000
   tenths =
     above_blank.mul_div(1000, window, :half_even) else panic("each reference is above each blank")
   Percent.units(tenths)

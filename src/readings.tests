@@ -1,3 +1,5 @@
+import big { Integer }
+import random
 import ./fixtures { even_signals, failed_signals, good_signals }
 
 fn activity_of(blank: Signal, reference: Signal, sample: Signal) -> Percent? {
@@ -63,4 +65,146 @@ test "scatter in either kind of control spoils the plate once Z′ is below 0.5"
   failed = scattered(positions, center, 0.157)
   expect failed.z_prime()?.to_fixed(3) == "0.496" and failed.fault() == :noisy
   expect failed.activity(1) is none
+}
+
+// What follows is a plain version of NOTES.md's pass rule and README.md's scaling. It decides with
+// whole numbers of any size, so it has no rounding error to allow for.
+fn levels_of(signals: Signals, role: wells.Role) -> List<Int> {
+  wells.all().filter(well => wells.role(well) == role).filter_map(well => signals[well]?.units)
+}
+
+// Returns 56 times the variance of eight levels, which is the sum of their squared differences.
+fn spread(levels: [Int]) -> Integer {
+  var squares = Integer.from_int(0)
+  for i, level in levels {
+    for other in levels[..i] {
+      squares = squares.add(Integer.from_int(level - other).pow(2))
+    }
+  }
+
+  squares
+}
+
+// Z′ is at least 0.5 if the means are six times the two deviations apart. In totals that's
+// √a + √b <= √c, which is squared twice to get rid of the roots.
+fn is_quiet(blanks: [Int], references: [Int]) -> Bool {
+  a = spread(blanks).mul_int(48 * 48)
+  b = spread(references).mul_int(48 * 48)
+  c = Integer.from_int(references.sum() - blanks.sum()).pow(2).mul_int(56)
+  rest = c.sub(a).sub(b)
+  rest.sign() >= 0 and a.mul(b).mul_int(4).compare(rest.pow(2)) <= 0
+}
+
+fn plain_z_prime(signals: Signals) -> F64 {
+  (blanks, references) = (levels_of(signals, :blank), levels_of(signals, :reference))
+  deviations = [blanks, references].map(levels => {
+    ((spread(levels).to_float() else panic("it's far below 1e308")) / 56.0).sqrt()
+  })
+
+  1.0 - 3.0 * (deviations[0] + deviations[1]) / (F64(references.sum() - blanks.sum()) / 8.0)
+}
+
+fn plain_fault(signals: Signals) -> Fault? {
+  blanks = levels_of(signals, :blank).sorted()
+  references = levels_of(signals, :reference).sorted()
+  if blanks.size < 8 or references.size < 8 { return :unread }
+  if references[0] <= blanks[7] or references.sum() < 2 * blanks.sum() { return :weak }
+  if is_quiet(blanks, references) { none } else { :noisy }
+}
+
+fn plain_activity(signals: Signals, well: Well) -> Percent? {
+  if plain_fault(signals) is not none { return none }
+  signal = try signals[well]
+  above = levels_of(signals, :blank).sum(blank => signal.units - blank)
+  window = levels_of(signals, :reference).sum() - levels_of(signals, :blank).sum()
+  tenths = Integer.from_int(above).mul_int(1000).div_rounded(Integer.from_int(window), :half_even)
+  Percent.units(tenths?.to_int() else panic("the window isn't empty"))
+}
+
+// Every well reads differently, on a scale from a few millionths to hundreds of millions. Each kind
+// of control has its own scatter, which is skewed so that its mean and its median differ.
+fn uneven_signals(edit rng: random.Rng) -> Signals {
+  window = (1 + rng.below(9)) * 10.pow(1 + rng.below(13))
+  blank = window * (rng.below(200) - 70) / 100
+  blank_scatter = 1 + window * rng.below(60) / 100
+  reference_scatter = 1 + window * rng.below(60) / 100
+
+  var signals = List<Signal?>()
+  for well in wells.all() {
+    level = match wells.role(well) {
+      :blank => blank + rng.below(1 + rng.below(blank_scatter))
+      :reference => blank + window - rng.below(1 + rng.below(reference_scatter))
+      :sample => blank - window + rng.below(4 * window)
+    }
+
+    signals.push(if rng.below(150) == 0 { none } else { Signal(Millionths.units(level)) })
+  }
+
+  signals
+}
+
+fn expect_plain_answers(signals: Signals) {
+  reading = Reading(signals)
+  expect reading.fault() == plain_fault(signals)
+  if reading.z_prime() is some(shown) { expect (shown - plain_z_prime(signals)).abs() < 1e-9 }
+  for well in wells.all() {
+    expect reading.activity(well) == plain_activity(signals, well)
+  }
+}
+
+test "uneven plates are judged and scaled as the plain version does" (seed: u32) {
+  var rng = random.new(seed)
+  expect_plain_answers(uneven_signals(edit rng))
+}
+
+test "so are plates with any signals at all" (drawn: [Signal; 96]) {
+  expect_plain_answers(drawn.map(signal => some(signal)))
+}
+
+test "a thousand uneven plates get the plain verdict, and every verdict is common" {
+  var rng = random.new(1), verdicts = List<Fault?>()
+  for _ in 0..1000 {
+    signals = uneven_signals(edit rng)
+    verdicts.push(Reading(signals).fault())
+    expect verdicts.last() == some(plain_fault(signals))
+  }
+
+  expect verdicts.count(it => it is none) >= 50
+  for fault in Fault.all { expect verdicts.count(it => it == fault) >= 50 }
+}
+
+// The blanks' deviation is two steps, and the references' is two of theirs. So Z′ is exactly 0.5
+// when the means are twelve of each apart.
+fn expect_exact_limit(blank_step: Int, reference_step: Int) {
+  limit = 12 * (blank_step + reference_step)
+  for gap in [limit + 1, limit, limit - 1] {
+    var signals = good_signals()
+    for i, steps in [3, -3, 2, -2, 1, -1, 0, 0] {
+      signals[wells.blanks[i]] = Signal(Millionths.units(steps * blank_step))
+      signals[wells.references[i]] = Signal(Millionths.units(gap + steps * reference_step))
+    }
+
+    verdict: Fault? = if gap >= limit { none } else { :noisy }
+    expect plain_fault(signals) == verdict and Reading(signals).fault() == verdict
+  }
+}
+
+test "a Z′ of exactly 0.5 passes, and a millionth less of window fails" (a: u32, b: u32) {
+  expect_exact_limit(1 + Int(a), b)
+}
+
+test "rounding doesn't move a plate across the limit" {
+  expect_exact_limit(333_893_163, 0)  // Floats put this one just below 0.5.
+  expect_exact_limit(37_000_000_000_001, 29_000_000_000_003)
+}
+
+test "a reference that reads like a blank spoils the plate, wherever it is" {
+  var signals = good_signals()
+  signals[wells.references[each(0..8)]] = 0.1
+  expect Reading(signals).fault() == :weak
+}
+
+test "an activity that's halfway between two tenths goes to the even one" {
+  expect activity_of(0, 1, 0.0005) == 0 and activity_of(0, 1, 0.0015) == 0.2
+  expect activity_of(0, 1, -0.0015) == -0.2
 }
