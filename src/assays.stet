@@ -44,6 +44,7 @@ pub fn Assay.start(edit self, well: Well) {
 
 pub fn Assay.measure(edit self, measurement: Measurement) {
   require @running > 0
+  proved require @running > 0
 
   @running -= 1
   @measurements.push(measurement)
@@ -52,6 +53,7 @@ pub fn Assay.measure(edit self, measurement: Measurement) {
 // The repeat starts a new wait, so that one bad well doesn't launch a plate all by itself.
 pub fn Assay.requeue(edit self, now: Moment) {
   require @running > 0
+  proved require @running > 0
 
   @running -= 1
   @spoiled += 1

@@ -1,9 +1,12 @@
 // The lab's state, and the one way to change it, which is to apply an event.
+part proofs/lab
+
 import ./assays { Assay, AssayKey, Measurement }
 import ./events { Event, Launch, Request }
 import ./ledger { Ledger, Microliters }
 import ./plates { Plate, Repeat }
-import ./readings { Reading }
+import ./readings { Percent, Reading }
+import ./wells { Well }
 
 pub type Outcome = running | read(Reading) | lost
 
@@ -28,6 +31,49 @@ pub type Lab {
   claim every _, assay in @assays {
     every measurement in assay.measurements { is_trusted(@runs, measurement) }
   }
+
+  // Its well held that variant, on a plate of that temperature.
+  claim every key, assay in @assays {
+    every measurement in assay.measurements {
+      1 <= measurement.plate <= @ledger.plates.size
+        and well_of(@ledger.plates[measurement.plate - 1], key) == measurement.well
+    }
+  }
+
+  // No well counts twice, since an assay's measurements are all from different plates.
+  claim every _, assay in @assays { assay.measurements.all_distinct(each => each.plate) }
+
+  // Every good reading on a plate that passed is in its assay's result.
+  claim every key, assay in @assays {
+    every index, plate in @ledger.plates {
+      if well_of(plate, key) is some(well) and activity_in(@runs[index].outcome, well) is not none {
+        assay.measurements.any(each => each.plate == index + 1)
+      }
+    }
+  }
+
+  // The repeats that an assay counts as running are those on plates that are still out.
+  claim every key, assay in @assays { assay.running == plates_out(@ledger.plates, @runs, key) }
+
+// The well in which a plate has a repeat of this assay, if it has one.
+spec fn well_of(plate: Plate, key: AssayKey) -> Well? {
+  if plate.temperature != key.temperature { return none }
+  plate.repeats.first_where(repeat => repeat.variant == key.variant)?.well
+}
+
+spec fn activity_in(outcome: Outcome, well: Well) -> Percent? {
+  if outcome is :read(reading) { reading.activity(well) } else { none }
+}
+
+spec fn is_out(booked: [Plate], runs: [Run], key: AssayKey, index: Int) -> Bool {
+  0 <= index < min(booked.size, runs.size)
+    and runs[index].outcome is :running
+    and well_of(booked[index], key) is not none
+}
+
+spec fn plates_out(booked: [Plate], runs: [Run], key: AssayKey) -> Int {
+  range_list(0, runs.size).count(index => is_out(booked, runs, key, index))
+}
 
 spec fn is_trusted(runs: [Run], measurement: Measurement) -> Bool {
   1 <= measurement.plate <= runs.size
@@ -142,7 +188,30 @@ fn Lab.launch(edit self, launch: Launch, now: Moment) {
   if not @ledger.book(plate) { fail Refusal.not_enough_sample }
 
   @runs.push(Run { launched: now, outcome: :running })
-  for repeat in plate.repeats { @assays[assay_of(plate, repeat)].start(repeat.well) }
+  start_repeats(edit @assays, plate)
+}
+
+fn start_repeats(edit assays: Map<AssayKey, Assay>, plate: Plate) {
+  claim every key: AssayKey { assays.has(key) == (old assays).has(key) }
+  claim every key, assay in assays { has_started((old assays)[key], assay, well_of(plate, key)) }
+
+  for at, repeat in plate.repeats {
+    invariant every key: AssayKey { assays.has(key) == (old assays).has(key) }
+    invariant every key, assay in assays {
+      has_started((old assays)[key], assay, well_among(plate, at, key))
+    }
+
+    proof next_repeat(plate, at)
+    assays[assay_of(plate, repeat)].start(repeat.well)
+  }
+}
+
+// What the launch of a plate does to an assay, which has `well` on that plate.
+spec fn has_started(before: Assay, after: Assay, well: Well?) -> Bool {
+  if well is none { return after == before }
+  after.running == before.running + 1
+    and after.wanted == before.wanted
+    and after.measurements == before.measurements
 }
 
 // Ends a plate's run. Each of its repeats is either measured or queued again.
@@ -154,15 +223,60 @@ fn Lab.settle(edit self, number: Int, outcome: Outcome, now: Moment) -> Bool {
   if @runs[number - 1].outcome is not :running { fail Refusal.already_settled(number) }
 
   @runs[number - 1].outcome = outcome
-  plate = @ledger.plates[number - 1]
-  for repeat in plate.repeats {
-    edit assay = @assays[assay_of(plate, repeat)]
+  proof one_fewer_out(@ledger.plates, old @runs, @runs, number - 1)
+  end_repeats(edit @assays, @ledger.plates[number - 1], number, outcome, now)
+  true
+}
+
+fn end_repeats(
+  edit assays: Map<AssayKey, Assay>,
+  plate: Plate,
+  number: Int,
+  outcome: Outcome,
+  now: Moment,
+) {
+  proved require every key, assay in assays { well_of(plate, key) is none or assay.running > 0 }
+  claim every key: AssayKey { assays.has(key) == (old assays).has(key) }
+  claim every key, assay in assays {
+    has_ended((old assays)[key], assay, well_of(plate, key), number, outcome, now)
+  }
+
+  for at, repeat in plate.repeats {
+    invariant every key: AssayKey { assays.has(key) == (old assays).has(key) }
+    invariant every key, assay in assays {
+      has_ended((old assays)[key], assay, well_among(plate, at, key), number, outcome, now)
+    }
+
+    proof next_repeat(plate, at)
+    edit assay = assays[assay_of(plate, repeat)]
     if outcome is :read(reading) and reading.activity(repeat.well) is some(activity) {
       assay.measure(Measurement { plate: number, well: repeat.well, activity })
     } else {
       assay.requeue(now)
     }
   }
+}
 
-  true
+// What the end of a plate does to an assay, which had `its_well` on that plate.
+spec fn has_ended(
+  before: Assay,
+  after: Assay,
+  its_well: Well?,
+  plate: Int,
+  outcome: Outcome,
+  now: Moment,
+) -> Bool {
+  well = its_well else return after == before
+  if after.running != before.running - 1 or after.wanted != before.wanted { return false }
+  if activity_in(outcome, well) is some(activity) {
+    after.queue == before.queue
+      and after.measurements.size == before.measurements.size + 1
+      and before.measurements.is_prefix_of(after.measurements)
+      and after.measurements.last() is some(newest)
+      and newest.plate == plate
+      and newest.well == well
+      and newest.activity == activity
+  } else {
+    after.queue == before.queue + [now] and after.measurements == before.measurements
+  }
 }
