@@ -3,7 +3,7 @@ part proofs/lab
 
 import ./assays { Assay, AssayKey, Measurement }
 import ./events { Event, Launch, Request }
-import ./ledger { Ledger, Microliters }
+import ./ledger { Ledger, Microliters, Tube, has_dose }
 import ./plates { Plate, Repeat }
 import ./readings { Percent, Reading }
 import ./wells { Well }
@@ -21,6 +21,16 @@ pub type Lab {
   tubes_by_variant: Map<Text, List<Text>>,
 }
   claim @runs.size == @ledger.plates.size
+
+  // The index of tubes lists each tube under its own variant, and nothing else.
+  claim every variant, ids in @tubes_by_variant {
+    every id in ids {
+      @ledger.tubes.get(id) is some(tube) and tube.variant == variant
+    }
+  }
+  claim every id, tube in @ledger.tubes {
+    @tubes_by_variant.get(tube.variant) is some(ids) and ids.has(id)
+  }
 
   // Each repeat is on a plate whose temperature was asked for.
   claim every plate in @ledger.plates {
@@ -112,6 +122,11 @@ pub fn Lab.new() -> Lab {
 
 // Returns the ids of a variant's tubes that still have a dose, oldest first.
 pub fn Lab.usable_tubes(self, variant: Str) -> List<Text> {
+  claim every id in result { has_dose(@ledger.tubes, id, variant) }
+  claim every id, _ in @ledger.tubes {
+    if has_dose(@ledger.tubes, id, variant) { result.has(id) }
+  }
+
   ids = @tubes_by_variant.get(variant) else return []
   ids.filter(id => @ledger.tubes[id].left >= ledger.dose)
 }
@@ -120,10 +135,90 @@ pub fn Lab.doses_left(self, variant: Str) -> Int {
   @usable_tubes(variant).sum(id => @ledger.tubes[id].left / ledger.dose)
 }
 
+spec fn Lab.has_taken(self, request: Request) -> Bool {
+  is_recorded(@ledger.tubes, request)
+    and @assays.get(request.assay()) is some(assay)
+    and assay.wanted >= request.repeats
+}
+
+spec fn is_recorded(tubes: Map<Text, Tube>, request: Request) -> Bool {
+  tubes.get(request.tube) is some(tube)
+    and tube.variant == request.variant
+    and tube.volume == request.volume
+}
+
+spec fn keeps_tubes(before: Map<Text, Tube>, after: Map<Text, Tube>) -> Bool {
+  every id, tube in before {
+    after.get(id) is some(later) and later.variant == tube.variant and later.volume == tube.volume
+  }
+}
+
+spec fn Lab.is_running(self, number: Int) -> Bool {
+  1 <= number <= @runs.size and @runs[number - 1].outcome is :running
+}
+
+// Whether a repeat of the assay is waiting, and the tube has a dose of its variant.
+pub spec fn Lab.can_start(self, key: AssayKey, tube: Text) -> Bool {
+  @assays.get(key) is some(assay)
+    and assay.queue.size > 0
+    and has_dose(@ledger.tubes, tube, key.variant)
+}
+
+pub spec fn Lab.can_launch(self, launch: Launch) -> Bool {
+  plates.is_layout(launch.repeats) and every repeat in launch.repeats {
+    @can_start(AssayKey { variant: repeat.variant, temperature: launch.temperature }, repeat.tube)
+  }
+}
+
 // Returns false if the event says nothing new. So a file that's taken in twice, by mistake or after
 // a crash, only counts once.
 pub fn Lab.apply(edit self, event: Event, now: Moment) -> Bool {
   claim if fails { identical(self, old self) }
+
+  // An event that isn't new changes nothing, so the history can leave it out.
+  claim if succeeds and not result { identical(self, old self) }
+
+  // A submission is refused only if it disagrees about a tube. Otherwise its tubes are recorded as
+  // they were given, and its repeats are wanted.
+  claim if event is :submitted(submission) {
+    succeeds == tubes_agree(old @ledger.tubes, submission.requests)
+  }
+
+  claim if succeeds and event is :submitted(submission) {
+    every request in submission.requests { @has_taken(request) }
+  }
+
+  // Nothing else adds an assay, so a repeat can't go on a plate of another temperature.
+  claim every key, _ in @assays {
+    (old @assays).has(key)
+      or (event is :submitted(submission) and submission.requests.any(it => it.assay() == key))
+  }
+
+  // No repeat that was wanted is ever called off.
+  claim every key, before in old @assays {
+    @assays.get(key) is some(after) and after.wanted >= before.wanted
+  }
+
+  // No tube is refilled or relabeled, and no booking is taken back.
+  claim keeps_tubes(old @ledger.tubes, @ledger.tubes)
+  claim (old @ledger.plates).is_prefix_of(@ledger.plates)
+
+  // A plate is refused only if it breaks a rule.
+  claim if event is :launched(launch) { succeeds == (old self).can_launch(launch) }
+
+  // A plate that's out always takes its readings, or its loss.
+  claim if event is :read(readout) and (old self).is_running(readout.plate) {
+    succeeds and @runs[readout.plate - 1].outcome == :read(Reading(readout.signals))
+  }
+
+  claim if event is :lost(loss) and (old self).is_running(loss.plate) {
+    succeeds and @runs[loss.plate - 1].outcome is :lost
+  }
+
+  // What became of a plate is final, so a failed one can't be made to pass.
+  claim every index, run in old @runs {
+    if run.outcome is not :running { index < @runs.size and @runs[index] == run }
+  }
 
   match event {
     :submitted(submission) => @submit(submission.requests, now)
@@ -136,10 +231,35 @@ pub fn Lab.apply(edit self, event: Event, now: Moment) -> Bool {
   }
 }
 
+spec fn tubes_agree(tubes: Map<Text, Tube>, requests: [Request]) -> Bool {
+  every request in requests {
+    (not tubes.has(request.tube) or is_recorded(tubes, request)) and every other in requests {
+      other.tube != request.tube
+        or (other.variant == request.variant and other.volume == request.volume)
+    }
+  }
+}
+
 // Fails if a request disagrees about a tube with the ledger, or with an earlier request.
 fn Lab.check_tubes(self, requests: [Request]) {
+  claim succeeds == tubes_agree(@ledger.tubes, requests)
+
   var new_tubes = Map<Text, (Text, Microliters)>()
-  for request in requests {
+  for at, request in requests {
+    invariant every id, (variant, volume) in new_tubes {
+      requests.any(it => it.tube == id and it.variant == variant and it.volume == volume)
+    }
+
+    invariant every earlier in requests[..at] {
+      if @ledger.tubes.has(earlier.tube) {
+        is_recorded(@ledger.tubes, earlier)
+      } else {
+        new_tubes.get(earlier.tube) is some((variant, volume))
+          and variant == earlier.variant
+          and volume == earlier.volume
+      }
+    }
+
     (variant, volume) = if @ledger.tubes.get(request.tube) is some(tube) {
       (copy tube.variant, tube.volume)
     } else {
@@ -154,14 +274,38 @@ fn Lab.check_tubes(self, requests: [Request]) {
 
 fn Lab.submit(edit self, requests: [Request], now: Moment) -> Bool {
   claim if fails { identical(self, old self) }
+  claim if succeeds {
+    every request in requests { @has_taken(request) }
+  }
+
+  claim has_grown(old @assays, @assays, requests)
+  claim succeeds == tubes_agree(old @ledger.tubes, requests)
+  claim if succeeds and not result { identical(self, old self) }
+  claim keeps_tubes(old @ledger.tubes, @ledger.tubes) and @ledger.plates == old @ledger.plates
 
   @check_tubes(requests)
   var is_new = false
-  for request in requests {
+  for at, request in requests {
+    invariant tubes_agree(@ledger.tubes, requests)
+    invariant every earlier in requests[..at] { @has_taken(earlier) }
+    invariant is_new or identical(self, old self)
+    invariant keeps_tubes(old @ledger.tubes, @ledger.tubes) and @ledger.plates == old @ledger.plates
+    invariant has_grown(old @assays, @assays, requests)
+
     if @add_request(request, now) { is_new = true }
   }
 
   is_new
+}
+
+// Whether no assay wants less than before, and each new one is among the requests.
+spec fn has_grown(
+  before: Map<AssayKey, Assay>,
+  after: Map<AssayKey, Assay>,
+  requests: [Request],
+) -> Bool {
+  (every key, assay in before { after.get(key) is some(now) and now.wanted >= assay.wanted })
+    and (every key, _ in after { before.has(key) or requests.any(it => it.assay() == key) })
 }
 
 fn Lab.add_request(edit self, request: Request, now: Moment) -> Bool {
@@ -178,6 +322,7 @@ fn Lab.add_request(edit self, request: Request, now: Moment) -> Bool {
 
 fn Lab.launch(edit self, launch: Launch, now: Moment) {
   claim if fails { identical(self, old self) }
+  claim succeeds == (old self).can_launch(launch)
 
   plate = Plate.of(launch.temperature, launch.repeats) else fail Refusal.invalid_layout
   is_asked_for = plate.repeats.all(repeat => {

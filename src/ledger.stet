@@ -43,10 +43,17 @@ pub fn Ledger.add_tube(
 ) -> Bool {
   claim result == not (old @tubes).has(id)
   claim if not result { identical(self, old self) }
+  claim if result {
+    @tubes.get(id) == Tube { variant, volume, left: volume, arrived: now }
+  }
 
   if @tubes.has(id) { return false }
   @tubes[id] = Tube { variant, volume, left: volume, arrived: now }
   true
+}
+
+pub spec fn has_dose(tubes: Map<Text, Tube>, id: Text, variant: Str) -> Bool {
+  tubes.get(id) is some(tube) and tube.variant == variant and tube.left >= dose
 }
 
 fn can_draw(tubes: Map<Text, Tube>, repeat: Repeat) -> Bool {
@@ -55,13 +62,26 @@ fn can_draw(tubes: Map<Text, Tube>, repeat: Repeat) -> Bool {
 
 // Takes a dose for each of the plate's repeats. Returns false, and takes none, if a tube is short.
 pub fn Ledger.book(edit self, plate: Plate) -> Bool {
-  claim result == plate.repeats.all(repeat => can_draw(old @tubes, repeat))
+  claim result
+    == every repeat in plate.repeats { has_dose(old @tubes, repeat.tube, repeat.variant) }
   claim if result { @plates == old @plates + [plate] } else { identical(self, old self) }
+
+  // Booking changes only what's left in a tube, and leaves other variants' tubes alone.
+  claim every id: Text { @tubes.has(id) == (old @tubes).has(id) }
+  claim every id, tube in @tubes { tube == Tube { ..(old @tubes)[id], left: tube.left } }
+  claim every id, tube in old @tubes {
+    plate.repeats.any(repeat => repeat.variant == tube.variant) or @tubes.get(id) == tube
+  }
 
   if not plate.repeats.all(repeat => can_draw(@tubes, repeat)) { return false }
   for at, repeat in plate.repeats {
     invariant every later in at..plate.repeats.size { can_draw(@tubes, plate.repeats[later]) }
-    invariant every id: Text { @tubes.get(id)?.variant == (old @tubes).get(id)?.variant }
+    invariant every id: Text { @tubes.has(id) == (old @tubes).has(id) }
+    invariant every id, tube in @tubes { tube == Tube { ..(old @tubes)[id], left: tube.left } }
+    invariant every id, tube in old @tubes {
+      plate.repeats.any(each => each.variant == tube.variant) or @tubes.get(id) == tube
+    }
+
     invariant every id: Text {
       used(@tubes, id)
         == used(old @tubes, id) + dose * plate.repeats[..at].count(each => each.tube == id)

@@ -20,8 +20,17 @@ pub type Plate { pub readonly temperature: Temperature, pub readonly repeats: Li
     }
   }
 
+pub spec fn is_layout(repeats: [Repeat]) -> Bool {
+  every i in 0..repeats.size {
+    wells.role(repeats[i].well) == :sample and every j in 0..i {
+      repeats[i].variant != repeats[j].variant and repeats[i].well != repeats[j].well
+    }
+  }
+}
+
 // Returns none if a repeat is in a control's well, or if two have the same well or variant.
 pub fn Plate.of(temperature: Temperature, repeats: [Repeat]) -> Plate? {
+  claim (result is not none) == is_layout(repeats)
   claim if result is some(plate) {
     plate.temperature == temperature and plate.repeats == repeats
   }
