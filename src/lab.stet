@@ -170,6 +170,15 @@ pub spec fn Lab.can_launch(self, launch: Launch) -> Bool {
   }
 }
 
+pub spec fn Lab.has_only_used(self, before: Lab, repeats: [Repeat]) -> Bool {
+  (every key, assay in before.assays {
+    repeats.any(repeat => repeat.variant == key.variant) or @assays.get(key) == assay
+  })
+    and (every id, tube in before.ledger.tubes {
+      repeats.any(repeat => repeat.variant == tube.variant) or @ledger.tubes.get(id) == tube
+    })
+}
+
 // Returns false if the event says nothing new. So a file that's taken in twice, by mistake or after
 // a crash, only counts once.
 pub fn Lab.apply(edit self, event: Event, now: Moment) -> Bool {
@@ -205,6 +214,9 @@ pub fn Lab.apply(edit self, event: Event, now: Moment) -> Bool {
 
   // A plate is refused only if it breaks a rule.
   claim if event is :launched(launch) { succeeds == (old self).can_launch(launch) }
+
+  // A launch leaves the variants that aren't on the plate as they were.
+  claim if event is :launched(launch) { @has_only_used(old self, launch.repeats) }
 
   // A plate that's out always takes its readings, or its loss.
   claim if event is :read(readout) and (old self).is_running(readout.plate) {
@@ -323,6 +335,7 @@ fn Lab.add_request(edit self, request: Request, now: Moment) -> Bool {
 fn Lab.launch(edit self, launch: Launch, now: Moment) {
   claim if fails { identical(self, old self) }
   claim succeeds == (old self).can_launch(launch)
+  claim @has_only_used(old self, launch.repeats)
 
   plate = Plate.of(launch.temperature, launch.repeats) else fail Refusal.invalid_layout
   is_asked_for = plate.repeats.all(repeat => {

@@ -16,16 +16,24 @@ fn cost(well: Well, earlier: [Well]) -> Int { earlier.sum(other => clash(well, o
 // It starts from a shuffle, and swaps wells for as long as that helps.
 pub fn choose_wells(earlier: [List<Well>], seed: Int) -> List<Well> {
   require earlier.size <= wells.for_samples
+  claim result.size == earlier.size and result.all_distinct(well => well)
+  claim every well in result { wells.role(well) == :sample }
 
   // Repeat i has order[i], and the wells after the last repeat's are free.
-  var order = wells.all().filter(well => wells.role(well) == :sample), rng = random.new(seed)
+  var order = wells.sample_wells, rng = random.new(seed)
   rng.shuffle(edit order)
 
   var has_improved = true
   while has_improved {
+    invariant is_permutation(order, wells.sample_wells)
+
     has_improved = false
     for i, mine in earlier {
+      invariant is_permutation(order, wells.sample_wells)
+
       for j in 0..order.size {
+        invariant is_permutation(order, wells.sample_wells)
+
         my_cost = cost(order[i], mine)
         if my_cost == 0 { break }
 
@@ -42,6 +50,9 @@ pub fn choose_wells(earlier: [List<Well>], seed: Int) -> List<Well> {
     }
   }
 
+  proof wells.sample_wells_are_free()
+  proof permutation_all(order, wells.sample_wells, well => wells.role(well) == :sample)
+  proof permutation_distinct(order, wells.sample_wells, well => well)
   order.truncate(earlier.size)
   order
 }

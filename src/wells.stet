@@ -22,6 +22,18 @@ pub fn role(well: Well) -> Role {
 
 pub fn all() -> List<Well> { List.filled_by(per_plate, index => Well(index)) }
 
+pub const sample_wells: List<Well> = all().filter(well => role(well) == :sample)
+
+// The build works this out, which is far quicker than having the prover go through the wells.
+const avoids_controls = sample_wells.all(well => role(well) == :sample)
+
+pub proof fn sample_wells_are_free() {
+  claim sample_wells.size == for_samples and sample_wells.all_distinct(well => well)
+  claim every well in sample_wells { role(well) == :sample }
+
+  prove avoids_controls
+}
+
 pub fn row(well: Well) -> Int { well / columns }
 pub fn column(well: Well) -> Int { well % columns }
 
