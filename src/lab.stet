@@ -4,7 +4,7 @@ part proofs/lab
 import ./assays { Assay, AssayKey, Measurement }
 import ./events { Event, Launch, Request }
 import ./ledger { Ledger, Microliters, Tube, has_dose }
-import ./plates { Plate, Repeat }
+import ./plates { Plate, Repeat, Temperature }
 import ./readings { Percent, Reading }
 import ./wells { Well }
 
@@ -127,8 +127,48 @@ pub fn Lab.usable_tubes(self, variant: Str) -> List<Text> {
     if has_dose(@ledger.tubes, id, variant) { result.has(id) }
   }
 
+  claim every time: Moment {
+    if @had_sample_by(variant, time) {
+      result.size > 0 and @ledger.tubes[result[0]].arrived <= time
+    }
+  }
+
   ids = @tubes_by_variant.get(variant) else return []
   ids.filter(id => @ledger.tubes[id].left >= ledger.dose)
+}
+
+// Whether a tube that still has a dose had arrived by this time. The variant's earlier tubes have
+// to have arrived by then too, which only makes a difference if the clock has been put back.
+pub spec fn Lab.had_sample_by(self, variant: Str, time: Moment) -> Bool {
+  ids = @tubes_by_variant.get(variant) else return false
+  any i in 0..ids.size {
+    has_dose(@ledger.tubes, ids[i], variant) and every j in 0..=i {
+      @ledger.tubes.get(ids[j]) is some(tube) and tube.arrived <= time
+    }
+  }
+}
+
+// Whether the assay's next repeat has been waiting, with sample, since this time or before.
+pub spec fn Lab.has_waited_since(self, key: AssayKey, time: Moment) -> Bool {
+  @assays.get(key) is some(assay)
+    and assay.queue.first() is some(queued)
+    and queued <= time
+    and @had_sample_by(key.variant, time)
+}
+
+// Whether each assay has at most the waiting repeats and the sample that it had before.
+pub spec fn Lab.only_drew_on(self, before: Lab, temperature: Temperature) -> Bool {
+  (every key: AssayKey {
+    key.temperature == temperature or @assays.get(key) == before.assays.get(key)
+  })
+    and @tubes_by_variant == before.tubes_by_variant
+    and (every id: Text { @ledger.tubes.has(id) == before.ledger.tubes.has(id) })
+    and every id, tube in @ledger.tubes {
+      before.ledger.tubes.get(id) is some(earlier)
+        and tube.variant == earlier.variant
+        and tube.arrived == earlier.arrived
+        and tube.left <= earlier.left
+    }
 }
 
 pub fn Lab.doses_left(self, variant: Str) -> Int {
@@ -171,8 +211,9 @@ pub spec fn Lab.can_launch(self, launch: Launch) -> Bool {
 }
 
 pub spec fn Lab.has_only_used(self, before: Lab, repeats: [Repeat]) -> Bool {
-  (every key, assay in before.assays {
-    repeats.any(repeat => repeat.variant == key.variant) or @assays.get(key) == assay
+  (every key: AssayKey {
+    repeats.any(repeat => repeat.variant == key.variant)
+      or @assays.get(key) == before.assays.get(key)
   })
     and (every id, tube in before.ledger.tubes {
       repeats.any(repeat => repeat.variant == tube.variant) or @ledger.tubes.get(id) == tube
@@ -217,6 +258,7 @@ pub fn Lab.apply(edit self, event: Event, now: Moment) -> Bool {
 
   // A launch leaves the variants that aren't on the plate as they were.
   claim if event is :launched(launch) { @has_only_used(old self, launch.repeats) }
+  claim if event is :launched(launch) { @only_drew_on(old self, launch.temperature) }
 
   // A plate that's out always takes its readings, or its loss.
   claim if event is :read(readout) and (old self).is_running(readout.plate) {
@@ -335,7 +377,7 @@ fn Lab.add_request(edit self, request: Request, now: Moment) -> Bool {
 fn Lab.launch(edit self, launch: Launch, now: Moment) {
   claim if fails { identical(self, old self) }
   claim succeeds == (old self).can_launch(launch)
-  claim @has_only_used(old self, launch.repeats)
+  claim @has_only_used(old self, launch.repeats) and @only_drew_on(old self, launch.temperature)
 
   plate = Plate.of(launch.temperature, launch.repeats) else fail Refusal.invalid_layout
   is_asked_for = plate.repeats.all(repeat => {

@@ -68,6 +68,7 @@ pub fn Ledger.book(edit self, plate: Plate) -> Bool {
 
   // Booking changes only what's left in a tube, and leaves other variants' tubes alone.
   claim every id: Text { @tubes.has(id) == (old @tubes).has(id) }
+  claim every id, tube in @tubes { tube.left <= (old @tubes)[id].left }
   claim every id, tube in @tubes { tube == Tube { ..(old @tubes)[id], left: tube.left } }
   claim every id, tube in old @tubes {
     plate.repeats.any(repeat => repeat.variant == tube.variant) or @tubes.get(id) == tube

@@ -1,5 +1,7 @@
 // Decides which plates to launch, and what goes on them. The lab checks each one, and a refusal
 // would stop the worker at every start, so it's proved that there never is one.
+part proofs/planner
+
 import ./assays { AssayKey }
 import ./events { Event, Launch }
 import ./lab { Lab }
@@ -15,7 +17,7 @@ data Candidate {
   since: Moment,
   is_overdue: Bool,
   // How many of the assay's waiting repeats there's sample for.
-  plates_needed: Int,
+  plates_needed: Size,
 }
 
 // A wait that starts far in the future means that the clock has been put back, and the sample
@@ -24,8 +26,38 @@ fn is_overdue(since: Moment, now: Moment, max_wait: Duration) -> Bool {
   now - since >= max_wait or since - now > max_wait
 }
 
+// Whether the assay's next repeat has had its whole wait, if it's drawn from this tube.
+spec fn has_had_its_wait(
+  state: Lab,
+  key: AssayKey,
+  tube: Text,
+  now: Moment,
+  max_wait: Duration,
+) -> Bool {
+  assay = state.assays.get(key) else return false
+  queued = assay.queue.first() else return false
+  arrived = state.ledger.tubes.get(tube)?.arrived else return false
+  (now - queued >= max_wait and now - arrived >= max_wait)
+    or queued - now > max_wait
+    or arrived - now > max_wait
+}
+
+// Whether the assay's next repeat could have been launched throughout its wait, and wasn't.
+spec fn is_late(state: Lab, key: AssayKey, now: Moment, max_wait: Duration) -> Bool {
+  any time: Moment { now - time >= max_wait and state.has_waited_since(key, time) }
+}
+
 fn candidate(state: Lab, assay: AssayKey, now: Moment, max_wait: Duration) -> Candidate? {
   claim if result is some(next) { next.assay == assay and state.can_start(assay, next.tube) }
+  claim if result is some(next) {
+    next.is_overdue == has_had_its_wait(state, assay, next.tube, now, max_wait)
+  }
+
+  claim every time: Moment {
+    if state.has_waited_since(assay, time) { result is some(next) and next.since <= time }
+  }
+
+  claim if is_late(state, assay, now, max_wait) { result is some(next) and next.is_overdue }
 
   queue = state.assays[assay].queue
   queued = try queue.first()
@@ -48,23 +80,27 @@ fn goes_before(a: Candidate, b: Candidate) -> Bool {
     < (not b.is_overdue, -b.plates_needed, b.since, b.assay.variant[..])
 }
 
-// Whether any of these could share a plate of this temperature.
-spec fn are_ready(state: Lab, candidates: [Candidate], temperature: Temperature) -> Bool {
-  candidates.all_distinct(each => each.assay) and every each in candidates {
-    each.assay.temperature == temperature and state.can_start(each.assay, each.tube)
-  }
-}
-
 // Takes a plate's worth from the front of the line, or all of it if there's less.
 fn take_plateful(edit line: Heap<Candidate>) -> List<Candidate> {
+  proved require is_heap(line.items(), goes_before)
+  claim is_heap(line.items(), goes_before)
+  claim old line.size == 0 or result[0] == (old line).items()[0]
   claim result.size == min(old line.size, wells.for_samples)
   claim is_permutation(line.items() + result, (old line).items())
 
+  proof is_an_order(line.items())
   var chosen = List<Candidate>()
   while chosen.size < wells.for_samples and line.pop(goes_before) is some(next) {
     invariant is_permutation(line.items() + chosen, (old line).items())
+    invariant is_heap(line.items(), goes_before) and is_strict_weak_order(line.items(), goes_before)
+    invariant if chosen.is_empty() {
+      line.items() == (old line).items()
+    } else {
+      chosen[0] == (old line).items()[0]
+    }
 
     chosen.push(next)
+    proof is_an_order(line.items())
   }
 
   chosen
@@ -73,7 +109,10 @@ fn take_plateful(edit line: Heap<Candidate>) -> List<Candidate> {
 fn lay_out(state: Lab, chosen: [Candidate], temperature: Temperature) -> Launch {
   proved require chosen.size <= wells.for_samples and are_ready(state, chosen, temperature)
   claim state.can_launch(result)
-  claim every repeat in result.repeats { chosen.any(each => each.assay.variant == repeat.variant) }
+  claim result.temperature == temperature and result.repeats.size == chosen.size
+  claim every i, repeat in result.repeats {
+    repeat.variant == chosen[i].assay.variant and repeat.tube == chosen[i].tube
+  }
 
   earlier = chosen.map(each => copy state.assays[each.assay].used_wells)
   positions = placement.choose_wells(earlier, seed: state.runs.size)
@@ -84,12 +123,105 @@ fn lay_out(state: Lab, chosen: [Candidate], temperature: Temperature) -> Launch 
   Launch { temperature, repeats }
 }
 
-fn book(edit state: Lab, take launch: Launch, now: Moment) -> Event {
+fn book(edit state: Lab, take launch: Launch, now: Moment, max_wait: ProofOnly<Duration>) -> Event {
   // `apply` claims to accept every such plate, so the panic is never reached.
   proved require state.can_launch(launch)
 
+  // A partial plate never goes early.
+  proved require launch.repeats.size == wells.for_samples or any repeat in launch.repeats {
+    key = AssayKey { variant: repeat.variant, temperature: launch.temperature }
+    has_had_its_wait(state, key, repeat.tube, now, max_wait)
+  }
+
+  claim state.has_only_used(old state, old launch.repeats)
+  claim state.only_drew_on(old state, old launch.temperature)
+
   event = Event.launched(launch)
   _ = state.apply(event, now) catch e { panic("a planned plate was refused: {e.message()}") }
+  event
+}
+
+// Puts each of these assays back in line, if it has another repeat that could go.
+fn rejoin(
+  edit line: Heap<Candidate>,
+  state: Lab,
+  temperature: ProofOnly<Temperature>,
+  served: [Candidate],
+  now: Moment,
+  max_wait: Duration,
+) {
+  proved require is_line(state, line.items(), temperature, now, max_wait)
+  proved require (line.items() + served).all_distinct(each => each.assay)
+  proved require every each in served { each.assay.temperature == temperature }
+  claim is_line(state, line.items(), temperature, now, max_wait)
+  claim every each in (old line).items() { line.items().has(each) }
+  claim every each in served {
+    if is_late(state, each.assay, now, max_wait) { has_overdue(line.items(), each.assay) }
+  }
+
+  prove every other in line.items() {
+    every each in served { other.assay != each.assay }
+  }
+
+  prove served.all_distinct(each => each.assay)
+  for at, each in served {
+    invariant is_line(state, line.items(), temperature, now, max_wait)
+    invariant every other in line.items() {
+      every later in at..served.size { other.assay != served[later].assay }
+    }
+
+    invariant every other in (old line).items() { line.items().has(other) }
+    invariant every done in served[..at] {
+      if is_late(state, done.assay, now, max_wait) { has_overdue(line.items(), done.assay) }
+    }
+
+    if candidate(state, each.assay, now, max_wait) is some(next) {
+      spec longer = line.items() + [next]
+      proof is_an_order(longer)
+      line.push(next, goes_before)
+      proof permutation_distinct(line.items(), longer, it => it.assay)
+    }
+  }
+}
+
+// Launches the plate that's at the front of the line.
+fn launch_next(
+  edit state: Lab,
+  edit line: Heap<Candidate>,
+  temperature: Temperature,
+  now: Moment,
+  max_wait: Duration,
+) -> Event {
+  proved require line.size >= wells.for_samples or (line.size > 0 and line.items()[0].is_overdue)
+  proved require is_line(state, line.items(), temperature, now, max_wait)
+  proved require has_all_late(state, line.items(), temperature, now, max_wait)
+  claim is_line(state, line.items(), temperature, now, max_wait)
+  claim has_all_late(state, line.items(), temperature, now, max_wait)
+  claim state.only_drew_on(old state, temperature)
+
+  chosen = take_plateful(edit line)
+  proof permutation_distinct(line.items() + chosen, (old line).items(), each => each.assay)
+  prove are_ready(state, line.items() + chosen, temperature)
+  prove are_timed(state, line.items() + chosen, now, max_wait)
+  prove every a in line.items() {
+    every b in chosen { a.assay.variant != b.assay.variant }
+  }
+
+  event = book(edit state, lay_out(state, chosen, temperature), now, proof_only(max_wait))
+  prove are_ready(state, line.items(), temperature)
+  prove are_timed(state, line.items(), now, max_wait)
+  prove every key: AssayKey {
+    if key.temperature == temperature and is_late(state, key, now, max_wait) {
+      has_overdue(line.items(), key) or any each in chosen { each.assay == key }
+    }
+  } by {
+    if key.temperature == temperature and not chosen.any(each => each.assay == key) {
+      prove every each in chosen { each.assay.variant != key.variant }
+      none_becomes_late(old state, state, key, temperature, now, max_wait)
+    }
+  }
+
+  rejoin(edit line, state, proof_only(temperature), chosen, now, max_wait)
   event
 }
 
@@ -103,33 +235,35 @@ fn launch_compatible(
 ) -> List<Event> {
   proved require waiting.all_distinct(key => key)
   proved require every key in waiting { key.temperature == temperature }
+  proved require every key: AssayKey {
+    if key.temperature == temperature and is_late(state, key, now, max_wait) { waiting.has(key) }
+  }
+
+  claim every key: AssayKey {
+    if is_late(state, key, now, max_wait) {
+      key.temperature != temperature and is_late(old state, key, now, max_wait)
+    }
+  }
 
   var launched = List<Event>()
-  var line = Heap.of(waiting.filter_map(key => candidate(state, key, now, max_wait)), goes_before)
+  candidates = waiting.filter_map(key => candidate(state, key, now, max_wait))
+  proof is_an_order(candidates)
+  var line = Heap.of(candidates, goes_before)
   while line.size >= wells.for_samples or line.peek()?.is_overdue == true {
-    invariant are_ready(state, line.items(), temperature)
+    invariant is_line(state, line.items(), temperature, now, max_wait)
+    invariant has_all_late(state, line.items(), temperature, now, max_wait)
+    invariant state.only_drew_on(old state, temperature)
 
-    spec before = line.items()
-    chosen = take_plateful(edit line)
-    proof permutation_distinct(line.items() + chosen, before, each => each.assay)
-    prove are_ready(state, line.items() + chosen, temperature)
-    launched.push(book(edit state, lay_out(state, chosen, temperature), now))
-    prove every a in line.items() {
-      every b in chosen { a.assay != b.assay }
+    launched.push(launch_next(edit state, edit line, temperature, now, max_wait))
+  }
+
+  proof overdue_go_first(line.items())
+  prove every key: AssayKey {
+    if key.temperature != temperature and is_late(state, key, now, max_wait) {
+      is_late(old state, key, now, max_wait)
     }
-
-    for at, each in chosen {
-      invariant are_ready(state, line.items(), temperature)
-      invariant every other in line.items() {
-        every later in at..chosen.size { other.assay != chosen[later].assay }
-      }
-
-      if candidate(state, each.assay, now, max_wait) is some(next) {
-        spec longer = line.items() + [next]
-        line.push(next, goes_before)
-        proof permutation_distinct(line.items(), longer, it => it.assay)
-      }
-    }
+  } by {
+    none_becomes_late(old state, state, key, temperature, now, max_wait)
   }
 
   launched
@@ -137,6 +271,7 @@ fn launch_compatible(
 
 fn waiting_assays(state: Lab) -> List<AssayKey> {
   claim result.all_distinct(key => key)
+  claim every key, assay in state.assays { assay.queue.is_empty() or result.has(key) }
 
   var waiting = List<AssayKey>()
   for key, assay in state.assays {
@@ -151,9 +286,17 @@ fn waiting_assays(state: Lab) -> List<AssayKey> {
 // Launches every plate that's full, and as many partial ones as the overdue repeats need. Returns
 // the events, which have been applied.
 pub fn launch_due(edit state: Lab, now: Moment, max_wait: Duration) -> List<Event> {
+  // No repeat that has sample is left waiting beyond its time.
+  claim every key: AssayKey { not is_late(state, key, now, max_wait) }
+
   var launched = List<Event>()
   waiting = waiting_assays(state)
-  for temperature, compatible in waiting.group_by(key => key.temperature) {
+  groups = waiting.group_by(key => key.temperature)
+  for temperature, compatible in groups {
+    invariant every key: AssayKey {
+      if is_late(state, key, now, max_wait) { waiting.has(key) and _rest.has(key.temperature) }
+    }
+
     launched.append(launch_compatible(edit state, temperature, compatible, now, max_wait))
   }
 
@@ -162,6 +305,15 @@ pub fn launch_due(edit state: Lab, now: Moment, max_wait: Duration) -> List<Even
 
 // Returns when the next repeat will have waited too long, if any that has sample is waiting.
 pub fn next_deadline(state: Lab, now: Moment, max_wait: Duration) -> Moment? {
+  // The worker isn't told to sleep past the end of any repeat's wait.
+  claim every key: AssayKey {
+    every time: Moment {
+      if state.has_waited_since(key, time) {
+        result is some(deadline) and deadline <= time + max_wait
+      }
+    }
+  }
+
   state.assays
     .filter_map((key, _) => candidate(state, key, now, max_wait)?.since)
     .min()
