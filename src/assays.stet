@@ -128,11 +128,7 @@ proof fn sorted_rank(measurements: [Measurement], sorted: [Percent], rank: Int) 
 
   activity = sorted[rank]
   prove sorted[rank..].count(it => it < activity) == 0
-  prove sorted.count(it => it < activity) <= rank
   prove sorted[..rank + 1].count(it => it <= activity) == rank + 1
-  prove sorted.count(it => it <= activity) > rank
-  prove sorted.count(it => it < activity) == measurements.count(each => each.activity < activity)
-  prove sorted.count(it => it <= activity) == measurements.count(each => each.activity <= activity)
 }
 
 proof fn splits_in_half(measurements: [Measurement], low: Percent, median: Percent, high: Percent) {
@@ -140,12 +136,6 @@ proof fn splits_in_half(measurements: [Measurement], low: Percent, median: Perce
   require has_rank(measurements, high, measurements.size / 2), median <= high
   claim 2 * measurements.count(each => each.activity < median) <= measurements.size
   claim 2 * measurements.count(each => each.activity > median) <= measurements.size
-
-  prove measurements.count(each => each.activity < median)
-    <= measurements.count(each => each.activity < high)
-  prove measurements.count(each => each.activity > median)
-      + measurements.count(each => each.activity <= low)
-    <= measurements.size
 }
 
 fn summary_of(activities: [Percent]) -> Summary? {

@@ -29,11 +29,7 @@ pub fn choose_wells(earlier: [List<Well>], seed: Int) -> List<Well> {
 
     has_improved = false
     for i, mine in earlier {
-      invariant is_permutation(order, wells.sample_wells)
-
       for j in 0..order.size {
-        invariant is_permutation(order, wells.sample_wells)
-
         my_cost = cost(order[i], mine)
         if my_cost == 0 { break }
 

@@ -88,11 +88,8 @@ fn take_plateful(edit line: Heap<Candidate>) -> List<Candidate> {
   claim result.size == min(old line.size, wells.for_samples)
   claim is_permutation(line.items() + result, (old line).items())
 
-  proof is_an_order(line.items())
   var chosen = List<Candidate>()
   while chosen.size < wells.for_samples and line.pop(goes_before) is some(next) {
-    invariant is_permutation(line.items() + chosen, (old line).items())
-    invariant is_heap(line.items(), goes_before) and is_strict_weak_order(line.items(), goes_before)
     invariant if chosen.is_empty() {
       line.items() == (old line).items()
     } else {
@@ -100,7 +97,6 @@ fn take_plateful(edit line: Heap<Candidate>) -> List<Candidate> {
     }
 
     chosen.push(next)
-    proof is_an_order(line.items())
   }
 
   chosen
@@ -159,18 +155,11 @@ fn rejoin(
     if is_late(state, each.assay, now, max_wait) { has_overdue(line.items(), each.assay) }
   }
 
-  prove every other in line.items() {
-    every each in served { other.assay != each.assay }
-  }
-
-  prove served.all_distinct(each => each.assay)
   for at, each in served {
-    invariant is_line(state, line.items(), temperature, now, max_wait)
     invariant every other in line.items() {
       every later in at..served.size { other.assay != served[later].assay }
     }
 
-    invariant every other in (old line).items() { line.items().has(other) }
     invariant every done in served[..at] {
       if is_late(state, done.assay, now, max_wait) { has_overdue(line.items(), done.assay) }
     }
@@ -200,9 +189,7 @@ fn launch_next(
   claim state.only_drew_on(old state, temperature)
 
   chosen = take_plateful(edit line)
-  proof permutation_distinct(line.items() + chosen, (old line).items(), each => each.assay)
   prove are_ready(state, line.items() + chosen, temperature)
-  prove are_timed(state, line.items() + chosen, now, max_wait)
   prove every a in line.items() {
     every b in chosen { a.assay.variant != b.assay.variant }
   }
@@ -216,7 +203,6 @@ fn launch_next(
     }
   } by {
     if key.temperature == temperature and not chosen.any(each => each.assay == key) {
-      prove every each in chosen { each.assay.variant != key.variant }
       none_becomes_late(old state, state, key, temperature, now, max_wait)
     }
   }
@@ -251,8 +237,10 @@ fn launch_compatible(
   var line = Heap.of(candidates, goes_before)
   while line.size >= wells.for_samples or line.peek()?.is_overdue == true {
     invariant is_line(state, line.items(), temperature, now, max_wait)
-    invariant has_all_late(state, line.items(), temperature, now, max_wait)
     invariant state.only_drew_on(old state, temperature)
+
+    // So when the front of the line isn't overdue, no assay is late.
+    invariant has_all_late(state, line.items(), temperature, now, max_wait)
 
     launched.push(launch_next(edit state, edit line, temperature, now, max_wait))
   }

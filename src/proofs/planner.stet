@@ -55,9 +55,6 @@ proof fn overdue_go_first(line: [Candidate]) {
   claim every i in 0..line.size {
     if line[i].is_overdue { line[0].is_overdue }
   }
-
-  is_an_order(line)
-  heap_root_is_minimum(line, goes_before)
 }
 
 // A launch only takes sample away, so it can't make another assay late.
