@@ -1,5 +1,10 @@
+import random
+import ./assays { Measurement }
 import ./events { Loss, Request }
-import ./fixtures { failed_signals, good_signals, readout, request, start, submitted }
+import ./fixtures { even_signals, failed_signals, readout, request, start, submitted }
+import ./readings { Millionths, Percent, Signal }
+import ./sheets
+import ./wells { Well }
 
 const wait = 4h
 
@@ -82,111 +87,290 @@ test "a clock that's put back a year doesn't hold samples for a year" {
   expect launch_at(edit state, 0s - 1m).is_empty() and launch_at(edit state, 0s - 8760h).size == 3
 }
 
-// What follows runs the lab through random weeks, beside plain lists that are kept from the rules
-// in NOTES.md.
+// What follows runs the lab through random weeks, beside a model that's kept from the rules in
+// NOTES.md. The model learns what's on a plate from its layout, as the robot does.
 type Small = Int where 0 <= it <= 2
-type Return = good | one_well_unread | controls_failed | lost
+type Return = good | some_wells_unread | controls_failed | lost
 
 type Step =
   | submit(variant: Small, tube: Small, is_warm: Bool, extra_repeats: Small)
-  | crowd
+  | crowd(Small, is_warm: Bool)
   | pass_hours(Small)
+  | put_clock_back(Small)
   | finish(Small, Return)
 
-data Booking { plate: Int, variant: Text, tube: Text, temperature: Int, is_good: Bool? = none }
-data Model { requests: List<Request> = [], bookings: List<Booking> = [] }
+data Stock { id: Text, left: Int, arrived: Moment }
+data Dose { well: Well, assay: AssayKey, tube: Text }
+data Turn { assay: AssayKey, tube: Text, since: Moment, is_overdue: Bool, repeats: Int }
 
-fn Model.left_in(self, asked: Request) -> Int {
-  asked.volume - 20 * @bookings.count(booking => booking.tube == asked.tube)
+data Tally {
+  wanted: Int = 0,
+  queue: List<Moment> = [],
+  good: List<Measurement> = [],
+  spoiled: Int = 0,
 }
 
-fn Model.count(self, asked: Request, is_good: Bool?) -> Int {
-  @bookings.count(it => {
-    it.variant == asked.variant and it.temperature == asked.temperature and it.is_good == is_good
+data Model {
+  now: Moment = start,
+  was_put_back: Bool = false,
+  tubes: Map<Text, List<Stock>> = Map(),  // by variant
+  tallies: Map<AssayKey, Tally> = Map(),
+  plates: Int = 0,
+  out: List<(Int, List<Dose>)> = [],
+  // The events that the keeper would have saved.
+  history: List<(Moment, Event)> = [],
+}
+
+fn Model.doses_left(self, variant: Str) -> Int { @tubes[variant].sum(tube => tube.left / 20) }
+
+fn Model.running(self, assay: AssayKey) -> Int {
+  @out.sum(((_, doses)) => doses.count(dose => dose.assay == assay))
+}
+
+fn Model.turn(self, assay: AssayKey) -> Turn? {
+  queue = @tallies[assay].queue
+  tube = try @tubes[assay.variant].first_where(it => it.left >= 20)
+  since = max(try queue.first(), tube.arrived)
+  is_overdue = since + wait <= @now or @now + wait < since
+  repeats = min(queue.size, @doses_left(assay.variant))
+  Turn { assay, tube: tube.id, since, is_overdue, repeats }
+}
+
+// Returns the repeats of the plate that's due at this temperature, or none at all if it's too soon.
+fn Model.due(self, temperature: Int) -> List<Turn> {
+  var turns =
+    @tallies.keys().filter(it => it.temperature == temperature).filter_map(it => @turn(it))
+  turns.sort_by(it => it.assay.variant[..])
+  turns.sort_by(it => it.since)
+  turns.sort_by(it => -it.repeats)
+  turns = turns.filter(it => it.is_overdue) + turns.filter(it => not it.is_overdue)
+  if turns.size < 80 and not turns.any(it => it.is_overdue) { return [] }
+  copy turns.first_items(80)
+}
+
+fn read_layout(layout: Str) -> List<Dose> {
+  expect layout.count(",blank,,,20,") == 8 and layout.count(",reference,,,20,") == 8
+  layout.lines()[1..].filter_map(line => {
+    [name, "sample", variant, tube, volume, degrees] = line.split(',').list() else return none
+    temperature = Temperature(degrees.to_int() else panic("it's a number"))
+    expect volume == "20"
+    Dose {
+      well: wells.parse(name) else panic("it's a well"),
+      assay: AssayKey { variant, temperature },
+      tube,
+    }
   })
 }
 
-fn Model.is_owed_a_well(self, asked: Request) -> Bool {
-  @count(asked, true) + @count(asked, none) < asked.repeats
-    and @requests.any(it => it.variant == asked.variant and @left_in(it) >= 20)
+fn Model.book(edit self, doses: [Dose]) {
+  expect Set.of(doses.map(it => copy it.assay.variant)).size == doses.size > 0
+  expected = @due(doses[0].assay.temperature).map(it => (copy it.tube, it.assay.temperature))
+  expect doses.map(it => (copy it.tube, it.assay.temperature)).sorted() == expected.sorted()
+
+  for dose in doses {
+    _ = @tallies[dose.assay].queue.remove(0)
+    edit tube =
+      @tubes[dose.assay.variant].first_where(it => it.id == dose.tube) else panic("it's due")
+    tube.left -= 20
+  }
+
+  @plates += 1
+  @out.push((@plates, copy doses))
 }
 
-fn Model.launch(edit self, edit state: Lab, now: Moment) {
-  var plate = state.runs.size
-  for event in launch_due(edit state, now, wait) {
-    :launched(launch) = event else panic("the planner only launches")
-    plate += 1
-    expect Set.of(launch.repeats.map(it => copy it.variant)).size == launch.repeats.size > 0
-    temperature = launch.temperature
-    for it in launch.repeats {
-      expect @requests.any(asked => {
-        asked.variant == it.variant and asked.temperature == temperature and @is_owed_a_well(asked)
-      })
+fn Model.launch(edit self, edit state: Lab) {
+  // If the clock was put back, a newer tube can seem to have waited longer. So using up an older
+  // one can end a wait at another temperature, which the worker finds when it next looks.
+  loop {
+    launched = launch_due(edit state, @now, wait)
+    for event in launched {
+      @book(read_layout(sheets.layout(state.ledger.plates[@plates])))
+      @history.push((@now, event))
+    }
 
-      @bookings.push(Booking { plate, variant: it.variant, tube: it.tube, temperature })
+    if launched.is_empty() or not @was_put_back { break }
+  }
+
+  expect state.runs.size == @plates and @due(30).is_empty() and @due(40).is_empty()
+}
+
+fn Model.apply(edit self, edit state: Lab, event: Event) {
+  if state.apply(event, @now) { @history.push((@now, event)) }
+}
+
+fn Model.submit(edit self, edit state: Lab, requests: [Request]) {
+  @apply(edit state, submitted(requests))
+  for asked in requests {
+    edit tubes = @tubes.get_or_insert(asked.variant, [])
+    if not tubes.any(it => it.id == asked.tube) {
+      tubes.push(Stock { id: asked.tube, left: asked.volume, arrived: @now })
+    }
+
+    edit tally = @tallies.get_or_insert(asked.assay(), Tally {})
+    while tally.wanted < asked.repeats {
+      tally.wanted += 1
+      tally.queue.push(@now)
     }
   }
 }
 
-fn Model.submit(edit self, edit state: Lab, requests: [Request], now: Moment) {
-  _ = state.apply(submitted(requests), now)
-  for it in requests { @requests.push_unique(it) }
-}
+fn Model.finish(edit self, edit state: Lab, skip: Small, how: Return) {
+  if @out.is_empty() { return }
+  (plate, doses) = @out.remove(skip % @out.size)
 
-fn Model.finish(edit self, edit state: Lab, skip: Small, how: Return, now: Moment) {
-  var running = @bookings.filter(it => it.is_good is none).map(it => it.plate)
-  running.dedup()
-  if running.is_empty() { return }
-
-  plate = running[skip % running.size]
-  first = copy state.ledger.plates[plate - 1].repeats[0]
-  var signals = if how is :controls_failed { failed_signals() } else { good_signals() }
-  if how is :one_well_unread { signals[first.well] = none }
-  expect state.apply(
-    if how is :lost { :lost(Loss { plate }) } else { readout(plate, signals) },
-    now,
-  )
-
-  for edit it in @bookings {
-    if it.plate != plate { continue }
-    it.is_good = how is :good or (how is :one_well_unread and it.variant != first.variant)
+  // No two wells of any plates have the same activity, and a tenth of a percent is 0.01 of signal.
+  blank = Signal(Millionths.units(plate % 7 * 100_000))
+  var signals = if how is :controls_failed {
+    failed_signals()
+  } else {
+    even_signals(blank, blank + 10, 0)
   }
+
+  for dose in doses {
+    tenths = plate * 37 % 1009 * 100 + dose.well
+    is_read = not (how is :some_wells_unread and dose.well % 3 == 0)
+    signals[dose.well] = if is_read {
+      Signal(blank + Millionths.units(tenths * 10_000))
+    } else {
+      none
+    }
+
+    edit tally = @tallies[dose.assay]
+    if is_read and how is :good | :some_wells_unread {
+      tally.good.push(Measurement { plate, well: dose.well, activity: Percent.units(tenths) })
+    } else {
+      tally.spoiled += 1
+      tally.queue.push(@now)
+    }
+  }
+
+  @apply(edit state, if how is :lost { :lost(Loss { plate }) } else { readout(plate, signals) })
 }
 
 fn Model.check(self, state: Lab) {
-  for asked in @requests {
-    expect state.ledger.tubes[asked.tube].left == @left_in(asked) >= 0
-    assay = state.assays[asked.assay()]
-    expect assay.measurements.size == @count(asked, true)
-    expect assay.spoiled == @count(asked, false) and assay.running == @count(asked, none)
+  for _, tubes in @tubes {
+    for tube in tubes { expect state.ledger.tubes[tube.id].left == tube.left >= 0 }
   }
+
+  expect state.assays.size == @tallies.size
+  for key, tally in @tallies {
+    assay = state.assays[key]
+    expect assay.measurements == tally.good and assay.queue == tally.queue
+    expect assay.spoiled == tally.spoiled and assay.running == @running(key)
+  }
+
+  deadline = next_deadline(state, @now, wait)
+  expect deadline == @tallies.keys().filter_map(key => @turn(key).map(it => it.since + wait)).min()
+  if not @was_put_back and deadline is some(time) { expect @now < time <= @now + wait }
+}
+
+fn Model.report_row(self, key: AssayKey) -> Text {
+  tally = @tallies[key]
+  doses = @doses_left(key.variant)
+  status = if tally.good.size == tally.wanted {
+    "done"
+  } else if doses < tally.queue.size {
+    "needs_sample"
+  } else {
+    "testing"
+  }
+
+  // Dropping the lowest and the highest, again and again, leaves the middle one or two.
+  sorted = tally.good.map(it => it.activity).sorted()
+  var middle = sorted[..]
+  while middle.size > 2 { middle = middle[1..middle.size - 1] }
+  result = if middle.is_empty() {
+    ",,"
+  } else {
+    median = (middle[0] + middle[middle.size - 1]).div(2, :half_even)
+    "{median},{sorted[0]},{sorted[sorted.size - 1]}"
+  }
+
+  counts = "{tally.wanted},{tally.good.size},{@running(key)},{tally.queue.size},{tally.spoiled}"
+  used = tally.good.map(it => "P{it.plate.zero_pad(5)}:{wells.name(it.well)}").join(" ")
+  "{key.variant},{key.temperature},{status},{result},{counts},{doses},{used}"
+}
+
+// The first crowd fills a plate with one more variant, and the others compete for its wells.
+fn crowd(which: Small) -> List<Request> {
+  List.filled_by([79, 30, 55][which], i => {
+    asked = request("C{which}-{i}")
+    if which == 0 { return Request { ..asked, repeats: 1 } }
+    Request { ..asked, repeats: 1 + i % 4, volume: 30 + i % 5 * 20 }
+  })
+}
+
+fn Model.take(edit self, edit state: Lab, step: Step) {
+  match step {
+    :submit(variant, tube, is_warm, extra_repeats) => {
+      asked = Request {
+        tube: "T{variant}-{tube}",
+        variant: "V{variant}",
+        volume: [19, 40, 110][tube],
+        temperature: if is_warm { 40 } else { 30 },
+        repeats: 1 + extra_repeats,
+      }
+
+      @submit(edit state, [asked])
+    }
+    :crowd(which, is_warm) => {
+      temperature: Temperature = if is_warm { 40 } else { 30 }
+      @submit(edit state, crowd(which).map(it => Request { ..it, temperature }))
+    }
+    :pass_hours(hours) => @now += 2h * hours
+    :put_clock_back(how_far) => {
+      @now -= [1h, 4h, 9h][how_far]
+      @was_put_back = true
+    }
+    :finish(skip, how) => @finish(edit state, skip, how)
+  }
+
+  @launch(edit state)
+  @check(state)
+}
+
+fn expect_as_modeled(steps: [Step]) {
+  var state = Lab.new(), model = Model {}
+  for step in steps { model.take(edit state, step) }
+
+  // Once every wait is over, no repeat that has sample is left.
+  model.now += if model.was_put_back { 2 * wait } else { wait }
+  model.launch(edit state)
+  model.check(state)
+  expect model.tallies.all((key, it) => it.queue.is_empty() or model.doses_left(key.variant) == 0)
+
+  keys = model.tallies.keys().sorted_by(key => (key.variant[..], key.temperature))
+  report = sheets.report(state)
+  expect report.lines()[1..].map(line => copy line) == keys.map(key => model.report_row(key))
+
+  var replayed = Lab.new()
+  for (time, event) in model.history { _ = replayed.apply(event, time) }
+  expect sheets.report(replayed) == report
 }
 
 test "the lab agrees with plain bookkeeping, and leaves no repeat waiting" (steps: List<Step>) {
-  var state = Lab.new(), model = Model {}, now = start
-  for step in steps {
-    match step {
-      :submit(variant, tube, is_warm, extra_repeats) => {
-        asked = Request {
-          tube: "T{variant}-{tube}",
-          variant: "V{variant}",
-          volume: [19, 40, 110][tube],
-          temperature: if is_warm { 40 } else { 30 },
-          repeats: 1 + extra_repeats,
-        }
+  set_time_limit(120s)
+  expect_as_modeled(steps.filter(step => step is not :put_clock_back(_)))
+}
 
-        model.submit(edit state, [asked], now)
-      }
-      :crowd => model.submit(edit state, many("C", 79).map(it => Request { ..it, repeats: 1 }), now)
-      :pass_hours(hours) => now += 2h * hours
-      :finish(skip, how) => model.finish(edit state, skip, how, now)
-    }
+test "it still agrees when the clock is put back" (steps: List<Step>) {
+  set_time_limit(120s)
+  expect_as_modeled(steps)
+}
 
-    model.launch(edit state, now)
-    model.check(state)
-    if next_deadline(state, now, wait) is some(deadline) { expect now < deadline <= now + wait }
+// Generated lists are mostly short, so few of them get as far as a second tube or a third result.
+test "it agrees throughout long campaigns" {
+  var rng = random.new(each(0..8)), steps = List<Step>()
+  for _ in 0..100 {
+    (a, b, c) = (Small(rng.below(3)), Small(rng.below(3)), Small(rng.below(3)))
+    steps.push(match rng.below(12) {
+      0..=3 => :submit(a, b, rng.below(2) == 0, c)
+      4 => :crowd(a, b == 0)
+      5 | 6 => :pass_hours(a)
+      7 | 8 => :finish(a, :good)
+      else => :finish(a, Return.all[rng.below(4)])
+    })
   }
 
-  model.launch(edit state, now + wait)
-  expect not model.requests.any(asked => model.is_owed_a_well(asked))
+  expect_as_modeled(steps)
 }
