@@ -1,10 +1,12 @@
 // These tests run the real main on a simulated machine.
 import tasks
 import server/scenarios {
-  CommandResult, power_loss, read_file, set_disk_fault, remove_file, run_command, start_command,
-  wait, write_file,
+  CommandResult, HostProcess, power_loss, read_file, set_disk_fault, remove_file, run_command,
+  start_command, wait, write_file,
 }
 import ./fixtures { even_signals, failed_signals, good_signals, readings_file }
+import ./plates
+import ./readings { Signal }
 
 const header = "tube,variant,volume_ul,temperature_c,repeats\n"
 const two_variants = header + "T1,A,200,30,2\nT2,B,40,30,2\n"
@@ -239,5 +241,98 @@ test "a worker whose disk fills up says so and exits, and loses nothing" with sc
     set_disk_fault(:ok)
     _ = work()
     expect run_robot() == ["P1 T1", "P1 T2", "P2 T1", "P2 T2", "P3 T3"]
+  })
+}
+
+// A lab at work: a worker that's started again whenever it dies, and a robot and a reader that take
+// each plate as soon as it's released. The second plate's controls fail.
+data Shift {
+  worker: HostProcess,
+  // The variants on each plate that the robot has made.
+  made: Map<Int, List<Text>> = Map(),
+}
+
+fn start_worker() -> HostProcess { start_command("run lab --max-wait 2s --settle 1s") }
+
+// With the controls of `good_signals`, these are 20%, 50% and 80%.
+table signal_of(variant: Str) -> Signal {
+  "A"  => 0.3
+  "B"  => 0.6
+  else => 0.9
+}
+
+fn Shift.make_plate(edit self, number: Int, layout: Str) {
+  expect not @made.has(number) and layout.lines().size == 97
+  var signals = if number == 2 { failed_signals() } else { good_signals() }, variants = List<Text>()
+  for well, line in layout.lines()[1..] {
+    [_, "sample", variant, ..] = line.split(',').list() else continue
+    signals[well] = signal_of(variant)
+    variants.push(variant)
+  }
+
+  @made[number] = variants
+  write_file("lab/readings/{plates.name(number)}.csv", readings_file(signals))
+}
+
+fn Shift.go_on(edit self, seconds: Int) {
+  for _ in 0..seconds {
+    if @worker.exit_code() is some(code) {
+      expect code != 101  // It may be killed or give up on the disk, but it never panics.
+      @worker = start_worker()
+    }
+
+    for number in 1..=12 {
+      path = "lab/plates/{plates.name(number)}.csv"
+      layout = read_file(path) else continue
+      remove_file(path)
+      @make_plate(number, layout)
+    }
+
+    wait(1s)
+  }
+}
+
+// The report's row for a variant that's done, going by what the robot really drew.
+fn Shift.row(self, variant: Str, percent: Int, wanted: Int, doses: Int) -> Text {
+  drawn = @made.count((_, variants) => variants.has(variant))
+  spoiled = Int(@made[2].has(variant))
+  expect drawn == wanted + spoiled
+  activity = "{percent}.0"
+  "{variant},30,done,{activity},{activity},{activity},{wanted},{wanted},0,0,{spoiled},{doses - drawn}"
+}
+
+test "whatever fails while files keep arriving, none is lost and no plate is made twice"
+    with scenarios {
+  set_time_limit(600s)
+  with_lab(() => {
+    var shift = Shift { worker: start_worker() }
+    more_of_b = header + "T2,B,40,30,2\nT4,B,20,30,2\n"
+    new_variant = header + "T3,C,60,30,1\n"
+    shift.go_on(2)
+    expect read_file("lab/accepted/first.csv") == two_variants
+
+    simulate(() => {
+      write_file("lab/samples/first.csv", more_of_b)
+      shift.go_on(3)
+      write_file("lab/samples/second.csv", new_variant)
+      write_file("lab/samples/bad.csv", "nonsense")
+      shift.go_on(9)
+    })
+
+    shift.go_on(25)
+    expect read_file("lab/report.csv") == run_command("report lab").stdout
+
+    power_loss()
+    expect results()
+      == [shift.row("A", 20, 2, 10), shift.row("B", 50, 2, 3), shift.row("C", 80, 1, 3)]
+    expect run_command("plates lab").stdout.lines().size == 1 + shift.made.size
+    expect read_file("lab/accepted/first.csv") == two_variants
+    expect read_file("lab/accepted/2-first.csv") == more_of_b
+    expect read_file("lab/accepted/second.csv") == new_variant
+    expect read_file("lab/rejected/bad.csv") == "nonsense"
+    expect read_file("lab/rejected/bad.csv.reason.txt") == "there's no column tube\n"
+    for number, _ in shift.made {
+      expect read_file("lab/accepted/{plates.name(number)}.csv") is not none
+    }
   })
 }
