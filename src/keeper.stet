@@ -51,6 +51,9 @@ fn read_event(from: Inbox, name: Str) -> Event {
 }
 
 fn Keeper.take_in(edit self, from: Inbox, name: Str) {
+  // A file is only filed as accepted once its news is on disk, or if it had none.
+  claim before Inbox.accept(_, _) { History.append returned _ or Lab.apply returned false }
+
   now = Clock.now()
   event = read_event(from, name) catch Invalid(e) { return reject(from, name, e.reason) }
   is_new = @state.apply(event, now) catch e { return reject(from, name, e.message()) }
