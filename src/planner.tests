@@ -82,6 +82,20 @@ test "a failed full plate is run again at once" {
   expect launch_at(edit state, 1h) == [80]
 }
 
+test "a variant's repeats and its retry are spread over rows and columns" {
+  var state = lab_with(many("V", each(10, 80)))
+  _ = launch_at(edit state, wait)
+  _ = state.apply(:lost(Loss { plate: 1 }), start + wait)
+  _ = launch_at(edit state, 2 * wait)
+
+  booked = state.ledger.plates.flat_map(plate => copy plate.repeats)
+  for _, repeats in booked.group_by(repeat => copy repeat.variant) {
+    expect Set.of(repeats.map(it => wells.row(it.well))).size == repeats.size == 4
+    expect Set.of(repeats.map(it => wells.column(it.well))).size == 4
+    if state.assays.size == 10 { expect repeats.count(it => wells.is_on_edge(it.well)) <= 1 }
+  }
+}
+
 test "a clock that's put back a year doesn't hold samples for a year" {
   var state = lab_with([request("A")])
   expect launch_at(edit state, 0s - 1m).is_empty() and launch_at(edit state, 0s - 8760h).size == 3
