@@ -156,7 +156,7 @@ pub spec fn Lab.has_waited_since(self, key: AssayKey, time: Moment) -> Bool {
     and @had_sample_by(key.variant, time)
 }
 
-// Whether each assay has at most the waiting repeats and the sample that it had before.
+// Whether the assays of other temperatures are as they were, and tubes have only lost sample.
 pub spec fn Lab.only_drew_on(self, before: Lab, temperature: Temperature) -> Bool {
   (every key: AssayKey {
     key.temperature == temperature or @assays.get(key) == before.assays.get(key)
@@ -210,6 +210,15 @@ pub spec fn Lab.can_launch(self, launch: Launch) -> Bool {
   }
 }
 
+spec fn Lab.has_booked(self, before: Lab, launch: Launch) -> Bool {
+  @runs.size == before.runs.size + 1
+    and @is_running(@runs.size)
+    and @ledger.plates.last() is some(plate)
+    and plate.temperature == launch.temperature
+    and plate.repeats == launch.repeats
+}
+
+// Whether the assays and the tubes of all other variants are as they were.
 pub spec fn Lab.has_only_used(self, before: Lab, repeats: [Repeat]) -> Bool {
   (every key: AssayKey {
     repeats.any(repeat => repeat.variant == key.variant)
@@ -253,8 +262,9 @@ pub fn Lab.apply(edit self, event: Event, now: Moment) -> Bool {
   claim keeps_tubes(old @ledger.tubes, @ledger.tubes)
   claim (old @ledger.plates).is_prefix_of(@ledger.plates)
 
-  // A plate is refused only if it breaks a rule.
+  // A plate is refused only if it breaks a rule. Otherwise it's booked as it was laid out.
   claim if event is :launched(launch) { succeeds == (old self).can_launch(launch) }
+  claim if succeeds and event is :launched(launch) { result and @has_booked(old self, launch) }
 
   // A launch leaves the variants that aren't on the plate as they were.
   claim if event is :launched(launch) { @has_only_used(old self, launch.repeats) }
@@ -377,6 +387,7 @@ fn Lab.add_request(edit self, request: Request, now: Moment) -> Bool {
 fn Lab.launch(edit self, launch: Launch, now: Moment) {
   claim if fails { identical(self, old self) }
   claim succeeds == (old self).can_launch(launch)
+  claim if succeeds { @has_booked(old self, launch) }
   claim @has_only_used(old self, launch.repeats) and @only_drew_on(old self, launch.temperature)
 
   plate = Plate.of(launch.temperature, launch.repeats) else fail Refusal.invalid_layout
@@ -392,6 +403,7 @@ fn Lab.launch(edit self, launch: Launch, now: Moment) {
 }
 
 fn start_repeats(edit assays: Map<AssayKey, Assay>, plate: Plate) {
+  proved require every key, assay in assays { well_of(plate, key) is none or assay.queue.size > 0 }
   claim every key: AssayKey { assays.has(key) == (old assays).has(key) }
   claim every key, assay in assays { has_started((old assays)[key], assay, well_of(plate, key)) }
 
