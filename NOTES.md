@@ -6,6 +6,7 @@ SPEC.md is a brief, so these were decided without the lab. Each needs a look fro
 - **What are the plate and the dose?** Here: 96 wells, with 8 blanks and 8 references, and 20 µl for each repeat. These and the rule above also apply when the history is read back, so changing one needs a new version of the history.
 - **Should retries stop before the sample runs out?** Here they don't. So a bad batch of reference, or a variant that always overflows the reader, uses up its tubes.
 - **Should a plate that never comes back time out?** Here it doesn't, since a reader that's down for a weekend would then use up everyone's sample. Someone has to declare the plate lost.
+- **Does the robot remember which plates it has made?** Rule 7 supposes so, or else that it syncs plates/ when it removes a layout. If it does neither, a power cut can bring back a layout that it has just taken.
 
 ## Rules that must always hold
 1. Every plate carries its full set of controls.
@@ -25,8 +26,9 @@ Samples
 - Names of tubes and variants are put in capitals and trimmed, and have to begin with a letter or a digit.
 
 Plates
-- Overdue repeats get wells first, then variants with the most repeats waiting, then the oldest. A partial plate also takes all the newer compatible samples that fit.
-- A wait starts when a repeat is asked for or requeued, or when its tube arrives if that's later. It goes on while the worker is down. If the clock is put back to more than `--max-wait` before its start, it ends.
+- Overdue repeats get wells first, then variants with the most waiting repeats that there's sample for, then the oldest, and then by name. A partial plate also takes all the newer compatible samples that fit.
+- A wait starts when a repeat is asked for or requeued, or when its tube arrives if that's later. It goes on while the worker is down. If the clock is put back to more than `--max-wait` before its start, it ends. A variant's repeats at a temperature go in the order they were queued, even if the clock was put back between them.
+- If a variant's temperatures compete for its last dose, either may get it, even if only the other is overdue.
 - A variant's repeats get different wells, rows and columns, and at most one is on the edge, as far as the plate allows.
 
 Readings

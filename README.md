@@ -25,14 +25,38 @@ Without `--once`, `run` keeps going until it gets SIGTERM, SIGINT or SIGHUP. A f
 An activity is a percentage of the reference, after the blank is subtracted, on the repeat's own plate. The report gives the median of the good repeats, their range and their wells. Its status is `done`, `testing`, or `needs_sample` if too little is left for the repeats that are waiting. NOTES.md has the finer rules.
 
 ## What's proved, and what's tested
-These are proved of the worker's state, whatever is sent to it or loaded from the history:
+### Proved
+These hold of the worker's state, whatever is sent to it or loaded from the history.
+
+Plates and sample
 - Every plate has a blank or a reference in each of its control wells, and no sample takes one's place.
 - No two repeats of one variant share a plate.
-- Every measurement in a result is from a plate whose controls passed. On such a plate every control was read, and every reference was above every blank. A result lies between its own measurements.
-- All the repeats ever booked from a tube add up to no more than it held, and are of that tube's variant.
-- A repeat's plate has a temperature at which its variant is being tested.
-- The counts of a variant's waiting, running and good repeats always add up to the number wanted.
+- All the repeats ever booked from a tube add up to no more than it held, and are of that tube's variant. A tube keeps the volume that it was first given, however often it's sent.
+- A repeat's plate has a temperature that was asked for its variant.
 
-The planner isn't proved. Each plate that it proposes is checked against those rules before it's booked, and a refusal would stop the worker.
+Results
+- Every measurement is the activity of a well that held that variant at that temperature, on a plate whose controls passed. No well counts twice, and every good reading on a plate that passed counts.
+- On a plate that passed, every control was read, every reference was above every blank, and the references were at least twice as strong on average. A plate that meets those can only fail by its Z′, which is only tested.
+- An activity is scaled between the means of its own plate's blanks and references, to the nearest tenth.
+- A result is the median of its measurements, and its range runs from the lowest of them to the highest.
+- A plate that's out always takes its readings or its loss, and they're final.
 
-The rest is only tested: the other thresholds for controls, the scaling and the median, when plates are launched and how they're filled, that spoiled repeats are run again, the spread of positions, and reading and writing the files. So is the rule that a crash loses no file, counts no tube twice and releases no plate twice, which is tried with simulated kills, power cuts and disk errors. test/large.sh checks the rules on the layouts and the report of 10,000 variants. With 200,000 variants on 8,100 plates, loading the history and printing the report took about a second and 230 MB.
+Repeats
+- A list of samples is refused only if it disagrees about a tube, and the repeats that it asks for are never called off.
+- Each repeat that's wanted is waiting, is on a plate that's still out, or is measured. So a spoiled one is waiting again.
+- The planner never proposes a plate that's refused.
+- When the planner has run, no variant that has sample has its next repeat waiting for `--max-wait` or longer, and the deadline that the planner gives is no later than the end of such a wait. This counts a tube from the latest arrival of it and the variant's older tubes, which only matters if the clock was put back.
+- A partial plate only goes if the wait of a repeat on it has ended.
+
+It's also proved that the worker saves a file's news before it files it as accepted, and saves new plates before it releases their layouts.
+
+### Where the proofs stop
+They begin after a file has been parsed, and end before the layouts and the report are written as CSV. They're about calls that finish, so it isn't proved that the planner always does, or that nothing panics. Indexes and arithmetic are checked at run time, and so is each event as the history is loaded. They take the plate's grid and the size of a dose from the code.
+
+### Only tested
+- **Z′,** and which way half a tenth of an activity is rounded. Verdicts and activities are compared with a plain version in whole numbers, on uneven controls and right at the limit.
+- **How plates are filled:** the order in which repeats get wells, that the oldest tube is drawn on, that a full plate goes at once, when a wait starts, and that no more repeats are run than were asked for. Random campaigns compare each layout, each deadline and the report with a plain model. Every well has its own activity, and in some the clock is put back.
+- **The spread of positions,** reading and writing the files, and that the running worker wakes for a deadline.
+- **Crashes:** that one loses no file, counts no tube twice and releases no plate twice. Simulated kills, power cuts and disk errors are tried on a single pass, and on a worker that keeps running while files arrive and the robot takes its plates.
+
+test/large.sh checks the rules on the layouts and the report of 10,000 variants. With 200,000 variants on 8,100 plates, loading the history and printing the report took about a second and 230 MB.
