@@ -45,10 +45,10 @@ Repeats
 - A list of samples is refused only if it disagrees about a tube, and the repeats that it asks for are never called off.
 - Each repeat that's wanted is waiting, is on a plate that's still out, or is measured. So a spoiled one is waiting again.
 - The planner never proposes a plate that's refused.
-- When the planner has run, no variant that has sample has its next repeat waiting for `--max-wait` or longer, and the deadline that the planner gives is no later than the end of such a wait. This counts a tube from the latest arrival of it and the variant's older tubes, which only matters if the clock was put back.
+- When the planner has run, no variant's next repeat has been waiting, with sample at hand, for `--max-wait` or longer. The deadline that the planner gives is no later than the end of any such wait. Here a tube counts as arriving no earlier than the variant's older tubes, which only matters if the clock was put back.
 - A partial plate only goes if the wait of a repeat on it has ended.
 
-It's also proved that the worker saves a file's news before it files it as accepted, and saves new plates before it releases their layouts.
+It's also proved that the worker saves a file's news before it files it as accepted, and that a launch is saved before its layouts are released. Which layouts it releases after a crash is only tested.
 
 ### Where the proofs stop
 They begin after a file has been parsed, and end before the layouts and the report are written as CSV. They're about calls that finish, so it isn't proved that the planner always does, or that nothing panics. Indexes and arithmetic are checked at run time, and so is each event as the history is loaded. They take the plate's grid and the size of a dose from the code.
