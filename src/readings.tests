@@ -47,6 +47,12 @@ test "dead, swapped and faint references spoil the plate" {
   expect activity_of(0.1, 0.2, 0.15) == 50
 }
 
+test "dead references spoil the plate when the reader's zero has drifted, too" {
+  reading = Reading(even_signals(-0.05, -0.049, 0.6))
+  expect reading.fault() == :weak and reading.activity(1) is none
+  expect activity_of(-0.05, 0.95, 0.45) == 50
+}
+
 // Moves half of one kind of control up and half down, which gives a deviation of by × √(8/7).
 fn scattered(positions: [Well; 8], center: Signal, by: Signal) -> Reading {
   var signals = good_signals()
