@@ -131,6 +131,12 @@ pub fn Reading.fault(self) -> Fault? {
   claim (result == :unread) == not has_controls(@signals)
   claim (result == :weak) == (has_controls(@signals) and not is_strong(@signals))
 
+  // No plate passes on a window that's smaller than its background, on either side of zero.
+  claim if result is none {
+    background = total(@signals, wells.blanks)
+    total(@signals, wells.references) - background >= background.abs()
+  }
+
   controls = Controls.of(@signals) else return :unread
   controls.fault()
 }
