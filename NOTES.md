@@ -2,8 +2,8 @@
 
 ## Open questions
 SPEC.md is a brief, so these were decided without the lab. Each needs a look from someone who knows the assay.
-- **When have a plate's controls failed?** Here: if any control has no reading, if the references aren't all above the blanks and at least twice as strong on average, or if Z′ is below 0.5.
-- **What are the plate and the dose?** Here: 96 wells, with 8 blanks and 8 references, and 20 µl for each repeat. These and the rule above also apply when the history is read back, so changing one needs a new version of the history.
+- **When have a plate's controls failed?** Here: if any control has no reading, if the references aren't all above the blanks, if their mean is negative or less than twice the blanks', or if Z′ is below 0.5.
+- **What are the plate and the dose?** Here: 96 wells, with 8 blanks and 8 references, and 20 µl for each repeat. These and the rule above also apply when the history is read back. So a stricter rule withdraws the old results that fail it and queues their repeats again, and any other change needs a new version of the history.
 - **Should retries stop before the sample runs out?** Here they don't. So a bad batch of reference, or a variant that always overflows the reader, uses up its tubes.
 - **Should a plate that never comes back time out?** Here it doesn't, since a reader that's down for a weekend would then use up everyone's sample. Someone has to declare the plate lost.
 - **Does the robot remember which plates it has made?** Rule 7 supposes so, or else that it syncs plates/ when it removes a layout. If it does neither, a power cut can bring back a layout that it has just taken.

@@ -36,7 +36,7 @@ Plates and sample
 
 Results
 - Every measurement is the activity of a well that held that variant at that temperature, on a plate whose controls passed. No well counts twice, and every good reading on a plate that passed counts.
-- On a plate that passed, every control was read, every reference was above every blank, and the references were at least twice as strong on average. A plate that meets those can only fail by its Z′, which is only tested.
+- On a plate that passed, every control was read, every reference was above every blank, and the references' mean was at least twice the blanks' and not negative. A plate that meets those can only fail by its Z′, which is only tested.
 - An activity is scaled between the means of its own plate's blanks and references, to the nearest tenth.
 - A result is the median of its measurements, and its range runs from the lowest of them to the highest.
 - A plate that's out always takes its readings or its loss, and they're final.

@@ -86,7 +86,10 @@ fn Controls.is_quiet(self) -> Bool {
 
 fn Controls.fault(self) -> Fault? {
   is_apart = @references.all(reference => @blanks.all(blank => reference > blank))
-  if not is_apart or @references.sum() < min_signal_to_background * @blanks.sum() { return :weak }
+
+  // Twice a negative blank is lower still, so it's no bar for the references.
+  least = max(min_signal_to_background * @blanks.sum(), 0)
+  if not is_apart or @references.sum() < least { return :weak }
   if @is_quiet() { none } else { :noisy }
 }
 
@@ -110,9 +113,11 @@ spec fn has_controls(signals: Signals) -> Bool {
     and (every well in wells.references { signals[well] is not none })
 }
 
-// The references are all above the blanks, and at least twice as strong on average.
+// The references are all above the blanks. Their mean is at least twice the blanks', and isn't
+// negative.
 spec fn is_strong(signals: [Signal?]) -> Bool {
   total(signals, wells.references) >= 2 * total(signals, wells.blanks)
+    and total(signals, wells.references) >= 0
     and every blank in wells.blanks {
       every reference in wells.references { level(signals, blank) < level(signals, reference) }
     }

@@ -17,7 +17,9 @@ test "the reader's gain doesn't change an activity" {
 }
 
 test "the most extreme signals can be scaled" {
-  expect activity_of(-1_000_000_000, -999_999_999.999999, 1_000_000_000) == 200_000_000_000_000_000
+  expect activity_of(0, 0.000001, 1_000_000_000) == 100_000_000_000_000_000
+  expect activity_of(0, 0.000001, -1_000_000_000) == -100_000_000_000_000_000
+  expect activity_of(-1_000_000_000, -999_999_999.999999, 1_000_000_000) is none
   expect activity_of(-1_000_000_000, 1_000_000_000, 0) == 50
 }
 
@@ -115,6 +117,7 @@ fn plain_fault(signals: Signals) -> Fault? {
   references = levels_of(signals, :reference).sorted()
   if blanks.size < 8 or references.size < 8 { return :unread }
   if references[0] <= blanks[7] or references.sum() < 2 * blanks.sum() { return :weak }
+  if references.sum() < 0 { return :weak }
   if is_quiet(blanks, references) { none } else { :noisy }
 }
 
