@@ -116,6 +116,22 @@ test "a missing lab, a damaged history and a wrong option are reported" with sce
   })
 }
 
+test "a history that's restored from an older backup doesn't give a plate's number to another"
+    with scenarios {
+  with_lab(() => {
+    _ = work()
+    _ = run_robot()
+    remove_file("lab/history/00000002.json")
+    write_file("lab/samples/second.csv", header + "T3,C,40,30,1\n")
+    expect run_command("run lab --once --max-wait 0s") == CommandResult {
+      exit_code: 1,
+      stderr: "platefiller: history/00000002.json is damaged: it's missing\n",
+    }
+
+    expect run_robot().is_empty()
+  })
+}
+
 fn has_plate(number: Int) -> Bool { read_file("lab/plates/P0000{number}.csv") is not none }
 
 test "a running worker launches partial plates on time, and stops at a signal" with scenarios {
