@@ -132,6 +132,37 @@ test "a history that's restored from an older backup doesn't give a plate's numb
   })
 }
 
+test "whichever entries are lost, nothing is launched or reported until they're back"
+    with scenarios {
+  with_lab(() => {
+    _ = work()
+    write_file("lab/readings/P00001.csv", readings_file(good_signals()))
+    write_file("lab/samples/second.csv", header + "T3,C,40,30,1\n")
+    _ = work("")
+    _ = run_robot()
+    report = run_command("report lab")
+
+    mask = each(1..16)
+    lost = [0, 1, 2, 3].filter(bit => (mask >> bit) % 2 == 1).map(bit => {
+      file = "history/0000000{bit + 1}.json"
+      contents = read_file("lab/{file}") else panic("there are four entries")
+      (file, contents)
+    })
+
+    for (file, _) in lost { remove_file("lab/{file}") }
+    refusal = CommandResult {
+      exit_code: 1,
+      stderr: "platefiller: {lost[0].0} is damaged: it's missing\n",
+    }
+
+    expect run_command("run lab --once --max-wait 0s") == refusal and run_robot().is_empty()
+    expect run_command("report lab") == refusal
+
+    for (file, contents) in lost { write_file("lab/{file}", contents) }
+    expect work("") == "" and run_command("report lab") == report
+  })
+}
+
 fn has_plate(number: Int) -> Bool { read_file("lab/plates/P0000{number}.csv") is not none }
 
 test "a running worker launches partial plates on time, and stops at a signal" with scenarios {
