@@ -20,7 +20,7 @@ Without `--once`, `run` keeps going until it gets SIGTERM, SIGINT or SIGHUP. A f
 | readings/P00001.csv | The reader puts `well,signal` here, for all 96 wells. If a plate will never be read, make a file named P00001.lost |
 | report.csv | Each variant's activity at each temperature, kept up to date |
 | accepted/, rejected/ | Files that have been read. A rejected one has its reason beside it, and can be mended and sent again |
-| history/, .work/ | The worker's own. history/ is the record of everything, so back it up |
+| history/, .work/ | The worker's own. history/ is the record of everything, so back it up. An older backup is refused, as NOTES.md explains |
 
 An activity is a percentage of the reference, after the blank is subtracted, on the repeat's own plate. The report gives the median of the good repeats, their range and their wells. Its status is `done`, `testing`, or `needs_sample` if too little is left for the repeats that are waiting. NOTES.md has the finer rules.
 

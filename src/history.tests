@@ -9,7 +9,7 @@ with Fs, Disk, FileInfo, FileControl = FakeDisk.new()
 // Saves a submission, three plates, and then one's readings and another's loss.
 fn save_some() -> Lab {
   io.make_folders("history")
-  var (saved, state) = load("history")
+  var (saved, state) = load(".")
   submission = submitted([request("A"), request("B")])
   _ = state.apply(submission, start)
   saved.append(start, [submission])
@@ -28,7 +28,7 @@ fn save_some() -> Lab {
 test "the history gives back the lab that was saved" {
   state = save_some()
   io.save("history/notes.txt", "Other files are left alone.")
-  (saved, loaded) = load("history")
+  (saved, loaded) = load(".")
   expect saved.size == 4 and sheets.report(loaded) == sheets.report(state)
   expect sheets.plate_list(loaded) == sheets.plate_list(state)
   expect planner.next_deadline(loaded, start, 4h) == start + 6h
@@ -45,12 +45,22 @@ test "a gap, a cut file or an event that breaks a rule stops the load" {
     }
   }
 
-  expect load("history") fails Damaged { file: "00000002.json", .. }
+  expect load(".") fails Damaged { file: "history/00000002.json", .. }
+}
+
+test "a note of the size may be behind or missing, but not garbled" {
+  _ = save_some()
+  io.save(".work/history_size", "3\n")
+  expect load(".").0.size == 4
+  io.remove(".work/history_size")
+  expect load(".").0.size == 4
+  io.save(".work/history_size", each("", "-1", "four"))
+  expect load(".") fails Damaged { file: ".work/history_size", .. }
 }
 
 test "an entry is never replaced" {
   io.make_folders("history")
-  var (late, _) = load("history")
+  var (late, _) = load(".")
   _ = save_some()
   expect late.append(start, []) fails io.Error { reason: :exists, .. }
 }

@@ -14,13 +14,13 @@ import ./plates
 
 pub type Keeper { top: Path, max_wait: Duration, state: Lab, history: History, outbox: Outbox }
 
-pub fn history_folder(top: Path) -> Path { "{top}/history" }
-
 // Loads the lab, and finishes what an earlier run left half done. The caller holds the lock.
 pub fn Keeper.open(top: Path, max_wait: Duration) -> Keeper {
   // A killed run's last entry may not have reached the disk, and this run is about to act on it.
-  io.sync(history_folder(top))
-  (saved, state) = history.load(history_folder(top))
+  io.sync(history.folder(top))
+  (saved, state) = history.load(top)
+  saved.note_size()
+
   var keeper = Keeper { top, max_wait, state, history: saved, outbox: Outbox.create(top) }
   keeper.outbox.release(keeper.state.runs.size)
   for source in Source.all {

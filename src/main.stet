@@ -7,7 +7,6 @@ import sockets
 import system
 import tasks
 import ./history
-import ./keeper
 import ./lab { Lab }
 import ./sheets
 import ./worker
@@ -35,7 +34,7 @@ Run is cli.Cli {
   max_wait as "--max-wait DURATION", settle as "--settle DURATION"
 }
 
-fn load(folder: cli.File) -> Lab { history.load(keeper.history_folder(folder.path())).1 }
+fn load(folder: cli.File) -> Lab { history.load(folder.path()).1 }
 
 // The worker can be stopped at any step, so a signal has nothing to wait for.
 fn work_until_signal(top: Path, run: Run) {
@@ -63,7 +62,7 @@ fn main() -> u8 {
   execute(options.command) catch e {
     message: Text = match e {
       io.Error(failure) => failure.unquoted()
-      history.Damaged(damaged) => "history/{damaged.file} is damaged: {damaged.problem}"
+      history.Damaged(damaged) => "{damaged.file} is damaged: {damaged.problem}"
       worker.AlreadyRunning(_) => "another worker is using this lab"
       NoAnswer(_) => "stopped before the work was done"
     }

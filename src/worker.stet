@@ -3,6 +3,7 @@
 import io
 import queue
 import tasks
+import ./history
 import ./inbox { Arrival, Inbox, Source }
 import ./keeper { Keeper }
 
@@ -22,8 +23,8 @@ const longest_sleep = 1m
 
 // Unless `once` is set, this goes on until it fails or is canceled.
 pub fn run(top: Path, options: Options) {
-  io.make_folders(keeper.history_folder(top))
-  _lock = io.lock(keeper.history_folder(top), 0s) catch io.Error { reason: :busy, .. } {
+  io.make_folders(history.folder(top))
+  _lock = io.lock(history.folder(top), 0s) catch io.Error { reason: :busy, .. } {
     fail AlreadyRunning {}
   }
 
