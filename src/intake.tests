@@ -80,6 +80,12 @@ test "damaged readings are refused, and don't fail the plate" {
   expect readings_problem(each("P1", "plate.csv", "P1.xlsx"), good).starts_with("the name")
 }
 
+test "readings that are cut short in their last row are refused" {
+  cut = readings_file(good_signals()).cut_text("H12").0 + each("H12,", "H12,0")
+  expect readings_problem("P1.csv", cut)
+    == "the last row has no line ending, so the file may have been cut short"
+}
+
 test "a plate is declared lost by a file's name" {
   expect readings_event("P00002.lost", "dropped on the floor") == :lost(Loss { plate: 2 })
 }
