@@ -86,6 +86,15 @@ test "readings that are cut short in their last row are refused" {
     == "the last row has no line ending, so the file may have been cut short"
 }
 
+test "wherever readings are cut short, they're refused" {
+  plain = readings_file(good_signals())
+  file = each(copy plain, plain.replace(",", ";").replace(".", ",").replace("\n", "\r\n"))
+  expect readings_problem("P1.csv", file) == "accepted"
+  for size in 0..file.size {
+    expect readings_problem("P1.csv", file[..size]) != "accepted"
+  }
+}
+
 test "a plate is declared lost by a file's name" {
   expect readings_event("P00002.lost", "dropped on the floor") == :lost(Loss { plate: 2 })
 }
