@@ -33,7 +33,7 @@ Plates
 
 Readings
 - A signal that isn't a number, such as OVER, >4.0 or an empty cell, spoils its well. Repeats that merely disagree are all kept, and the range shows it.
-- Signals are from -1e9 to 1e9, and are rounded to six places. A missing well or a malformed number rejects the file, and the plate goes on waiting.
+- Signals are from -1e9 to 1e9, and are rounded to six places. A missing well, a malformed number or a last row with no line ending rejects the file, and the plate goes on waiting.
 - A Z′ of exactly 0.5 passes. Activities and medians are rounded to a tenth, and a half goes to the even one.
 - A plate's first readings, or its loss, are final. The same file again changes nothing, and a different one is rejected.
 

@@ -126,5 +126,9 @@ pub fn readings_event(file_name: Str, contents: [u8]) -> Event {
     fail Invalid { reason: "there's no row for {wells.name(missing)}" }
   }
 
+  if not contents.ends_with("\n") {
+    fail Invalid { reason: "the last row has no line ending, so the file may have been cut short" }
+  }
+
   :read(Readout { plate, signals: wells.all().map(well => signals[well]) })
 }
