@@ -26,6 +26,21 @@ test "a name is the same however it's typed" {
   expect samples_event("{header}T-BLÅ,{variant},200,30,3") == submitted([request("BLÅ")])
 }
 
+test "a hidden character can't make one tube or variant into two" {
+  (row, column) = each(
+    ("T1\u{200b},A B,20,30,2", "tube"),
+    ("T2,A\u{a0}B,20,30,2", "variant"),
+    ("T2,A  B,20,30,2", "variant"),
+  )
+  expect samples_problem("{header}T1,A B,20,30,2\n{row}\n").starts_with("line 3: {column}")
+}
+
+test "a hidden character doesn't hide the column of repeats" {
+  file =
+    "tube,variant,volume_ul,temperature_c,repeats{each("\u{a0}", "\u{200b}")}\nT-A,A,200,30,6\n"
+  expect samples_event(file) == submitted([Request { ..request("A"), repeats: 6 }])
+}
+
 test "a bad row is refused by its line" {
   (row, problem) = each(
     ("T,A,-1,30,3", "volume_ul"),
