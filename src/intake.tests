@@ -41,6 +41,38 @@ test "a hidden character doesn't hide the column of repeats" {
   expect samples_event(file) == submitted([Request { ..request("A"), repeats: 6 }])
 }
 
+// Returns the tube's name as it's kept, or none if it's refused.
+fn kept_name(typed: Str) -> Text? {
+  event = samples_event("{header}\"{typed}\",A,200,30,3\n") catch _ { return none }
+  :submitted(submission) = event else panic("it's a list of samples")
+  submission.requests[0].tube
+}
+
+// Every kind of space, and everything that Unicode says isn't drawn.
+fn unseen_characters() -> List<Char> {
+  var found = List<Char>()
+  for property in ["White_Space", "Default_Ignorable_Code_Point"] {
+    ranges = unicode.property_ranges(property) else panic("Unicode has it")
+    for range in ranges.chunks(2) {
+      for code in range[0]..=range[1] { found.push(Char.of(u32(code)) else panic("it's assigned")) }
+    }
+  }
+
+  found
+}
+
+test "whatever can't be seen in a name, it's the same name or is refused" {
+  for unseen in unseen_characters() {
+    for typed in ["{unseen}T 1", "T{unseen} 1", "T{unseen}1", "T 1{unseen}"] {
+      kept = kept_name(typed)
+      expect kept is none or kept == "T 1"
+    }
+  }
+
+  name = each("T 1", "N76D+S103A", "BLÅ Δ183-184", "G195*/R170Y (NY)", "酵素1")
+  expect kept_name(name) == name
+}
+
 test "a bad row is refused by its line" {
   (row, problem) = each(
     ("T,A,-1,30,3", "volume_ul"),
