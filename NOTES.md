@@ -23,7 +23,7 @@ Samples
 - `volume_ul` is what can be pipetted, without the dead volume. A dose comes from one tube, the oldest that has enough, and it stays spent if the repeat is spoiled.
 - A variant's tubes serve all of its temperatures. Its repeats at a temperature are the most that any row has asked for, so raise `repeats` to measure it again.
 - Volumes (0 to 1,000,000), temperatures (0 to 100) and repeats (1 to 80) are whole numbers. Only equal temperatures share a plate.
-- Names of tubes and variants are put in capitals and trimmed, and have to begin with a letter or a digit.
+- Names of tubes and variants are put in capitals and trimmed, and have to begin with a letter or a digit. One with an invisible character, an unusual space or two spaces in a row is refused.
 
 Plates
 - Overdue repeats get wells first, then variants with the most waiting repeats that there's sample for, then the oldest, and then by name. A partial plate also takes all the newer compatible samples that fit.

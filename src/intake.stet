@@ -18,13 +18,17 @@ data Row { line: Int, cells: Map<Text, Text>, has_decimal_comma: Bool }
 
 fn Row.invalid(self, problem: Str) -> Invalid { Invalid { reason: "line {@line}: {problem}" } }
 
+fn is_unseen(character: Char) -> Bool {
+  character.is_space() or unicode.is_default_ignorable(character)
+}
+
 // Reads CSV as it comes from an instrument, or from an English or a Danish spreadsheet.
 fn each_row(contents: [u8], required: [Str], optional: [Str], handle: fn(Row) fails Invalid) {
   text = contents.utf8() else fail Invalid { reason: "the file isn't CSV in UTF-8" }
   separator = csv.guess_separator(text)
   {
     var reader = csv.named_reader(text, separator)
-    reader.rename_columns(name => name.trim().lower_ascii())
+    reader.rename_columns(name => unicode.trim_where(name, is_unseen).lower_ascii())
     for column in required {
       if not reader.names.has(column) { fail Invalid { reason: "there's no column {column}" } }
     }
@@ -48,6 +52,10 @@ fn Row.name(self, column: Str) -> Text {
   starts_well = characters.first() is some(first) and (unicode.is_letter(first) or first.is_digit())
   if not starts_well or characters.any(character => character.is_unsafe_to_print()) {
     fail @invalid("{column} has to be printable, and begin with a letter or a digit")
+  }
+
+  if name.contains("  ") or characters.any(character => character != ' ' and is_unseen(character)) {
+    fail @invalid("{column} has an invisible character or an odd or double space, so type it again")
   }
 
   name
