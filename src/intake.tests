@@ -116,6 +116,12 @@ test "a reader's mark spoils just that well" {
   expect readings_event("P1.csv", with_a2(each("6E-1", ".6"))) == readout(1, good_signals())
 }
 
+test "a typeset minus sign is a minus sign" {
+  var signals = good_signals()
+  signals[1] = -0.002
+  expect readings_event("P1.csv", with_a2("\u{2212}0.002")) == readout(1, signals)
+}
+
 test "damaged readings are refused, and don't fail the plate" {
   good = readings_file(good_signals())
   expect readings_problem("P1.csv", with_a2(each("1e10", "1e999", "0.6x", "\"0,6\"")))
