@@ -111,7 +111,7 @@ fn with_a2(cell: Str) -> Text {
 test "a reader's mark spoils just that well" {
   var signals = good_signals()
   signals[1] = none
-  mark = each("", "OVER", "NaN", "-inf", ">4.0", "---", "#DIV/0!")
+  mark = each("", "OVER", "NaN", "-inf", ">4.0", "< 0.1", "≥4", "*0.6*", "Err 5", "---", "#DIV/0!")
   expect readings_event("P1.csv", with_a2(mark)) == readout(1, signals)
   expect readings_event("P1.csv", with_a2(each("6E-1", ".6"))) == readout(1, good_signals())
 }
@@ -120,6 +120,16 @@ test "a typeset minus sign is a minus sign" {
   var signals = good_signals()
   signals[1] = -0.002
   expect readings_event("P1.csv", with_a2("\u{2212}0.002")) == readout(1, signals)
+}
+
+test "a stray character before a number never spoils its well" {
+  var negative = good_signals()
+  negative[1] = -0.6
+  strays = unseen_characters() + "'`´(=_~‐‑‒–—−－＋±".char_list()
+  for stray in strays {
+    event = readings_event("P1.csv", with_a2("\"{stray}0.6\"")) catch _ { continue }
+    expect event == readout(1, good_signals()) or event == readout(1, negative)
+  }
 }
 
 test "damaged readings are refused, and don't fail the plate" {
