@@ -32,7 +32,7 @@ Plates
 - A variant's repeats get different wells, rows and columns, and at most one is on the edge, as far as the plate allows.
 
 Readings
-- A signal that isn't a number, such as OVER, >4.0 or an empty cell, spoils its well. Repeats that merely disagree are all kept, and the range shows it.
+- A reader's mark, such as OVER, >4.0 or an empty cell, spoils its well. That's a signal with no digit, or with a letter or one of `< > ≤ ≥ * #` before its first. Repeats that merely disagree are all kept, and the range shows it.
 - Signals are from -1e9 to 1e9, and are rounded to six places. A missing well, a malformed number or a last row with no line ending rejects the file, and the plate goes on waiting.
 - A Z′ of exactly 0.5 passes. Activities and medians are rounded to a tenth, and a half goes to the even one.
 - A plate's first readings, or its loss, are final. The same file again changes nothing, and a different one is rejected.

@@ -90,13 +90,20 @@ pub fn samples_event(contents: [u8]) -> Event {
   :submitted(Submission { requests })
 }
 
-// Returns none for a reader's mark, such as OVER, >4.0 or an empty cell. What only looks like a
-// number refuses the file, which can be mended, while a spoiled well costs sample.
+// Whether a reader wrote this in place of a number, as it does OVER, >4.0, Err 5 or an empty cell.
+fn is_mark(cell: Str) -> Bool {
+  (lead, number) = unicode.split_prefix_where(cell, character => not character.is_digit())
+  number.is_empty() or lead.char_list().any(character => {
+    character is '<' | '>' | '≤' | '≥' | '*' | '#'
+      or (unicode.is_letter(character) and not is_unseen(character))
+  })
+}
+
+// Returns none for a reader's mark. What only looks like a number refuses the file, which can be
+// mended, while a spoiled well costs sample.
 fn Row.signal(self) -> Signal? {
-  cell = @cells["signal"]
-  if not (cell.trim_chars(signs_and_points).get(0) is some(first) and first.is_digit()) {
-    return none
-  }
+  cell = @cells["signal"].replace(typeset_minus, "-")
+  if is_mark(cell) { return none }
 
   // Where the comma is the decimal mark, 1.234 may mean 1234.
   if @has_decimal_comma and cell.contains(".") {
@@ -107,7 +114,7 @@ fn Row.signal(self) -> Signal? {
   parse_signal(digits) else fail @invalid("signal has to be a number between -1e9 and 1e9")
 }
 
-const signs_and_points = ascii_set("+-.,")
+const typeset_minus = "\u{2212}"
 
 fn parse_signal(digits: Str) -> Signal? {
   Signal.of(try readings.Millionths.from_float(try digits.to_float(), :half_even))
