@@ -37,6 +37,13 @@ test "the report has only what plates that passed measured" {
     """
 }
 
+test "a variant needs sample if it has enough for each temperature, but not for both" {
+  var state = Lab.new()
+  cold = Request { ..request("A"), volume: 60 }
+  _ = state.apply(submitted([cold, Request { ..cold, temperature: 40 }]), start)
+  expect report(state).count(",needs_sample,,,,3,0,0,3,0,3,") == 2
+}
+
 test "the list of plates says how each one went" {
   expect plate_list(busy_lab()) == """
     plate,temperature_c,samples,launched,z_prime,status
