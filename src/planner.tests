@@ -346,12 +346,22 @@ fn Model.take(edit self, edit state: Lab, step: Step) {
 fn expect_as_modeled(steps: [Step]) {
   var state = Lab.new(), model = Model {}
   for step in steps { model.take(edit state, step) }
+  forecast = sheets.report(state)
 
   // Once every wait is over, no repeat that has sample is left.
   model.now += if model.was_put_back { 2 * wait } else { wait }
   model.launch(edit state)
   model.check(state)
   expect model.tallies.all((key, it) => it.queue.is_empty() or model.doses_left(key.variant) == 0)
+
+  // The report had warned of each repeat that's left, and of no variant that had enough.
+  for key, tally in model.tallies {
+    was_warned = forecast.contains("\n{key.variant},{key.temperature},needs_sample,")
+    if not tally.queue.is_empty() { expect was_warned }
+    if was_warned {
+      expect model.tallies.any((other, it) => other.variant == key.variant and it.queue.size > 0)
+    }
+  }
 
   keys = model.tallies.keys().sorted_by(key => (key.variant[..], key.temperature))
   report = sheets.report(state)
