@@ -22,7 +22,7 @@ Without `--once`, `run` keeps going until it gets SIGTERM, SIGINT or SIGHUP. A f
 | accepted/, rejected/ | Files that have been read. A rejected one has its reason beside it, and can be mended and sent again |
 | history/, .work/ | The worker's own. history/ is the record of everything, so back it up. An older backup is refused, as NOTES.md explains |
 
-An activity is a percentage of the reference, after the blank is subtracted, on the repeat's own plate. The report gives the median of the good repeats, their range and their wells. Its status is `done`, `testing`, or `needs_sample` if too little is left for the repeats that are waiting. NOTES.md has the finer rules.
+An activity is a percentage of the reference, after the blank is subtracted, on the repeat's own plate. The report gives the median of the good repeats, their range and their wells. Its status is `done`, `testing`, or `needs_sample` if it has a repeat waiting and too little is left for all the variant's waiting repeats, at every temperature together. NOTES.md has the finer rules.
 
 ## What's proved, and what's tested
 ### Proved

@@ -281,9 +281,13 @@ fn Model.check(self, state: Lab) {
 fn Model.report_row(self, key: AssayKey) -> Text {
   tally = @tallies[key]
   doses = @doses_left(key.variant)
+  needed = [30, 40].sum(temperature => {
+    @tallies.get(AssayKey { variant: key.variant, temperature })?.queue.size else 0
+  })
+
   status = if tally.good.size == tally.wanted {
     "done"
-  } else if doses < tally.queue.size {
+  } else if tally.queue.size > 0 and doses < needed {
     "needs_sample"
   } else {
     "testing"

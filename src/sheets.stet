@@ -37,9 +37,16 @@ pub fn layout(plate: Plate) -> Text {
   sheet.take_text()
 }
 
-fn status(assay: Assay, doses_left: Int) -> Str {
+// A variant's temperatures share its sample, so a shortage may hit any that has a repeat waiting.
+fn status(assay: Assay, is_variant_short: Bool) -> Str {
   if assay.measurements.size == assay.wanted { return "done" }
-  if assay.queue.size > doses_left { "needs_sample" } else { "testing" }
+  if is_variant_short and not assay.queue.is_empty() { "needs_sample" } else { "testing" }
+}
+
+fn waiting_by_variant(state: Lab) -> Map<Text, Int> {
+  var waiting = Map<Text, Int>()
+  for key, assay in state.assays { waiting.get_or_insert(key.variant, 0) += assay.queue.size }
+  waiting
 }
 
 // Each variant's activity, at each temperature that it was asked for.
@@ -48,6 +55,7 @@ pub fn report(state: Lab) -> Text {
     "variant,temperature_c,status,activity_pct,lowest_pct,highest_pct,"
       + "wanted,good,running,waiting,spoiled,doses_left,wells"
   )
+  waiting = waiting_by_variant(state)
   for key in state.assays.keys().sorted_by(key => (key.variant[..], key.temperature)) {
     assay = state.assays[key]
     summary = assay.summary()
@@ -55,7 +63,7 @@ pub fn report(state: Lab) -> Text {
     sheet.write_row([
       key.variant,
       "{key.temperature}",
-      status(assay, doses_left),
+      status(assay, is_variant_short: waiting[key.variant] > doses_left),
       summary?.median.text() else "",
       summary?.lowest.text() else "",
       summary?.highest.text() else "",

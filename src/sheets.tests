@@ -32,7 +32,7 @@ test "the report has only what plates that passed measured" {
     variant,temperature_c,status,activity_pct,lowest_pct,highest_pct,wanted,good,running,waiting,spoiled,doses_left,wells
     "A,1",30,done,55.0,50.0,60.0,2,2,0,0,2,6,P00002:A3 P00004:A5
     B,30,needs_sample,,,,3,0,0,3,0,1,
-    B,40,testing,,,,1,0,0,1,0,1,
+    B,40,needs_sample,,,,1,0,0,1,0,1,
 
     """
 }
