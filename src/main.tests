@@ -98,6 +98,15 @@ test "a bad file is rejected whole, and doesn't hold up the others" with scenari
   })
 }
 
+test "a huge file is rejected unread, and doesn't hold up the others" with scenarios {
+  with_lab(() => {
+    path = "lab/{each("samples/big.csv", "readings/P00001.csv")}"
+    scenarios.main_host().edit_disk(disk => disk.write_file(path, List.filled(16_000_001, u8(0))))
+    expect work().contains(".csv: rejected: the file is larger than 16 MB\n")
+    expect has_plate(2)
+  })
+}
+
 test "a missing lab, a damaged history and a wrong option are reported" with scenarios {
   with_lab(() => {
     expect run_command("report elsewhere") == CommandResult {
