@@ -1,5 +1,6 @@
 // The keeper owns the lab's state, and makes every change to it. After any failure the state may be
 // ahead of what's saved, so the program has to end, and the next run picks up from the history.
+import csv
 import io
 import system
 import ./events { Event }
@@ -53,6 +54,10 @@ fn read_event(from: Inbox, name: Str) -> Event {
 fn Keeper.take_in(edit self, from: Inbox, name: Str) {
   // A file is only filed as accepted once its news is on disk, or if it had none.
   claim before Inbox.accept(_, _) { History.append returned _ or Lab.apply returned false }
+
+  // No file can take much memory. A held one is read at each start, so it would stop the lab.
+  claim before io.read(_, max_bytes) { 0 <= max_bytes <= 16_000_000 }
+  claim before csv.named_reader(_, _, max_cells) { 0 <= max_cells <= 16_384 }
 
   now = Clock.now()
   event = read_event(from, name) catch Invalid(e) { return reject(from, name, e.reason) }
