@@ -65,7 +65,12 @@ pub fn Inbox.hold(self, entry: io.Entry) -> Bool {
 // The files that an earlier run moved aside and didn't finish.
 pub fn Inbox.held(self) -> List<Text> { io.list_names(@held_folder()) }
 
-pub fn Inbox.read(self, name: Str) -> List<u8> { io.read("{@held_folder()}/{name}") }
+// That's three times the size of a list of 200,000 variants.
+pub const max_file_megabytes = 16
+
+pub fn Inbox.read(self, name: Str) -> List<u8> {
+  io.read("{@held_folder()}/{name}", max_bytes: max_file_megabytes * 1_000_000)
+}
 
 pub fn Inbox.accept(self, name: Str) {
   folder = @accepted_folder()

@@ -9,6 +9,7 @@ import ./readings { Signal }
 import ./wells { Well }
 
 const default_repeats: RepeatCount = 3
+const max_columns = 16_384  // No spreadsheet is wider.
 
 // The reason is for whoever sent the file.
 pub data Invalid { reason: Text }
@@ -27,7 +28,7 @@ fn each_row(contents: [u8], required: [Str], optional: [Str], handle: fn(Row) fa
   text = contents.utf8() else fail Invalid { reason: "the file isn't CSV in UTF-8" }
   separator = csv.guess_separator(text)
   {
-    var reader = csv.named_reader(text, separator)
+    var reader = csv.named_reader(text, separator, max_cells: max_columns)
     reader.rename_columns(name => unicode.trim_where(name, is_unseen).lower_ascii())
     for column in required {
       if not reader.names.has(column) { fail Invalid { reason: "there's no column {column}" } }

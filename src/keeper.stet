@@ -41,8 +41,12 @@ pub fn Keeper.receive(edit self, arrivals: [Arrival]) {
 }
 
 fn read_event(from: Inbox, name: Str) -> Event {
-  contents = from.read(name) catch io.Error { reason: :denied, .. } {
-    fail Invalid { reason: "the worker isn't allowed to read the file" }
+  contents = from.read(name) catch e {
+    match e.reason {
+      :denied => fail Invalid { reason: "the worker isn't allowed to read the file" }
+      :too_large => fail Invalid { reason: "the file is larger than {inbox.max_file_megabytes} MB" }
+      else => fail e
+    }
   }
 
   match from.source {

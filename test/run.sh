@@ -51,6 +51,11 @@ echo nonsense > "lab/readings/$(printf 'x%.0s' $(seq 255))"
 has_two_reasons() { [ "$(cat lab/rejected/*.reason.txt 2> /dev/null | wc -l)" -eq 2 ]; }
 wait_until has_two_reasons
 
+# Nor does a file that's larger than the machine's memory. This one takes no room on the disk.
+truncate -s 100G lab/samples/huge
+wait_until test -e lab/rejected/huge
+grep -q 'larger than 16 MB' lab/rejected/huge.reason.txt
+
 kill -TERM "$worker"
 wait "$worker"
 worker=
