@@ -69,3 +69,21 @@ test "a file with the longest name can be rejected" {
   inbox.reject(name, "empty")
   expect io.list_names("lab/rejected").map(it => Int(it.size)) == [200, 211]
 }
+
+// Rejects whatever arrives, as the keeper would.
+fn send_bad_file(inbox: Inbox, name: Str, contents: Str) {
+  drop(name, contents)
+  for arrival in inbox.watch_for(1s) {
+    expect inbox.hold(arrival.entry)
+    inbox.reject(arrival.entry.name, "bad")
+  }
+}
+
+fn is_kept(contents: Str) -> Bool { Fs.files.any((_, bytes) => bytes == contents.bytes) }
+
+test "a reason doesn't replace a file that someone sent" {
+  inbox = new_inbox()
+  send_bad_file(inbox, "a.csv.reason.txt", "the old reason, with my notes")
+  send_bad_file(inbox, "a.csv", "mended, but still bad")
+  expect is_kept("the old reason, with my notes")
+}
