@@ -87,3 +87,15 @@ test "a reason doesn't replace a file that someone sent" {
   send_bad_file(inbox, "a.csv", "mended, but still bad")
   expect is_kept("the old reason, with my notes")
 }
+
+test "no file is lost, even if its name is one that the worker makes" {
+  inbox = new_inbox()
+  names: List<Text> = ["a", "2-a", "a.reason.txt", "2-a.reason.txt", "a.reason.txt.reason.txt"]
+  sent = [each(0..5), each(0..5), each(0..5)]
+  for turn, which in sent {
+    // A sender who uses a name again before it's taken has replaced their own file.
+    if io.exists("lab/samples/{names[which]}") { return }
+    send_bad_file(inbox, names[which], "file {turn}")
+    for earlier in 0..=turn { expect is_kept("file {earlier}") }
+  }
+}
