@@ -40,6 +40,6 @@ Readings
 Files
 - A file is accepted or rejected whole. It has to be UTF-8, and at most 16 MB and 16,384 columns. Columns can be in any order and any case, and unknown ones are ignored.
 - A file with semicolons has to use decimal commas, as a Danish spreadsheet does. What the worker writes has commas and decimal points.
-- Folders, links, and names that begin with `.` or `~$` or end in `~`, `.tmp` or `.part` are left alone. So is a file that's known to be open for writing. If a copy from another machine may stall, give it such a name until it's complete.
+- Folders, links, and names that begin with `.` or `~$` or end in `~`, `.tmp`, `.part` or `.reason.txt` are left alone. So is a file that's known to be open for writing. If a copy from another machine may stall, give it such a name until it's complete.
 - Only one worker runs on a folder. It refuses to start if the history has a gap or can't be replayed.
 - It also refuses if the history has fewer entries than .work/history_size says, as after an older backup is restored. Removing that file lets it go on. It then gives out the forgotten plates' numbers and their sample again, so first throw away those plates, their layouts and their readings.

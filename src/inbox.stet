@@ -35,8 +35,16 @@ fn is_temporary(name: Str) -> Bool {
     or name.ends_with(".part")
 }
 
+// A reason may come back along with its mended file. It's left alone, since a later reason could
+// replace it in rejected/.
+const reason_suffix = ".reason.txt"
+
 fn Inbox.list(self) -> List<io.Entry> {
-  io.list(@folder()).filter(entry => entry.stat.kind == :file and not is_temporary(entry.name))
+  io.list(@folder()).filter(entry => {
+    entry.stat.kind == :file
+      and not is_temporary(entry.name)
+      and not entry.name.ends_with(reason_suffix)
+  })
 }
 
 // Watches for the given time, and returns the files that were unchanged throughout. This
@@ -80,7 +88,7 @@ pub fn Inbox.accept(self, name: Str) {
 pub fn Inbox.reject(self, name: Str, reason: Str) {
   folder = @rejected_folder()
   kept = free_name(folder, name)
-  io.save("{folder}/{kept}.reason.txt", "{reason}\n")
+  io.save("{folder}/{kept}{reason_suffix}", "{reason}\n")
   io.rename("{@held_folder()}/{name}", "{folder}/{kept}")
 }
 
