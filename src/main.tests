@@ -172,6 +172,16 @@ test "whichever entries are lost, nothing is launched or reported until they're 
   })
 }
 
+test "a worker that only starts up still notes the history's size" with scenarios {
+  with_lab(() => {
+    _ = work()
+    remove_file("lab/.work/history_size")
+    expect work() == ""
+    remove_file("lab/history/00000002.json")
+    expect run_command("run lab --once").exit_code == 1
+  })
+}
+
 fn has_plate(number: Int) -> Bool { read_file("lab/plates/P0000{number}.csv") is not none }
 
 test "a running worker launches partial plates on time, and stops at a signal" with scenarios {
