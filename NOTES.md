@@ -3,10 +3,18 @@
 ## Open questions
 SPEC.md is a brief, so these were decided without the lab. Each needs a look from someone who knows the assay.
 - **When have a plate's controls failed?** Here: if any control has no reading, if the references aren't all above the blanks, if their mean is negative or less than twice the blanks', or if Z′ is below 0.5.
+- **What's the reader's unit, and its smallest real signal?** Here there's no least distance between blanks and references. So blanks that all read 0.000 and references that all read 0.001 pass, and a sample at 0.6 is reported as 60,000%. Signals are also rounded to six places, so a unit in which the references are near 1e-6 gives wrong activities without warning. A least distance would stop both.
+- **Does the reader end its last row with a line ending?** Here it has to, since that's the only sign that H12 wasn't cut short. If it doesn't, all its files are rejected, and the rule has to go.
+- **Should a list of samples need that line ending too?** Here it doesn't, since typed files often lack it. So a copy that stalls in a row's last cell can turn 30 °C into 3 °C. Even with that rule, one that stalls between rows would lose the rest.
+- **Does the reader name its files itself?** Here the name alone says which plate it is. One plate's readings that are saved under another's name are accepted, and are final. A plate column in the file would let the worker check.
+- **Should a researcher be able to correct or withdraw a tube?** Here they can't. A tube that's given as 2000 µl in place of 20 is booked as 2000, and a wrong temperature is run.
+- **Who gets a variant's last doses?** Here: whichever temperature launches first. It can take them all, and a new request on a full plate can take the dose of one that's overdue. They could be reserved in the order that they were asked for.
 - **What are the plate and the dose?** Here: 96 wells, with 8 blanks and 8 references, and 20 µl for each repeat. These and the rule above also apply when the history is read back. So a stricter rule withdraws the old results that fail it and queues their repeats again, and any other change needs a new version of the history.
 - **Should retries stop before the sample runs out?** Here they don't. So a bad batch of reference, or a variant that always overflows the reader, uses up its tubes.
 - **Should a plate that never comes back time out?** Here it doesn't, since a reader that's down for a weekend would then use up everyone's sample. Someone has to declare the plate lost.
 - **Does the robot remember which plates it has made?** Rule 7 supposes so, or else that it syncs plates/ when it removes a layout. If it does neither, a power cut can bring back a layout that it has just taken.
+- **Will people keep files in the folder open?** Here the worker exits if it's denied one file that it has to move, or report.csv, as a spreadsheet's lock on a shared drive may do. Nothing is launched until that's put right and it's started again. It could log that file and go on.
+- **What should happen if the end of the history is lost for good?** Here the worker refuses to start, and someone has to clear up by hand (see Files). It can't tell if the whole folder is restored, .work/ included.
 
 ## Rules that must always hold
 1. Every plate carries its full set of controls.
@@ -23,13 +31,12 @@ Samples
 - `volume_ul` is what can be pipetted, without the dead volume. A dose comes from one tube, the oldest that has enough, and it stays spent if the repeat is spoiled.
 - A variant's tubes serve all of its temperatures. Its repeats at a temperature are the most that any row has asked for, so raise `repeats` to measure it again.
 - Volumes (0 to 1,000,000), temperatures (0 to 100) and repeats (1 to 80) are whole numbers. Only equal temperatures share a plate.
-- Names of tubes and variants are put in capitals and trimmed, and have to begin with a letter or a digit. One with an invisible character, an unusual space or two spaces in a row is refused.
+- Names of tubes and variants are put in capitals and trimmed, and have to begin with a letter or a digit. One with an invisible character, an unusual space or two spaces in a row is refused. Names that only look alike, such as T-1 and T–1 or 007 and 7, are different.
 
 Plates
 - Overdue repeats get wells first, then variants with the most waiting repeats that there's sample for, then the oldest, and then by name. A partial plate also takes all the newer compatible samples that fit.
-- A wait starts when a repeat is asked for or requeued, or when its tube arrives if that's later. It goes on while the worker is down. If the clock is put back to more than `--max-wait` before its start, it ends. A variant's repeats at a temperature go in the order they were queued, even if the clock was put back between them.
-- If a variant's temperatures compete for its last dose, either may get it, even if only the other is overdue.
-- A variant's repeats get different wells, rows and columns, and at most one is on the edge, as far as the plate allows.
+- A wait starts when a repeat is asked for or requeued, or when its tube arrives if that's later. It goes on while the worker is down. If the clock is put back to more than `--max-wait` before its start, it ends. If it's put back by less, the wait is that much longer. A variant's repeats at a temperature go in the order they were queued, even if the clock was put back between them.
+- A variant's repeats at a temperature are spread over wells first, then over rows and columns, and then kept from having more than one on the edge. With many repeats on full plates, a few may share a row, a column or even a well when they needn't.
 
 Readings
 - A reader's mark, such as OVER, >4.0 or an empty cell, spoils its well. That's a signal with no digit, or with a letter or one of `< > ≤ ≥ * #` before its first. Repeats that merely disagree are all kept, and the range shows it.
@@ -39,7 +46,7 @@ Readings
 
 Files
 - A file is accepted or rejected whole. It has to be UTF-8, and at most 16 MB and 16,384 columns. Columns can be in any order and any case, and unknown ones are ignored.
-- A file with semicolons has to use decimal commas, as a Danish spreadsheet does. What the worker writes has commas and decimal points.
+- A file with semicolons has to use decimal commas, as a Danish spreadsheet does. One with commas, tabs or bars has decimal points, so there 1.050 is never a thousand and fifty. What the worker writes has commas and decimal points.
 - Folders, links, and names that begin with `.` or `~$` or end in `~`, `.tmp`, `.part` or `.reason.txt` are left alone. So is a file that's known to be open for writing. If a copy from another machine may stall, give it such a name until it's complete.
 - Only one worker runs on a folder. It refuses to start if the history has a gap or can't be replayed.
 - It also refuses if the history has fewer entries than .work/history_size says, as after an older backup is restored. Removing that file lets it go on. It then gives out the forgotten plates' numbers and their sample again, so first throw away those plates, their layouts and their readings.

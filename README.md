@@ -37,7 +37,7 @@ Plates and sample
 Results
 - Every measurement is the activity of a well that held that variant at that temperature, on a plate whose controls passed. No well counts twice, and every good reading on a plate that passed counts.
 - On a plate that passed, every control was read, every reference was above every blank, and the references' mean was at least twice the blanks' and not negative. A plate that meets those can only fail by its Z′, which is only tested.
-- An activity is scaled between the means of its own plate's blanks and references, to the nearest tenth.
+- An activity is scaled so that its own plate's blanks average 0% and its references 100%, to the nearest tenth.
 - A result is the median of its measurements, and its range runs from the lowest of them to the highest.
 - A plate that's out always takes its readings or its loss, and they're final.
 
@@ -48,15 +48,17 @@ Repeats
 - When the planner has run, no variant's next repeat has been waiting, with sample at hand, for `--max-wait` or longer. The deadline that the planner gives is no later than the end of any such wait. Here a tube counts as arriving no earlier than the variant's older tubes, which only matters if the clock was put back.
 - A partial plate only goes if the wait of a repeat on it has ended.
 
-It's also proved that the worker saves a file's news before it files it as accepted, and that a launch is saved before its layouts are released. Which layouts it releases after a crash is only tested.
+It's also proved that the worker adds to the history before it files a file with news as accepted, and before it releases a new plate's layout, and that it reads no more than 16 MB of a file that's sent to it. That the history gets the right events, and which layouts are released, is only tested.
 
 ### Where the proofs stop
-They begin after a file has been parsed, and end before the layouts and the report are written as CSV. They're about calls that finish, so it isn't proved that the planner always does, or that nothing panics. Indexes and arithmetic are checked at run time, and so is each event as the history is loaded. They take the plate's grid and the size of a dose from the code.
+They begin after a file has been parsed, and end before the layouts and the report are written as CSV. They're about calls that finish, so it isn't proved that the planner always does, or that nothing panics. Indexes and arithmetic are checked at run time, and so is each event as the history is loaded. They take the plate's grid and the size of a dose from the code, and they know a tube or a variant only by its name.
 
 ### Only tested
 - **Z′,** and which way half a tenth of an activity is rounded. Verdicts and activities are compared with a plain version in whole numbers, on uneven controls and right at the limit.
 - **How plates are filled:** the order in which repeats get wells, that the oldest tube is drawn on, that a full plate goes at once, when a wait starts, and that no more repeats are run than were asked for. Random campaigns compare each layout, each deadline and the report with a plain model. Every well has its own activity, and in some the clock is put back.
-- **The spread of positions,** reading and writing the files, and that the running worker wakes for a deadline.
+- **The report's status.** In those campaigns, it has to warn of every repeat that's then left without sample.
+- **Reading and writing the files,** including that readings are refused wherever they're cut short, and that no invisible character makes a second name.
+- **The spread of positions,** that the running worker wakes for a deadline, and that a history with any of its entries missing is refused.
 - **Crashes:** that one loses no file, counts no tube twice and releases no plate twice. Simulated kills, power cuts and disk errors are tried on a single pass, and on a worker that keeps running while files arrive and the robot takes its plates.
 
 test/large.sh checks the rules on the layouts and the report of 10,000 variants. With 200,000 variants on 8,100 plates, loading the history and printing the report took about a second and 230 MB.
