@@ -386,6 +386,16 @@ test "it still agrees when the clock is put back" (steps: List<Step>) {
   expect_as_modeled(steps)
 }
 
+test "a clock that's put back ends the wait of a repeat that isn't first in its queue" {
+  expect_as_modeled([
+    :submit(0, 1, false, 0),
+    :pass_hours(1),
+    :submit(0, 0, false, 1),
+    :put_clock_back(1),
+    :put_clock_back(0),
+  ])
+}
+
 // Generated lists are mostly short, so few of them get as far as a second tube or a third result.
 test "it agrees throughout long campaigns" {
   var rng = random.new(each(0..8)), steps = List<Step>()
