@@ -101,6 +101,17 @@ test "a clock that's put back a year doesn't hold samples for a year" {
   expect launch_at(edit state, 0s - 1m).is_empty() and launch_at(edit state, 0s - 8760h).size == 3
 }
 
+test "however far the clock is put back, every repeat has gone within two waits" {
+  first = Request { ..request("A"), volume: each(20, 200), repeats: each(1, 2) }
+  var state = lab_with([first])
+  later = Request { ..request("A"), tube: "T2", repeats: 2 }
+  _ = state.apply(submitted([later]), start + 1h * each(0..4))
+
+  put_back_to = 0s - 1h * each(0..10)
+  for hours in 0..=8 { _ = launch_at(edit state, put_back_to + 1h * hours) }
+  expect state.runs.size == 2
+}
+
 // What follows runs the lab through random weeks, beside a model that's kept from the rules in
 // NOTES.md. The model learns what's on a plate from its layout, as the robot does.
 type Small = Int where 0 <= it <= 2
