@@ -35,7 +35,7 @@ Samples
 
 Plates
 - Overdue repeats get wells first, then variants with the most waiting repeats that there's sample for, then the oldest, and then by name. A partial plate also takes all the newer compatible samples that fit.
-- A wait starts when a repeat is asked for or requeued, or when its tube arrives if that's later. It goes on while the worker is down. If the clock is put back to more than `--max-wait` before its start, it ends. If it's put back by less, the wait is that much longer. A variant's repeats at a temperature go in the order they were queued, even if the clock was put back between them.
+- A wait starts when a repeat is asked for or requeued, or when its tube arrives if that's later. It goes on while the worker is down. If the clock is put back to more than `--max-wait` before any of a variant's waiting repeats at a temperature was queued, or any of its usable tubes arrived, the next repeat's wait ends. If it's put back by less, the wait is that much longer, and so at most doubled. A variant's repeats at a temperature go in the order they were queued, even if the clock was put back between them.
 - A variant's repeats at a temperature are spread over wells first, then over rows and columns, and then kept from having more than one on the edge. With many repeats on full plates, a few may share a row, a column or even a well when they needn't.
 
 Readings

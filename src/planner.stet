@@ -5,6 +5,7 @@ part proofs/planner
 import ./assays { AssayKey }
 import ./events { Event, Launch }
 import ./lab { Lab }
+import ./ledger
 import ./placement
 import ./plates { Repeat, Temperature }
 import ./wells
@@ -22,9 +23,7 @@ data Candidate {
 
 // A wait that starts far in the future means that the clock has been put back, and the sample
 // shouldn't have to sit through that.
-fn is_overdue(since: Moment, now: Moment, max_wait: Duration) -> Bool {
-  now - since >= max_wait or since - now > max_wait
-}
+fn is_far_ahead(start: Moment, now: Moment, max_wait: Duration) -> Bool { start - now > max_wait }
 
 // Whether the assay's next repeat has had its whole wait, if it's drawn from this tube.
 spec fn has_had_its_wait(
@@ -38,8 +37,10 @@ spec fn has_had_its_wait(
   queued = assay.queue.first() else return false
   arrived = state.ledger.tubes.get(tube)?.arrived else return false
   (now - queued >= max_wait and now - arrived >= max_wait)
-    or queued - now > max_wait
-    or arrived - now > max_wait
+    or (any time in assay.queue { time - now > max_wait })
+    or any id, other in state.ledger.tubes {
+      ledger.has_dose(state.ledger.tubes, id, key.variant) and other.arrived - now > max_wait
+    }
 }
 
 // Whether the assay's next repeat could have been launched throughout its wait, and wasn't.
@@ -64,11 +65,15 @@ fn candidate(state: Lab, assay: AssayKey, now: Moment, max_wait: Duration) -> Ca
   tubes = state.usable_tubes(assay.variant)
   tube = try tubes.first()
   since = max(queued, state.ledger.tubes[tube].arrived)
+
+  // A later repeat or tube counts too, since it has to wait for the ones before it.
+  was_put_back = queue.any(time => is_far_ahead(time, now, max_wait))
+    or tubes.any(id => is_far_ahead(state.ledger.tubes[id].arrived, now, max_wait))
   Candidate {
     assay,
     tube,
     since,
-    is_overdue: is_overdue(since, now, max_wait),
+    is_overdue: now - since >= max_wait or was_put_back,
     plates_needed: min(queue.size, state.doses_left(assay.variant)),
   }
 }

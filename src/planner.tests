@@ -156,7 +156,8 @@ fn Model.turn(self, assay: AssayKey) -> Turn? {
   queue = @tallies[assay].queue
   tube = try @tubes[assay.variant].first_where(it => it.left >= 20)
   since = max(try queue.first(), tube.arrived)
-  is_overdue = since + wait <= @now or @now + wait < since
+  starts = queue + @tubes[assay.variant].filter(it => it.left >= 20).map(it => it.arrived)
+  is_overdue = since + wait <= @now or starts.any(it => @now + wait < it)
   repeats = min(queue.size, @doses_left(assay.variant))
   Turn { assay, tube: tube.id, since, is_overdue, repeats }
 }
