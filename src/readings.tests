@@ -55,6 +55,12 @@ test "dead references spoil the plate when the reader's zero has drifted, too" {
   expect activity_of(-0.05, 0.95, 0.45) == 50
 }
 
+test "dead references spoil the plate when the blanks read zero, and 0.01 above them is enough" {
+  reading = Reading(even_signals(0, 0.001, 0.6))
+  expect reading.fault() == :weak and reading.z_prime() is none and reading.activity(1) is none
+  expect activity_of(0, 0.01, 0.006) == 60
+}
+
 // Moves half of one kind of control up and half down, which gives a deviation of by × √(8/7).
 fn scattered(positions: [Well; 8], center: Signal, by: Signal) -> Reading {
   var signals = good_signals()
