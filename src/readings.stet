@@ -142,6 +142,11 @@ pub fn Reading.fault(self) -> Fault? {
     total(@signals, wells.references) - background >= background.abs()
   }
 
+  // Nor does one whose references average less than 0.01 above its blanks.
+  claim if result is none {
+    total(@signals, wells.references) - total(@signals, wells.blanks) >= 8 * 10_000
+  }
+
   controls = Controls.of(@signals) else return :unread
   controls.fault()
 }
