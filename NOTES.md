@@ -2,8 +2,7 @@
 
 ## Open questions
 SPEC.md is a brief, so these were decided without the lab. Each needs a look from someone who knows the assay.
-- **When have a plate's controls failed?** Here: if any control has no reading, if the references aren't all above the blanks, if their mean is negative or less than twice the blanks', or if Z′ is below 0.5.
-- **What's the reader's unit, and its smallest real signal?** Here there's no least distance between blanks and references. So blanks that all read 0.000 and references that all read 0.001 pass, and a sample at 0.6 is reported as 60,000%. Signals are also rounded to six places, so a unit in which the references are near 1e-6 gives wrong activities without warning. A least distance would stop both.
+- **When have a plate's controls failed?** Here: if any control has no reading, if the references aren't all above the blanks, if their mean is negative, less than twice the blanks' or less than 0.01 above it, or if Z′ is below 0.5.
 - **Does the reader end its last row with a line ending?** Here it has to, since that's the only sign that H12 wasn't cut short. If it doesn't, all its files are rejected, and the rule has to go.
 - **Should a list of samples need that line ending too?** Here it doesn't, since typed files often lack it. So a copy that stalls in a row's last cell can turn 30 °C into 3 °C. Even with that rule, one that stalls between rows would lose the rest.
 - **Does the reader name its files itself?** Here the name alone says which plate it is. One plate's readings that are saved under another's name are accepted, and are final. A plate column in the file would let the worker check.
@@ -24,6 +23,7 @@ SPEC.md is a brief, so these were decided without the lab. Each needs a look fro
 5. A repeat only goes on a plate of the temperature that was asked for.
 6. No repeat is forgotten: while there's sample for it, it's launched by the end of its wait, and queued again if it's spoiled.
 7. A crash loses no file, counts no tube twice, and sends no plate to the robot twice.
+8. No plate passes with its references less than 0.01 above its blanks.
 
 ## Other rules
 Samples
@@ -40,7 +40,7 @@ Plates
 
 Readings
 - A reader's mark, such as OVER, >4.0 or an empty cell, spoils its well. That's a signal with no digit, or with a letter or one of `< > ≤ ≥ * #` before its first. Repeats that merely disagree are all kept, and the range shows it.
-- Signals are from -1e9 to 1e9, and are rounded to six places. A missing well, a malformed number or a last row with no line ending rejects the file, and the plate goes on waiting.
+- Signals are from -1e9 to 1e9, and are rounded to six places before they're judged. A missing well, a malformed number or a last row with no line ending rejects the file, and the plate goes on waiting.
 - A Z′ of exactly 0.5 passes. Activities and medians are rounded to a tenth, and a half goes to the even one.
 - A plate's first readings, or its loss, are final. The same file again changes nothing, and a different one is rejected.
 

@@ -22,6 +22,8 @@ Without `--once`, `run` keeps going until it gets SIGTERM, SIGINT or SIGHUP. A f
 | accepted/, rejected/ | Files that have been read. A rejected one has its reason beside it, and can be mended and sent again |
 | history/, .work/ | The worker's own. history/ is the record of everything, so back it up. An older backup is refused, as NOTES.md explains |
 
+A plate fails if a control has no reading, if its Z′ is below 0.5, or if its references are too weak. They all have to be above the blanks, and their mean has to be at least twice the blanks', not negative, and at least 0.01 above the blanks'. Exactly 0.01 is enough. So signals have to be absorbances, or larger numbers.
+
 An activity is a percentage of the reference, after the blank is subtracted, on the repeat's own plate. The report gives the median of the good repeats, their range and their wells. Its status is `done`, `testing`, or `needs_sample` if it has a repeat waiting and too little is left for all the variant's waiting repeats, at every temperature together. NOTES.md has the finer rules.
 
 ## What's proved, and what's tested
@@ -36,7 +38,7 @@ Plates and sample
 
 Results
 - Every measurement is the activity of a well that held that variant at that temperature, on a plate whose controls passed. No well counts twice, and every good reading on a plate that passed counts.
-- On a plate that passed, every control was read, every reference was above every blank, and the references' mean was at least twice the blanks' and not negative. A plate that meets those can only fail by its Z′, which is only tested.
+- On a plate that passed, every control was read, every reference was above every blank, and the references' mean was at least twice the blanks', at least 0.01 above it and not negative. A plate that meets those can only fail by its Z′, which is only tested.
 - An activity is scaled so that its own plate's blanks average 0% and its references 100%, to the nearest tenth.
 - A result is the median of its measurements, and its range runs from the lowest of them to the highest.
 - A plate that's out always takes its readings or its loss, and they're final.

@@ -1,6 +1,6 @@
 import system { FakeDisk }
 import ./events { Loss }
-import ./fixtures { good_signals, readout, request, start, submitted }
+import ./fixtures { even_signals, good_signals, readout, request, start, submitted }
 import ./planner
 import ./sheets
 
@@ -32,6 +32,18 @@ test "the history gives back the lab that was saved" {
   expect saved.size == 4 and sheets.report(loaded) == sheets.report(state)
   expect sheets.plate_list(loaded) == sheets.plate_list(state)
   expect planner.next_deadline(loaded, start, 4h) == start + 6h
+}
+
+test "a plate that an older version passed on weak references is run again" {
+  state = save_some()
+  var (saved, _) = load(".")
+  saved.append(start + 3h, [readout(3, even_signals(0, 0.001, 0.6))])
+  loaded = load(".").1
+  expect sheets.plate_list(loaded).ends_with(",,failed: the references are too weak\n")
+  for key, assay in loaded.assays {
+    expect assay.measurements == state.assays[key].measurements
+    expect assay.queue == state.assays[key].queue + [start + 3h]
+  }
 }
 
 test "a gap, a cut file or an event that breaks a rule stops the load" {

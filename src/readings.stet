@@ -4,7 +4,7 @@ import ./wells { Well }
 
 pub type Millionths = Decimal(6)
 
-// What the reader measured in a well, in whatever unit it uses.
+// What the reader measured in a well, as an absorbance or in a unit that gives larger numbers.
 pub type Signal = Millionths where -1_000_000_000 <= it <= 1_000_000_000
 
 // A plate's signals, by well. A well is none if the reader couldn't measure it.
@@ -14,6 +14,9 @@ pub type Signals = List<Signal?> where it.size == wells.per_plate
 pub type Percent = Decimal(1)
 
 const min_signal_to_background = 2
+
+// The least distance from the blanks' mean up to the references'.
+const min_window: Signal = 0.01
 
 // Floats get Z′ right to about 1e-15, so they can be trusted this far from the limit.
 const z_prime_margin = 1e-9
@@ -90,6 +93,7 @@ fn Controls.fault(self) -> Fault? {
   // Twice a negative blank is lower still, so it's no bar for the references.
   least = max(min_signal_to_background * @blanks.sum(), 0)
   if not is_apart or @references.sum() < least { return :weak }
+  if @references.sum() - @blanks.sum() < min_window.units * @blanks.size { return :weak }
   if @is_quiet() { none } else { :noisy }
 }
 
@@ -113,10 +117,11 @@ spec fn has_controls(signals: Signals) -> Bool {
     and (every well in wells.references { signals[well] is not none })
 }
 
-// The references are all above the blanks. Their mean is at least twice the blanks', and isn't
-// negative.
+// The references are all above the blanks. Their mean is at least twice the blanks', is at least
+// 0.01 above it, and isn't negative.
 spec fn is_strong(signals: [Signal?]) -> Bool {
   total(signals, wells.references) >= 2 * total(signals, wells.blanks)
+    and total(signals, wells.references) >= total(signals, wells.blanks) + 8 * 10_000
     and total(signals, wells.references) >= 0
     and every blank in wells.blanks {
       every reference in wells.references { level(signals, blank) < level(signals, reference) }

@@ -13,12 +13,14 @@ test "a sample is scaled between the blanks and the references" {
 }
 
 test "the reader's gain doesn't change an activity" {
-  expect activity_of(1000, 11_000, 6000) == 50 and activity_of(0.0001, 0.0011, 0.0006) == 50
+  expect activity_of(1000, 11_000, 6000) == 50 and activity_of(0.001, 0.011, 0.006) == 50
+  expect activity_of(0.0001, 0.0011, 0.0006) is none
 }
 
 test "the most extreme signals can be scaled" {
-  expect activity_of(0, 0.000001, 1_000_000_000) == 100_000_000_000_000_000
-  expect activity_of(0, 0.000001, -1_000_000_000) == -100_000_000_000_000_000
+  expect activity_of(0, 0.01, 1_000_000_000) == 10_000_000_000_000
+  expect activity_of(0, 0.01, -1_000_000_000) == -10_000_000_000_000
+  expect activity_of(0, 0.000001, each(1_000_000_000, -1_000_000_000)) is none
   expect activity_of(-1_000_000_000, -999_999_999.999999, 1_000_000_000) is none
   expect activity_of(-1_000_000_000, 1_000_000_000, 0) == 50
 }
@@ -59,6 +61,22 @@ test "dead references spoil the plate when the blanks read zero, and 0.01 above 
   reading = Reading(even_signals(0, 0.001, 0.6))
   expect reading.fault() == :weak and reading.z_prime() is none and reading.activity(1) is none
   expect activity_of(0, 0.01, 0.006) == 60
+}
+
+test "the limit of 0.01 is on the means, to the last millionth of any one control" {
+  blank: Signal = each(-0.005, 0, 0.007)
+  var signals = even_signals(blank, blank + 0.01, 0.6)
+  signals[wells.references[0]] = blank + 0.009
+  signals[wells.references[1]] = blank + 0.011
+  expect Reading(signals).fault() is none
+
+  if each(true, false) {
+    signals[wells.blanks[each(0..8)]] = blank + 0.000001
+  } else {
+    signals[wells.references[each(2..8)]] = blank + 0.009999
+  }
+
+  expect Reading(signals).fault() == :weak and Reading(signals).z_prime() is none
 }
 
 // Moves half of one kind of control up and half down, which gives a deviation of by × √(8/7).
@@ -123,7 +141,7 @@ fn plain_fault(signals: Signals) -> Fault? {
   references = levels_of(signals, :reference).sorted()
   if blanks.size < 8 or references.size < 8 { return :unread }
   if references[0] <= blanks[7] or references.sum() < 2 * blanks.sum() { return :weak }
-  if references.sum() < 0 { return :weak }
+  if references.sum() < 0 or (references.sum() - blanks.sum()) / 8 < 10_000 { return :weak }
   if is_quiet(blanks, references) { none } else { :noisy }
 }
 
@@ -199,13 +217,14 @@ fn expect_exact_limit(blank_step: Int, reference_step: Int) {
       signals[wells.references[i]] = Signal(Millionths.units(gap + steps * reference_step))
     }
 
-    verdict: Fault? = if gap >= limit { none } else { :noisy }
+    verdict: Fault? = if gap < 10_000 { :weak } else if gap >= limit { none } else { :noisy }
     expect plain_fault(signals) == verdict and Reading(signals).fault() == verdict
   }
 }
 
 test "a Z′ of exactly 0.5 passes, and a millionth less of window fails" (a: u32, b: u32) {
   expect_exact_limit(1 + Int(a), b)
+  expect_exact_limit(1000 + Int(a), b)  // This one's window is never too small.
 }
 
 test "rounding doesn't move a plate across the limit" {
