@@ -56,6 +56,31 @@ test "samples go to plates, a failed plate is run again, and the rest is reporte
   })
 }
 
+test "a later request for a tube doesn't take the doses of an earlier one" with scenarios {
+  scenarios.run(main, autostart: false, () => {
+    write_file("lab/samples/a.csv", header + "T2,B,20,20,1\nT1,A,60,40,3\n")
+    _ = work("--max-wait 1000h")
+    write_file("lab/samples/b.csv", header + "T1,A,60,20,3\n")
+    expect work().count("launched") == 4
+    expect results() == [
+      "A,20,needs_sample,,,,3,0,0,3,0,0",
+      "A,40,testing,,,,3,0,3,0,0,0",
+      "B,20,testing,,,,1,0,1,0,0,0",
+    ]
+  })
+}
+
+test "of two temperatures that are asked for together, the lower gets its doses first"
+    with scenarios {
+  scenarios.run(main, autostart: false, () => {
+    write_file("lab/samples/a.csv", header + "T1,A,80,40,3\nT1,A,80,20,3\n")
+    _ = work("--max-wait 1000h")
+    expect results() == ["A,20,testing,,,,3,0,0,3,0,4", "A,40,needs_sample,,,,3,0,0,3,0,4"]
+    _ = work()
+    expect results() == ["A,20,testing,,,,3,0,3,0,0,0", "A,40,needs_sample,,,,3,0,1,2,0,0"]
+  })
+}
+
 test "a sample's wait goes on across restarts" with scenarios {
   with_lab(() => {
     _ = work("")
