@@ -128,6 +128,9 @@ data Stock { id: Text, left: Int, arrived: Moment }
 data Dose { well: Well, assay: AssayKey, tube: Text }
 data Turn { assay: AssayKey, tube: Text, since: Moment, is_overdue: Bool, repeats: Int }
 
+// A waiting repeat, and how often the clock had been put back when it was queued.
+data Waiter { temperature: Int, queued: Moment, put_backs: Int }
+
 data Tally {
   wanted: Int = 0,
   queue: List<Moment> = [],
@@ -137,8 +140,9 @@ data Tally {
 
 data Model {
   now: Moment = start,
-  was_put_back: Bool = false,
-  tubes: Map<Text, List<Stock>> = Map(),  // by variant
+  put_backs: Int = 0,
+  tubes: Map<Text, List<Stock>> = Map(),     // by variant
+  waiters: Map<Text, List<Waiter>> = Map(),  // by variant
   tallies: Map<AssayKey, Tally> = Map(),
   plates: Int = 0,
   out: List<(Int, List<Dose>)> = [],
@@ -150,6 +154,27 @@ fn Model.doses_left(self, variant: Str) -> Int { @tubes[variant].sum(tube => tub
 
 fn Model.running(self, assay: AssayKey) -> Int {
   @out.sum(((_, doses)) => doses.count(dose => dose.assay == assay))
+}
+
+fn Model.enqueue(edit self, assay: AssayKey) {
+  @tallies[assay].queue.push(@now)
+  edit waiters = @waiters.get_or_insert(assay.variant, [])
+  waiters.push(Waiter { temperature: assay.temperature, queued: @now, put_backs: @put_backs })
+}
+
+// However a repeat was chosen, it has to leave a dose for each one that was queued before it.
+fn Model.dequeue(edit self, assay: AssayKey) {
+  _ = @tallies[assay].queue.remove(0)
+  doses = @doses_left(assay.variant)
+  edit waiters = @waiters[assay.variant]
+  at = waiters.find_where(it => it.temperature == assay.temperature) else panic("it's waiting")
+  served = waiters.remove(at)
+  earlier = waiters.count(it => {
+    it.put_backs == served.put_backs
+      and (it.queued, it.temperature) < (served.queued, served.temperature)
+  })
+
+  expect doses - 1 >= earlier
 }
 
 fn Model.turn(self, assay: AssayKey) -> Turn? {
@@ -194,7 +219,7 @@ fn Model.book(edit self, doses: [Dose]) {
   expect doses.map(it => (copy it.tube, it.assay.temperature)).sorted() == expected.sorted()
 
   for dose in doses {
-    _ = @tallies[dose.assay].queue.remove(0)
+    @dequeue(dose.assay)
     edit tube =
       @tubes[dose.assay.variant].first_where(it => it.id == dose.tube) else panic("it's due")
     tube.left -= 20
@@ -214,7 +239,7 @@ fn Model.launch(edit self, edit state: Lab) {
       @history.push((@now, event))
     }
 
-    if launched.is_empty() or not @was_put_back { break }
+    if launched.is_empty() or @put_backs == 0 { break }
   }
 
   expect state.runs.size == @plates and @due(30).is_empty() and @due(40).is_empty()
@@ -232,10 +257,10 @@ fn Model.submit(edit self, edit state: Lab, requests: [Request]) {
       tubes.push(Stock { id: asked.tube, left: asked.volume, arrived: @now })
     }
 
-    edit tally = @tallies.get_or_insert(asked.assay(), Tally {})
-    while tally.wanted < asked.repeats {
-      tally.wanted += 1
-      tally.queue.push(@now)
+    _ = @tallies.get_or_insert(asked.assay(), Tally {})
+    while @tallies[asked.assay()].wanted < asked.repeats {
+      @tallies[asked.assay()].wanted += 1
+      @enqueue(asked.assay())
     }
   }
 }
@@ -266,7 +291,7 @@ fn Model.finish(edit self, edit state: Lab, skip: Small, how: Return) {
       tally.good.push(Measurement { plate, well: dose.well, activity: Percent.units(tenths) })
     } else {
       tally.spoiled += 1
-      tally.queue.push(@now)
+      @enqueue(dose.assay)
     }
   }
 
@@ -287,7 +312,7 @@ fn Model.check(self, state: Lab) {
 
   deadline = next_deadline(state, @now, wait)
   expect deadline == @tallies.keys().filter_map(key => @turn(key).map(it => it.since + wait)).min()
-  if not @was_put_back and deadline is some(time) { expect @now < time <= @now + wait }
+  if @put_backs == 0 and deadline is some(time) { expect @now < time <= @now + wait }
 }
 
 fn Model.report_row(self, key: AssayKey) -> Text {
@@ -350,7 +375,7 @@ fn Model.take(edit self, edit state: Lab, step: Step) {
     :pass_hours(hours) => @now += 2h * hours
     :put_clock_back(how_far) => {
       @now -= [1h, 4h, 9h][how_far]
-      @was_put_back = true
+      @put_backs += 1
     }
     :finish(skip, how) => @finish(edit state, skip, how)
   }
@@ -365,18 +390,15 @@ fn expect_as_modeled(steps: [Step]) {
   forecast = sheets.report(state)
 
   // Once every wait is over, no repeat that has sample is left.
-  model.now += if model.was_put_back { 2 * wait } else { wait }
+  model.now += if model.put_backs > 0 { 2 * wait } else { wait }
   model.launch(edit state)
   model.check(state)
   expect model.tallies.all((key, it) => it.queue.is_empty() or model.doses_left(key.variant) == 0)
 
-  // The report had warned of each repeat that's left, and of no variant that had enough.
+  // The report had warned of just those rows that have a repeat left.
   for key, tally in model.tallies {
     was_warned = forecast.contains("\n{key.variant},{key.temperature},needs_sample,")
-    if not tally.queue.is_empty() { expect was_warned }
-    if was_warned {
-      expect model.tallies.any((other, it) => other.variant == key.variant and it.queue.size > 0)
-    }
+    expect was_warned == (tally.queue.size > 0)
   }
 
   keys = model.tallies.keys().sorted_by(key => (key.variant[..], key.temperature))
