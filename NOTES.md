@@ -7,7 +7,6 @@ SPEC.md is a brief, so these were decided without the lab. Each needs a look fro
 - **Should a list of samples need that line ending too?** Here it doesn't, since typed files often lack it. So a copy that stalls in a row's last cell can turn 30 °C into 3 °C. Even with that rule, one that stalls between rows would lose the rest.
 - **Does the reader name its files itself?** Here the name alone says which plate it is. One plate's readings that are saved under another's name are accepted, and are final. A plate column in the file would let the worker check.
 - **Should a researcher be able to correct or withdraw a tube?** Here they can't. A tube that's given as 2000 µl in place of 20 is booked as 2000, and a wrong temperature is run.
-- **Who gets a variant's last doses?** Here: whichever temperature launches first. It can take them all, and a new request on a full plate can take the dose of one that's overdue. They could be reserved in the order that they were asked for.
 - **What are the plate and the dose?** Here: 96 wells, with 8 blanks and 8 references, and 20 µl for each repeat. These and the rule above also apply when the history is read back. So a stricter rule withdraws the old results that fail it and queues their repeats again, and any other change needs a new version of the history.
 - **Should retries stop before the sample runs out?** Here they don't. So a bad batch of reference, or a variant that always overflows the reader, uses up its tubes.
 - **Should a plate that never comes back time out?** Here it doesn't, since a reader that's down for a weekend would then use up everyone's sample. Someone has to declare the plate lost.
@@ -21,21 +20,24 @@ SPEC.md is a brief, so these were decided without the lab. Each needs a look fro
 3. Readings from a plate whose controls failed never enter a result.
 4. A repeat is never booked without enough sample left.
 5. A repeat only goes on a plate of the temperature that was asked for.
-6. No repeat is forgotten: while there's sample for it, it's launched by the end of its wait, and queued again if it's spoiled.
+6. No repeat is forgotten: while a dose is set aside for it, it's launched by the end of its wait, and queued again if it's spoiled.
 7. A crash loses no file, counts no tube twice, and sends no plate to the robot twice.
 8. No plate passes with its references less than 0.01 above its blanks.
+9. A later request never takes a dose that an earlier waiting repeat needs.
 
 ## Other rules
 Samples
 - A tube's id is never reused. A row that repeats a tube adds no sample, and one that gives it another variant or volume is refused. More sample comes in a new tube.
 - `volume_ul` is what can be pipetted, without the dead volume. A dose comes from one tube, the oldest that has enough, and it stays spent if the repeat is spoiled.
 - A variant's tubes serve all of its temperatures. Its repeats at a temperature are the most that any row has asked for, so raise `repeats` to measure it again.
+- Of the repeats that are queued at the same moment, spoiled or new, the lower temperature gets its doses first. Otherwise they go in the order that they were queued, even if the clock was put back between them. What's set aside is a dose of the variant, and not one in a particular tube.
+- Plates in an old history stand as they were launched, even if they took an earlier repeat's dose.
 - Volumes (0 to 1,000,000), temperatures (0 to 100) and repeats (1 to 80) are whole numbers. Only equal temperatures share a plate.
 - Names of tubes and variants are put in capitals and trimmed, and have to begin with a letter or a digit. One with an invisible character, an unusual space or two spaces in a row is refused. Names that only look alike, such as T-1 and T–1 or 007 and 7, are different.
 
 Plates
-- Overdue repeats get wells first, then variants with the most waiting repeats that there's sample for, then the oldest, and then by name. A partial plate also takes all the newer compatible samples that fit.
-- A wait starts when a repeat is asked for or requeued, or when its tube arrives if that's later. It goes on while the worker is down. If the clock is put back to more than `--max-wait` before any of a variant's waiting repeats at a temperature was queued, or any of its usable tubes arrived, the next repeat's wait ends. If it's put back by less, the wait is that much longer, and so at most doubled. A variant's repeats at a temperature go in the order they were queued, even if the clock was put back between them.
+- Overdue repeats get wells first, then variants with the most doses set aside at that temperature, then the oldest, and then by name. A partial plate also takes all the newer compatible samples that fit.
+- A wait starts when a repeat is asked for or requeued, or when its tube arrives if that's later. Its tube is the variant's oldest that has a dose, even if it took a newer one for a dose to be set aside. The wait goes on while the worker is down. If the clock is put back to more than `--max-wait` before any of a variant's waiting repeats at a temperature was queued, or any of its usable tubes arrived, the next repeat's wait ends. If it's put back by less, the wait is that much longer, and so at most doubled. A variant's repeats at a temperature go in the order they were queued, even if the clock was put back between them.
 - A variant's repeats at a temperature are spread over wells first, then over rows and columns, and then kept from having more than one on the edge. With many repeats on full plates, a few may share a row, a column or even a well when they needn't.
 
 Readings

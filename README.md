@@ -24,7 +24,9 @@ Without `--once`, `run` keeps going until it gets SIGTERM, SIGINT or SIGHUP. A f
 
 A plate fails if a control has no reading, if its Z′ is below 0.5, or if its references are too weak. They all have to be above the blanks, and their mean has to be at least twice the blanks', not negative, and at least 0.01 above the blanks'. Exactly 0.01 is enough. So signals have to be absorbances, or larger numbers.
 
-An activity is a percentage of the reference, after the blank is subtracted, on the repeat's own plate. The report gives the median of the good repeats, their range and their wells. Its status is `done`, `testing`, or `needs_sample` if it has a repeat waiting and too little is left for all the variant's waiting repeats, at every temperature together. NOTES.md has the finer rules.
+An activity is a percentage of the reference, after the blank is subtracted, on the repeat's own plate. The report gives the median of the good repeats, their range and their wells. Its status is `done`, `testing`, or `needs_sample` if one of the row's own waiting repeats has no dose set aside. `doses_left` counts all the variant's doses.
+
+A variant's doses are set aside for its waiting repeats, at all temperatures, in the order that those were queued. A spoiled repeat joins at the back. One with no dose set aside goes on no plate, and doesn't count towards a full one, until more sample comes. NOTES.md has the finer rules.
 
 ## What's proved, and what's tested
 ### Proved
@@ -47,7 +49,8 @@ Repeats
 - A list of samples is refused only if it disagrees about a tube, and the repeats that it asks for are never called off.
 - Each repeat that's wanted is waiting, is on a plate that's still out, or is measured. So a spoiled one is waiting again.
 - The planner never proposes a plate that's refused.
-- When the planner has run, no variant's next repeat has been waiting, with sample at hand, for `--max-wait` or longer. The deadline that the planner gives is no later than the end of any such wait. Here a tube counts as arriving no earlier than the variant's older tubes, which only matters if the clock was put back.
+- The planner only launches a repeat that has a dose set aside, and no other repeat loses its dose by that. Repeats that join a variant's waiting list never go ahead of one that was queued at another moment.
+- When the planner has run, no variant's next repeat that has a dose set aside has been waiting, with sample at hand, for `--max-wait` or longer. The deadline that the planner gives is no later than the end of any such wait. Here a tube counts as arriving no earlier than the variant's older tubes, which only matters if the clock was put back.
 - A partial plate only goes if the wait of a repeat on it has ended.
 
 It's also proved that the worker adds to the history before it files a file with news as accepted, and before it releases a new plate's layout, and that it reads no more than 16 MB of a file that's sent to it. That the history gets the right events, and which layouts are released, is only tested.
@@ -57,8 +60,8 @@ They begin after a file has been parsed, and end before the layouts and the repo
 
 ### Only tested
 - **Z′,** and which way half a tenth of an activity is rounded. Verdicts and activities are compared with a plain version in whole numbers, on uneven controls and right at the limit.
-- **How plates are filled:** the order in which repeats get wells, that the oldest tube is drawn on, that a full plate goes at once, when a wait starts, and that no more repeats are run than were asked for. Random campaigns compare each layout, each deadline and the report with a plain model. Every well has its own activity, and in some the clock is put back.
-- **The report's status.** In those campaigns, it has to warn of every repeat that's then left without sample.
+- **How plates are filled:** the order in which repeats get wells, that each joins the waiting list when it's asked for or spoiled, which goes first of those queued at the same moment, that the oldest tube is drawn on, that a full plate goes at once, when a wait starts, and that no more repeats are run than were asked for. Random campaigns compare each layout, each deadline and the report with a plain model. Every well has its own activity, and in some the clock is put back.
+- **The report's status.** In those campaigns, it has to warn of just the rows that are then left without sample.
 - **Reading and writing the files,** including that readings are refused wherever they're cut short, and that no invisible character makes a second name.
 - **The spread of positions,** that the running worker wakes for a deadline, and that a history with any of its entries missing is refused.
 - **Crashes:** that one loses no file, counts no tube twice and releases no plate twice. Simulated kills, power cuts and disk errors are tried on a single pass, and on a worker that keeps running while files arrive and the robot takes its plates.

@@ -6,6 +6,7 @@ import ./events { Event, Launch, Request }
 import ./ledger { Ledger, Microliters, Tube, has_dose }
 import ./plates { Plate, Repeat, Temperature }
 import ./readings { Percent, Reading }
+import ./waitlists { Waitlists }
 import ./wells { Well }
 
 pub type Outcome = running | read(Reading) | lost
@@ -19,6 +20,7 @@ pub type Lab {
   pub readonly assays: Map<AssayKey, Assay>,
   // Each variant's tubes, oldest first.
   tubes_by_variant: Map<Text, List<Text>>,
+  waitlists: Waitlists,
 }
   claim @runs.size == @ledger.plates.size
 
@@ -31,6 +33,11 @@ pub type Lab {
   claim every id, tube in @ledger.tubes {
     @tubes_by_variant.get(tube.variant) is some(ids) and ids.has(id)
   }
+
+  claim every _, ids in @tubes_by_variant { ids.all_distinct(id => id) }
+
+  // A variant's waitlist has each of its waiting repeats, and no others.
+  claim lists_all(@waitlists, @assays)
 
   // Each repeat is on a plate whose temperature was asked for.
   claim every plate in @ledger.plates {
@@ -64,6 +71,10 @@ pub type Lab {
 
   // The repeats that an assay counts as running are those on plates that are still out.
   claim every key, assay in @assays { assay.running == plates_out(@ledger.plates, @runs, key) }
+
+spec fn lists_all(listed: Waitlists, assays: Map<AssayKey, Assay>) -> Bool {
+  every key: AssayKey { listed.waiting(key) == (assays.get(key)?.queue.size else 0) }
+}
 
 // The well in which a plate has a repeat of this assay, if it has one.
 spec fn well_of(plate: Plate, key: AssayKey) -> Well? {
@@ -117,7 +128,13 @@ pub fn Refusal.message(self) -> Text {
 }
 
 pub fn Lab.new() -> Lab {
-  Lab { ledger: Ledger.new(), runs: [], assays: Map(), tubes_by_variant: Map() }
+  Lab {
+    ledger: Ledger.new(),
+    runs: [],
+    assays: Map(),
+    tubes_by_variant: Map(),
+    waitlists: Waitlists.new(),
+  }
 }
 
 // Returns the ids of a variant's tubes that still have a dose, oldest first.
@@ -148,12 +165,14 @@ pub spec fn Lab.had_sample_by(self, variant: Str, time: Moment) -> Bool {
   }
 }
 
-// Whether the assay's next repeat has been waiting, with sample, since this time or before.
+// Whether the assay's next repeat has a dose set aside, and has been waiting, with sample at hand,
+// since this time or before.
 pub spec fn Lab.has_waited_since(self, key: AssayKey, time: Moment) -> Bool {
   @assays.get(key) is some(assay)
     and assay.queue.first() is some(queued)
     and queued <= time
     and @had_sample_by(key.variant, time)
+    and @has_dose_set_aside(key)
 }
 
 // Whether the assays of other temperatures are as they were, and tubes have only lost sample.
@@ -172,7 +191,47 @@ pub spec fn Lab.only_drew_on(self, before: Lab, temperature: Temperature) -> Boo
 }
 
 pub fn Lab.doses_left(self, variant: Str) -> Int {
-  @usable_tubes(variant).sum(id => @ledger.tubes[id].left / ledger.dose)
+  claim result == @doses(variant)
+
+  ids = @tubes_by_variant.get(variant) else return 0
+  ids.sum(id => @ledger.tubes[id].left / ledger.dose)
+}
+
+spec fn Lab.doses(self, variant: Str) -> Int {
+  ids = @tubes_by_variant.get(variant) else return 0
+  ids.sum(id => doses_in(@ledger.tubes, id))
+}
+
+spec fn doses_in(tubes: Map<Text, Tube>, id: Text) -> Int {
+  (tubes.get(id)?.left else 0) / ledger.dose
+}
+
+// How many of the assay's waiting repeats have no dose set aside.
+pub fn Lab.doses_short(self, key: AssayKey) -> Size {
+  claim result == @shortfall(key)
+
+  @waitlists.unserved(key, @doses_left(key.variant))
+}
+
+pub spec fn Lab.shortfall(self, key: AssayKey) -> Int {
+  opaque
+  waitlists.unserved_at(@waitlists.of(key.variant), key.temperature, @doses(key.variant))
+}
+
+// Whether the assay's next repeat is among the first of its variant's, as far as the doses go.
+pub spec fn Lab.has_dose_set_aside(self, key: AssayKey) -> Bool {
+  @assays.get(key) is some(assay) and @shortfall(key) < assay.queue.size
+}
+
+pub spec fn Lab.has_set_aside_for(self, launch: Launch) -> Bool {
+  every repeat in launch.repeats {
+    @has_dose_set_aside(AssayKey { variant: repeat.variant, temperature: launch.temperature })
+  }
+}
+
+// Whether each assay has as many waiting repeats without a dose as it had.
+pub spec fn Lab.is_as_short(self, before: Lab) -> Bool {
+  every key: AssayKey { @shortfall(key) == before.shortfall(key) }
 }
 
 spec fn Lab.has_taken(self, request: Request) -> Bool {
@@ -269,6 +328,12 @@ pub fn Lab.apply(edit self, event: Event, now: Moment) -> Bool {
   // A launch leaves the variants that aren't on the plate as they were.
   claim if event is :launched(launch) { @has_only_used(old self, launch.repeats) }
   claim if event is :launched(launch) { @only_drew_on(old self, launch.temperature) }
+
+  // A plate whose doses were set aside for it takes no other repeat's. One whose doses weren't is
+  // still booked, since an old history may have it.
+  claim if event is :launched(launch) and (old self).has_set_aside_for(launch) {
+    @is_as_short(old self)
+  }
 
   // A plate that's out always takes its readings, or its loss.
   claim if event is :read(readout) and (old self).is_running(readout.plate) {
@@ -379,9 +444,10 @@ fn Lab.add_request(edit self, request: Request, now: Moment) -> Bool {
   }
 
   edit assay = @assays.get_or_insert(request.assay(), Assay.new())
-  wants_more = request.repeats > assay.wanted
+  more = request.repeats - assay.wanted
   assay.want(request.repeats, now)
-  is_new_tube or wants_more
+  if more > 0 { @waitlists.join(request.assay(), more, now) }
+  is_new_tube or more > 0
 }
 
 fn Lab.launch(edit self, launch: Launch, now: Moment) {
@@ -389,6 +455,7 @@ fn Lab.launch(edit self, launch: Launch, now: Moment) {
   claim succeeds == (old self).can_launch(launch)
   claim if succeeds { @has_booked(old self, launch) }
   claim @has_only_used(old self, launch.repeats) and @only_drew_on(old self, launch.temperature)
+  claim if (old self).has_set_aside_for(launch) { @is_as_short(old self) }
 
   plate = Plate.of(launch.temperature, launch.repeats) else fail Refusal.invalid_layout
   is_asked_for = plate.repeats.all(repeat => {
@@ -399,15 +466,19 @@ fn Lab.launch(edit self, launch: Launch, now: Moment) {
   if not @ledger.book(plate) { fail Refusal.not_enough_sample }
 
   @runs.push(Run { launched: now, outcome: :running })
-  start_repeats(edit @assays, plate)
+  start_repeats(edit @assays, edit @waitlists, plate)
+  proof all_stay_as_short(old self, self, plate, launch)
 }
 
-fn start_repeats(edit assays: Map<AssayKey, Assay>, plate: Plate) {
+fn start_repeats(edit assays: Map<AssayKey, Assay>, edit listed: Waitlists, plate: Plate) {
+  proved require lists_all(listed, assays)
   proved require every key, assay in assays { well_of(plate, key) is none or assay.queue.size > 0 }
   claim every key: AssayKey { assays.has(key) == (old assays).has(key) }
   claim every key, assay in assays { has_started((old assays)[key], assay, well_of(plate, key)) }
+  claim lists_all(listed, assays) and have_left(old listed, listed, plate, plate.repeats.size)
 
   for at, repeat in plate.repeats {
+    invariant lists_all(listed, assays) and have_left(old listed, listed, plate, at)
     invariant every key: AssayKey { assays.has(key) == (old assays).has(key) }
     invariant every key, assay in assays {
       has_started((old assays)[key], assay, well_among(plate, at, key))
@@ -415,6 +486,7 @@ fn start_repeats(edit assays: Map<AssayKey, Assay>, plate: Plate) {
 
     proof next_repeat(plate, at)
     assays[assay_of(plate, repeat)].start(repeat.well)
+    listed.leave(assay_of(plate, repeat))
   }
 }
 
@@ -436,24 +508,29 @@ fn Lab.settle(edit self, number: Int, outcome: Outcome, now: Moment) -> Bool {
 
   @runs[number - 1].outcome = outcome
   proof one_fewer_out(@ledger.plates, old @runs, @runs, number - 1)
-  end_repeats(edit @assays, @ledger.plates[number - 1], number, outcome, now)
+  end_repeats(edit @assays, edit @waitlists, @ledger.plates[number - 1], number, outcome, now)
   true
 }
 
 fn end_repeats(
   edit assays: Map<AssayKey, Assay>,
+  edit listed: Waitlists,
   plate: Plate,
   number: Int,
   outcome: Outcome,
   now: Moment,
 ) {
+  proved require lists_all(listed, assays)
   proved require every key, assay in assays { well_of(plate, key) is none or assay.running > 0 }
   claim every key: AssayKey { assays.has(key) == (old assays).has(key) }
   claim every key, assay in assays {
     has_ended((old assays)[key], assay, well_of(plate, key), number, outcome, now)
   }
 
+  claim lists_all(listed, assays)
+
   for at, repeat in plate.repeats {
+    invariant lists_all(listed, assays)
     invariant every key: AssayKey { assays.has(key) == (old assays).has(key) }
     invariant every key, assay in assays {
       has_ended((old assays)[key], assay, well_among(plate, at, key), number, outcome, now)
@@ -465,6 +542,7 @@ fn end_repeats(
       assay.measure(Measurement { plate: number, well: repeat.well, activity })
     } else {
       assay.requeue(now)
+      listed.join(assay_of(plate, repeat), 1, now)
     }
   }
 }

@@ -60,6 +60,13 @@ fn can_draw(tubes: Map<Text, Tube>, repeat: Repeat) -> Bool {
   tubes.get(repeat.tube) is some(tube) and tube.variant == repeat.variant and tube.left >= dose
 }
 
+// Whether each tube has lost a dose for each of these repeats that's drawn from it.
+pub spec fn has_drawn(before: Map<Text, Tube>, after: Map<Text, Tube>, repeats: [Repeat]) -> Bool {
+  every id, tube in before {
+    after.get(id)?.left == tube.left - dose * repeats.count(repeat => repeat.tube == id)
+  }
+}
+
 // Takes a dose for each of the plate's repeats. Returns false, and takes none, if a tube is short.
 pub fn Ledger.book(edit self, plate: Plate) -> Bool {
   claim result
@@ -73,6 +80,8 @@ pub fn Ledger.book(edit self, plate: Plate) -> Bool {
   claim every id, tube in old @tubes {
     plate.repeats.any(repeat => repeat.variant == tube.variant) or @tubes.get(id) == tube
   }
+
+  claim if result { has_drawn(old @tubes, @tubes, plate.repeats) }
 
   if not plate.repeats.all(repeat => can_draw(@tubes, repeat)) { return false }
   for at, repeat in plate.repeats {

@@ -17,7 +17,7 @@ data Candidate {
   // When the repeat was queued or its tube arrived, whichever was later.
   since: Moment,
   is_overdue: Bool,
-  // How many of the assay's waiting repeats there's sample for.
+  // How many of the assay's waiting repeats have a dose set aside.
   plates_needed: Size,
 }
 
@@ -50,6 +50,7 @@ spec fn is_late(state: Lab, key: AssayKey, now: Moment, max_wait: Duration) -> B
 
 fn candidate(state: Lab, assay: AssayKey, now: Moment, max_wait: Duration) -> Candidate? {
   claim if result is some(next) { next.assay == assay and state.can_start(assay, next.tube) }
+  claim result is none or state.has_dose_set_aside(assay)
   claim if result is some(next) {
     next.is_overdue == has_had_its_wait(state, assay, next.tube, now, max_wait)
   }
@@ -64,6 +65,9 @@ fn candidate(state: Lab, assay: AssayKey, now: Moment, max_wait: Duration) -> Ca
   queued = try queue.first()
   tubes = state.usable_tubes(assay.variant)
   tube = try tubes.first()
+  plates_needed = queue.size - state.doses_short(assay)
+  if plates_needed == 0 { return none }
+
   since = max(queued, state.ledger.tubes[tube].arrived)
 
   // A later repeat or tube counts too, since it has to wait for the ones before it.
@@ -74,7 +78,7 @@ fn candidate(state: Lab, assay: AssayKey, now: Moment, max_wait: Duration) -> Ca
     tube,
     since,
     is_overdue: now - since >= max_wait or was_put_back,
-    plates_needed: min(queue.size, state.doses_left(assay.variant)),
+    plates_needed,
   }
 }
 
@@ -109,7 +113,7 @@ fn take_plateful(edit line: Heap<Candidate>) -> List<Candidate> {
 
 fn lay_out(state: Lab, chosen: [Candidate], temperature: Temperature) -> Launch {
   proved require chosen.size <= wells.for_samples and are_ready(state, chosen, temperature)
-  claim state.can_launch(result)
+  claim state.can_launch(result) and state.has_set_aside_for(result)
   claim result.temperature == temperature and result.repeats.size == chosen.size
   claim every i, repeat in result.repeats {
     repeat.variant == chosen[i].assay.variant and repeat.tube == chosen[i].tube
@@ -128,6 +132,9 @@ fn book(edit state: Lab, take launch: Launch, now: Moment, max_wait: ProofOnly<D
   // `apply` claims to accept every such plate, so the panic is never reached.
   proved require state.can_launch(launch)
 
+  // No repeat goes on a plate unless a dose is set aside for it.
+  proved require state.has_set_aside_for(launch)
+
   // A partial plate never goes early.
   proved require launch.repeats.size == wells.for_samples or any repeat in launch.repeats {
     key = AssayKey { variant: repeat.variant, temperature: launch.temperature }
@@ -135,7 +142,7 @@ fn book(edit state: Lab, take launch: Launch, now: Moment, max_wait: ProofOnly<D
   }
 
   claim state.has_only_used(old state, old launch.repeats)
-  claim state.only_drew_on(old state, old launch.temperature)
+  claim state.only_drew_on(old state, old launch.temperature) and state.is_as_short(old state)
 
   event = Event.launched(launch)
   _ = state.apply(event, now) catch e { panic("a planned plate was refused: {e.message()}") }
@@ -191,7 +198,7 @@ fn launch_next(
   proved require has_all_late(state, line.items(), temperature, now, max_wait)
   claim is_line(state, line.items(), temperature, now, max_wait)
   claim has_all_late(state, line.items(), temperature, now, max_wait)
-  claim state.only_drew_on(old state, temperature)
+  claim state.only_drew_on(old state, temperature) and state.is_as_short(old state)
 
   chosen = take_plateful(edit line)
   prove are_ready(state, line.items() + chosen, temperature)
@@ -199,7 +206,16 @@ fn launch_next(
     every b in chosen { a.assay.variant != b.assay.variant }
   }
 
-  event = book(edit state, lay_out(state, chosen, temperature), now, proof_only(max_wait))
+  launch = lay_out(state, chosen, temperature)
+  spec repeats = launch.repeats
+  prove every each in line.items() {
+    every repeat in repeats { repeat.variant != each.assay.variant }
+  }
+
+  prove are_timed(state, line.items(), now, max_wait)
+  prove are_ready(state, line.items(), temperature)
+  event = book(edit state, launch, now, proof_only(max_wait))
+  proof others_stay_ready(old state, state, line.items(), repeats, temperature, now, max_wait)
   prove are_ready(state, line.items(), temperature)
   prove are_timed(state, line.items(), now, max_wait)
   prove every key: AssayKey {
@@ -236,13 +252,15 @@ fn launch_compatible(
     }
   }
 
+  claim state.is_as_short(old state)
+
   var launched = List<Event>()
   candidates = waiting.filter_map(key => candidate(state, key, now, max_wait))
   proof is_an_order(candidates)
   var line = Heap.of(candidates, goes_before)
   while line.size >= wells.for_samples or line.peek()?.is_overdue == true {
     invariant is_line(state, line.items(), temperature, now, max_wait)
-    invariant state.only_drew_on(old state, temperature)
+    invariant state.only_drew_on(old state, temperature) and state.is_as_short(old state)
 
     // So when the front of the line isn't overdue, no assay is late.
     invariant has_all_late(state, line.items(), temperature, now, max_wait)
@@ -279,13 +297,17 @@ fn waiting_assays(state: Lab) -> List<AssayKey> {
 // Launches every plate that's full, and as many partial ones as the overdue repeats need. Returns
 // the events, which have been applied.
 pub fn launch_due(edit state: Lab, now: Moment, max_wait: Duration) -> List<Event> {
-  // No repeat that has sample is left waiting beyond its time.
+  // No repeat that has a dose set aside is left waiting beyond its time.
   claim every key: AssayKey { not is_late(state, key, now, max_wait) }
+
+  // No repeat loses the dose that was set aside for it, and none that had no dose is launched.
+  claim state.is_as_short(old state)
 
   var launched = List<Event>()
   waiting = waiting_assays(state)
   groups = waiting.group_by(key => key.temperature)
   for temperature, compatible in groups {
+    invariant state.is_as_short(old state)
     invariant every key: AssayKey {
       if is_late(state, key, now, max_wait) { waiting.has(key) and _rest.has(key.temperature) }
     }
@@ -296,7 +318,7 @@ pub fn launch_due(edit state: Lab, now: Moment, max_wait: Duration) -> List<Even
   launched
 }
 
-// Returns when the next repeat will have waited too long, if any that has sample is waiting.
+// Returns when the next repeat will have waited too long, if any has a dose set aside.
 pub fn next_deadline(state: Lab, now: Moment, max_wait: Duration) -> Moment? {
   // The worker isn't told to sleep past the end of any repeat's wait.
   claim every key: AssayKey {

@@ -1,7 +1,8 @@
 import random
-import ./assays { Measurement }
+import ./assays { Measurement, RepeatCount }
 import ./events { Loss, Request }
 import ./fixtures { even_signals, failed_signals, readout, request, start, submitted }
+import ./ledger { Microliters }
 import ./readings { Millionths, Percent, Signal }
 import ./sheets
 import ./wells { Well }
@@ -73,6 +74,65 @@ test "two temperatures share a variant's sample" {
   cold = Request { ..request("A"), volume: 80 }
   var state = lab_with([cold, Request { ..cold, temperature: 40 }])
   expect launch_at(edit state, wait) == [1, 1, 1, 1] and state.doses_left("A") == 0
+}
+
+fn at(temperature: Temperature, repeats: RepeatCount, volume: Microliters) -> Event {
+  submitted([Request { ..request("A"), temperature, repeats, volume }])
+}
+
+// The temperature of each plate that has been launched, lowest first.
+fn temperatures(state: Lab) -> List<Int> {
+  state.ledger.plates.map(plate => Int(plate.temperature)).sorted()
+}
+
+test "a repeat with no dose set aside doesn't fill a plate or set a deadline, until more comes" {
+  var state = lab_with(many("V", 79).map(it => Request { ..it, repeats: 1 }))
+  _ = state.apply(at(40, 1, 20), start + 1h)
+  _ = state.apply(at(30, 1, 20), start + 2h)
+  expect launch_at(edit state, 2h).is_empty()
+
+  if each(true, false) {
+    expect launch_at(edit state, wait) == [79] and launch_at(edit state, 1h + wait) == [1]
+    expect temperatures(state) == [30, 40] and next_deadline(state, start + 5h, wait) is none
+  } else {
+    more = Request { ..request("A"), tube: "T2", repeats: 1 }
+    _ = state.apply(submitted([more]), start + 3h)
+    expect launch_at(edit state, 3h) == [80] and state.ledger.tubes["T-A"].left == 0
+  }
+}
+
+test "a spoiled repeat gets its dose after those that were waiting" {
+  var state = Lab.new()
+  _ = state.apply(at(20, 1, 40), start)
+  _ = launch_at(edit state, wait)
+  _ = state.apply(at(40, 1, 40), start + 5h)
+  _ = state.apply(:lost(Loss { plate: 1 }), start + 6h)
+  _ = launch_at(edit state, 24h)
+  expect temperatures(state) == [20, 40]
+}
+
+// The three repeats have the same times in both cases, so those can't say which came last.
+test "the last repeat to be asked for goes without, even if the clock was put back" {
+  warm = [(at(40, 1, 40), 3h), (at(40, 2, 40), 1h)]
+  cold = [(at(20, 1, 40), 2h)]
+  is_cold_first = each(true, false)
+  var state = Lab.new()
+  for (event, elapsed) in if is_cold_first { cold[..] + warm } else { warm[..] + cold } {
+    _ = state.apply(event, start + elapsed)
+  }
+
+  _ = launch_at(edit state, 24h)
+  expect temperatures(state) == if is_cold_first { [20, 40] } else { [40, 40] }
+}
+
+test "an old history's plate stands, though it took an earlier repeat's dose" {
+  var state = Lab.new()
+  _ = state.apply(at(40, 2, 40), start)
+  _ = state.apply(at(20, 2, 40), start + 1h)
+  repeat = Repeat { well: 1, variant: "A", tube: "T-A" }
+  expect state.apply(:launched(Launch { temperature: 20, repeats: [repeat] }), start + 1h)
+  _ = launch_at(edit state, 24h)
+  expect temperatures(state) == [20, 40] and sheets.report(state).count("needs_sample") == 2
 }
 
 test "a failed full plate is run again at once" {
@@ -160,6 +220,15 @@ fn Model.enqueue(edit self, assay: AssayKey) {
   @tallies[assay].queue.push(@now)
   edit waiters = @waiters.get_or_insert(assay.variant, [])
   waiters.push(Waiter { temperature: assay.temperature, queued: @now, put_backs: @put_backs })
+  for at in reverse 1..waiters.size {
+    if waiters[at - 1].queued != @now or waiters[at - 1].temperature <= assay.temperature { break }
+    waiters.swap(at - 1, at)
+  }
+}
+
+fn Model.set_aside(self, assay: AssayKey) -> Int {
+  served = @waiters[assay.variant].first_items(@doses_left(assay.variant))
+  served.count(it => it.temperature == assay.temperature)
 }
 
 // However a repeat was chosen, it has to leave a dose for each one that was queued before it.
@@ -183,7 +252,8 @@ fn Model.turn(self, assay: AssayKey) -> Turn? {
   since = max(try queue.first(), tube.arrived)
   starts = queue + @tubes[assay.variant].filter(it => it.left >= 20).map(it => it.arrived)
   is_overdue = since + wait <= @now or starts.any(it => @now + wait < it)
-  repeats = min(queue.size, @doses_left(assay.variant))
+  repeats = @set_aside(assay)
+  if repeats == 0 { return none }
   Turn { assay, tube: tube.id, since, is_overdue, repeats }
 }
 
@@ -318,13 +388,9 @@ fn Model.check(self, state: Lab) {
 fn Model.report_row(self, key: AssayKey) -> Text {
   tally = @tallies[key]
   doses = @doses_left(key.variant)
-  needed = [30, 40].sum(temperature => {
-    @tallies.get(AssayKey { variant: key.variant, temperature })?.queue.size else 0
-  })
-
   status = if tally.good.size == tally.wanted {
     "done"
-  } else if tally.queue.size > 0 and doses < needed {
+  } else if @set_aside(key) < tally.queue.size {
     "needs_sample"
   } else {
     "testing"

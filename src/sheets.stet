@@ -37,16 +37,9 @@ pub fn layout(plate: Plate) -> Text {
   sheet.take_text()
 }
 
-// A variant's temperatures share its sample, so a shortage may hit any that has a repeat waiting.
-fn status(assay: Assay, is_variant_short: Bool) -> Str {
+fn status(assay: Assay, doses_short: Size) -> Str {
   if assay.measurements.size == assay.wanted { return "done" }
-  if is_variant_short and not assay.queue.is_empty() { "needs_sample" } else { "testing" }
-}
-
-fn waiting_by_variant(state: Lab) -> Map<Text, Int> {
-  var waiting = Map<Text, Int>()
-  for key, assay in state.assays { waiting.get_or_insert(key.variant, 0) += assay.queue.size }
-  waiting
+  if doses_short > 0 { "needs_sample" } else { "testing" }
 }
 
 // Each variant's activity, at each temperature that it was asked for.
@@ -55,15 +48,13 @@ pub fn report(state: Lab) -> Text {
     "variant,temperature_c,status,activity_pct,lowest_pct,highest_pct,"
       + "wanted,good,running,waiting,spoiled,doses_left,wells"
   )
-  waiting = waiting_by_variant(state)
   for key in state.assays.keys().sorted_by(key => (key.variant[..], key.temperature)) {
     assay = state.assays[key]
     summary = assay.summary()
-    doses_left = state.doses_left(key.variant)
     sheet.write_row([
       key.variant,
       "{key.temperature}",
-      status(assay, is_variant_short: waiting[key.variant] > doses_left),
+      status(assay, state.doses_short(key)),
       summary?.median.text() else "",
       summary?.lowest.text() else "",
       summary?.highest.text() else "",
@@ -72,7 +63,7 @@ pub fn report(state: Lab) -> Text {
       "{assay.running}",
       "{assay.queue.size}",
       "{assay.spoiled}",
-      "{doses_left}",
+      "{state.doses_left(key.variant)}",
       assay.measurements.map(each => "{plates.name(each.plate)}:{wells.name(each.well)}").join(" "),
     ])
   }

@@ -37,11 +37,12 @@ test "the report has only what plates that passed measured" {
     """
 }
 
-test "a variant needs sample if it has enough for each temperature, but not for both" {
+test "if there's enough sample for either temperature but not for both, the warmer needs more" {
   var state = Lab.new()
   cold = Request { ..request("A"), volume: 60 }
   _ = state.apply(submitted([cold, Request { ..cold, temperature: 40 }]), start)
-  expect report(state).count(",needs_sample,,,,3,0,0,3,0,3,") == 2
+  expect report(state)
+    .ends_with("\nA,30,testing,,,,3,0,0,3,0,3,\nA,40,needs_sample,,,,3,0,0,3,0,3,\n")
 }
 
 test "the list of plates says how each one went" {

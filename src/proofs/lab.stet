@@ -40,3 +40,95 @@ proof fn one_fewer_out(booked: [Plate], before: [Run], after: [Run], at: Int) {
     )
   }
 }
+
+// Whether the plate's first `count` repeats have left their waitlists, and no others have.
+spec fn have_left(before: Waitlists, after: Waitlists, plate: Plate, count: Int) -> Bool {
+  every variant: Text {
+    if well_among(plate, count, AssayKey { variant, temperature: plate.temperature }) is none {
+      after.of(variant) == before.of(variant)
+    } else {
+      waitlists.has_left(before.of(variant), after.of(variant), plate.temperature)
+    }
+  }
+}
+
+// A plate takes one dose and one waiting repeat from each of its variants.
+proof fn stays_as_short(before: Lab, after: Lab, plate: Plate, key: AssayKey) {
+  require after.tubes_by_variant == before.tubes_by_variant
+  require ledger.has_drawn(before.ledger.tubes, after.ledger.tubes, plate.repeats)
+  require have_left(before.waitlists, after.waitlists, plate, plate.repeats.size)
+  require every repeat in plate.repeats {
+    has_dose(before.ledger.tubes, repeat.tube, repeat.variant)
+      and before.has_dose_set_aside(assay_of(plate, repeat))
+  }
+
+  claim after.shortfall(key) == before.shortfall(key)
+
+  variant = key.variant
+  if plate.repeats.find_where(repeat => repeat.variant == variant) is some(at) {
+    next_repeat(plate, at)
+    one_dose_fewer(before, after, plate, at)
+    waitlists.takes_own_dose(
+      before.waitlists.of(variant),
+      after.waitlists.of(variant),
+      plate.temperature,
+      key.temperature,
+      before.doses(variant),
+    )
+  } else {
+    if before.tubes_by_variant.get(variant) is some(ids) {
+      prove every id in ids { plate.repeats.count(repeat => repeat.tube == id) == 0 }
+      sum_same(ids, id => doses_in(before.ledger.tubes, id), id => doses_in(after.ledger.tubes, id))
+    }
+
+    prove after.doses(variant) == before.doses(variant)
+    prove after.waitlists.of(variant) == before.waitlists.of(variant)
+  }
+}
+
+proof fn one_dose_fewer(before: Lab, after: Lab, plate: Plate, at: Int) {
+  require after.tubes_by_variant == before.tubes_by_variant, 0 <= at < plate.repeats.size
+  require ledger.has_drawn(before.ledger.tubes, after.ledger.tubes, plate.repeats)
+  require every repeat in plate.repeats {
+    has_dose(before.ledger.tubes, repeat.tube, repeat.variant)
+  }
+
+  claim after.doses(plate.repeats[at].variant) == before.doses(plate.repeats[at].variant) - 1
+
+  drawn = plate.repeats[at]
+  ids = before.tubes_by_variant[drawn.variant]
+  prove every id in ids {
+    plate.repeats.count(repeat => repeat.tube == id) == Int(id == drawn.tube)
+  } by {
+    prove every i, repeat in plate.repeats { i == at or repeat.tube != id }
+    count_differs_at(plate.repeats, at, repeat => repeat.tube == id, _ => false)
+  }
+
+  prove ids.has(drawn.tube)
+  if ids.find_where(id => id == drawn.tube) is some(index) {
+    sum_differs_at(
+      ids,
+      index,
+      id => doses_in(before.ledger.tubes, id),
+      id => doses_in(after.ledger.tubes, id),
+    )
+  }
+}
+
+proof fn all_stay_as_short(before: Lab, after: Lab, plate: Plate, launch: Launch) {
+  require after.tubes_by_variant == before.tubes_by_variant
+  require plate.repeats == launch.repeats, plate.temperature == launch.temperature
+  require ledger.has_drawn(before.ledger.tubes, after.ledger.tubes, plate.repeats)
+  require have_left(before.waitlists, after.waitlists, plate, plate.repeats.size)
+  require every repeat in plate.repeats {
+    has_dose(before.ledger.tubes, repeat.tube, repeat.variant)
+  }
+
+  claim if before.has_set_aside_for(launch) { after.is_as_short(before) }
+
+  if before.has_set_aside_for(launch) {
+    prove every key: AssayKey { after.shortfall(key) == before.shortfall(key) } by {
+      stays_as_short(before, after, plate, key)
+    }
+  }
+}

@@ -4,7 +4,9 @@ part of planner
 // Whether any of these could share a plate of this temperature.
 spec fn are_ready(state: Lab, candidates: [Candidate], temperature: Temperature) -> Bool {
   candidates.all_distinct(each => each.assay) and every each in candidates {
-    each.assay.temperature == temperature and state.can_start(each.assay, each.tube)
+    each.assay.temperature == temperature
+      and state.can_start(each.assay, each.tube)
+      and state.has_dose_set_aside(each.assay)
   }
 }
 
@@ -67,5 +69,39 @@ proof fn none_becomes_late(
   max_wait: Duration,
 ) {
   require after.only_drew_on(before, temperature), after.assays.get(key) == before.assays.get(key)
+  require after.is_as_short(before)
   claim if is_late(after, key, now, max_wait) { is_late(before, key, now, max_wait) }
+}
+
+// A launch changes nothing for the candidates whose variants aren't on the plate.
+proof fn others_stay_ready(
+  before: Lab,
+  after: Lab,
+  others: [Candidate],
+  repeats: [Repeat],
+  temperature: Temperature,
+  now: Moment,
+  max_wait: Duration,
+) {
+  require after.has_only_used(before, repeats), after.only_drew_on(before, temperature)
+  require after.is_as_short(before)
+  require every each in others {
+    every repeat in repeats { repeat.variant != each.assay.variant }
+  }
+
+  require are_ready(before, others, temperature), are_timed(before, others, now, max_wait)
+  claim are_ready(after, others, temperature) and are_timed(after, others, now, max_wait)
+
+  prove every each in others {
+    after.assays.get(each.assay) == before.assays.get(each.assay)
+  }
+
+  prove every each in others {
+    every id: Text {
+      if ledger.has_dose(before.ledger.tubes, id, each.assay.variant)
+          or ledger.has_dose(after.ledger.tubes, id, each.assay.variant) {
+        after.ledger.tubes.get(id) == before.ledger.tubes.get(id)
+      }
+    }
+  }
 }
