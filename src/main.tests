@@ -230,6 +230,38 @@ test "a running worker launches partial plates on time, and stops at a signal" w
   })
 }
 
+test "a file that can't be moved doesn't hold up a good one beside it" with scenarios {
+  with_lab(() => {
+    write_file("lab/samples/a.csv", header + "T3,C,40,30,1\n")
+    scenarios.main_host().edit_disk(disk => disk.denied.push("lab/samples/a.csv"))
+    expect run_command("run lab --once --max-wait 0s") == CommandResult {
+      exit_code: 1,
+      stderr: """
+        samples/a.csv: can't be moved: access is denied
+        samples/first.csv: accepted
+        P00001: launched with 2 samples at 30 °C
+        P00002: launched with 2 samples at 30 °C
+        platefiller: all is done except for what's blocked
+
+        """,
+    }
+  })
+}
+
+test "a folder in the report's place doesn't stop the worker" with scenarios {
+  with_lab(() => {
+    write_file("lab/report.csv/in-the-way", "x\n")
+    ended = run_command("run lab --once --max-wait 0s")
+    expect ended.exit_code == 1 and has_plate(2)
+
+    process = start_command("run lab --max-wait 0s")
+    wait(3s)
+    write_file("lab/samples/second.csv", header + "T3,C,40,30,1\n")
+    wait(5s)
+    expect process.exit_code() is none and has_plate(3)
+  })
+}
+
 test "a second worker on the same lab refuses to start" with scenarios {
   with_lab(() => {
     _ = start_command("run lab")
