@@ -11,7 +11,6 @@ SPEC.md is a brief, so these were decided without the lab. Each needs a look fro
 - **Should retries stop before the sample runs out?** Here they don't. So a bad batch of reference, or a variant that always overflows the reader, uses up its tubes.
 - **Should a plate that never comes back time out?** Here it doesn't, since a reader that's down for a weekend would then use up everyone's sample. Someone has to declare the plate lost.
 - **Does the robot remember which plates it has made?** Rule 7 supposes so, or else that it syncs plates/ when it removes a layout. If it does neither, a power cut can bring back a layout that it has just taken.
-- **Will people keep files in the folder open?** Here the worker exits if it's denied one file that it has to move, or report.csv, as a spreadsheet's lock on a shared drive may do. Nothing is launched until that's put right and it's started again. It could log that file and go on.
 - **What should happen if the end of the history is lost for good?** Here the worker refuses to start, and someone has to clear up by hand (see Files). It can't tell if the whole folder is restored, .work/ included.
 
 ## Rules that must always hold
@@ -24,6 +23,7 @@ SPEC.md is a brief, so these were decided without the lab. Each needs a look fro
 7. A crash loses no file, counts no tube twice, and sends no plate to the robot twice.
 8. No plate passes with its references less than 0.01 above its blanks.
 9. A later request never takes a dose that an earlier waiting repeat needs.
+10. A blocked file or report holds up no other file and no plate.
 
 ## Other rules
 Samples
@@ -50,5 +50,7 @@ Files
 - A file is accepted or rejected whole. It has to be UTF-8, and at most 16 MB and 16,384 columns. Columns can be in any order and any case, and unknown ones are ignored.
 - A file with semicolons has to use decimal commas, as a Danish spreadsheet does. One with commas, tabs or bars has decimal points, so there 1.050 is never a thousand and fifty. What the worker writes has commas and decimal points.
 - Folders, links, and names that begin with `.` or `~$` or end in `~`, `.tmp`, `.part` or `.reason.txt` are left alone. So is a file that's known to be open for writing. If a copy from another machine may stall, give it such a name until it's complete.
+- A file that's locked, or that the worker may not even look up, is blocked like one that it may not move. It's tried again after each `--settle`, and its repeats are queued when it's taken in. A file that it may move but not read is rejected.
+- A blocked file is logged again if it's changed or replaced, and the report if it's blocked again after it was written. A new run logs both again.
 - Only one worker runs on a folder. It refuses to start if the history has a gap or can't be replayed.
 - It also refuses if the history has fewer entries than .work/history_size says, as after an older backup is restored. Removing that file lets it go on. It then gives out the forgotten plates' numbers and their sample again, so first throw away those plates, their layouts and their readings.

@@ -12,6 +12,8 @@ A worker that packs arriving enzyme samples into 96-well plates with controls an
 
 Without `--once`, `run` keeps going until it gets SIGTERM, SIGINT or SIGHUP. A full plate is launched at once, and a partial one when a sample has waited for `--max-wait` (4h). A file is read when it has stayed unchanged for `--settle` (2s). `plates` and `report` can be run at any time. The exit code is 1 for a failure, such as a full disk, and 2 for a wrong option. After a failure or a crash, just start it again.
 
+A file that the worker is denied moving stays where it is, and counts for nothing until it can be moved. If report.csv is locked, denied or a folder, the worker tries again every 20 seconds. Either way it logs the name and the reason once, and goes on with all other files and plates. `--once` does all the rest, and then exits with 1.
+
 ## The folder
 | Path | What's there |
 |-|-|
@@ -64,6 +66,7 @@ They begin after a file has been parsed, and end before the layouts and the repo
 - **The report's status.** In those campaigns, it has to warn of just the rows that are then left without sample.
 - **Reading and writing the files,** including that readings are refused wherever they're cut short, and that no invisible character makes a second name.
 - **The spread of positions,** that the running worker wakes for a deadline, and that a history with any of its entries missing is refused.
+- **Blocked files and a blocked report,** in every mix, on a single pass and on a running worker.
 - **Crashes:** that one loses no file, counts no tube twice and releases no plate twice. Simulated kills, power cuts and disk errors are tried on a single pass, and on a worker that keeps running while files arrive and the robot takes its plates.
 
 test/large.sh checks the rules on the layouts and the report of 10,000 variants. With 200,000 variants on 8,100 plates, loading the history and printing the report took about a second and 230 MB.

@@ -1,14 +1,18 @@
 // The folders that files arrive in. A file is moved aside before it's read, so that its sender
 // can't replace it meanwhile, and it's only filed away once its news has been saved.
 import io
+import system
 import tasks
 
 pub type Source = samples | readings
 
 pub type Inbox { top: Path, pub readonly source: Source }
 
-// A file as it was when it was seen to be complete.
-pub data Arrival { source: Source, entry: io.Entry }
+// A file as it was when it was seen to be complete. It has no `stat` if even a look was denied.
+pub data Arrival { source: Source, name: Text, stat: io.Stat? }
+
+// The file couldn't be moved, and is still where it was.
+pub data Blocked { reason: system.FsError }
 
 pub fn Inbox.new(top: Path, source: Source) -> Inbox { Inbox { top, source } }
 
@@ -39,31 +43,46 @@ fn is_temporary(name: Str) -> Bool {
 // replace it in rejected/.
 const reason_suffix = ".reason.txt"
 
-fn Inbox.list(self) -> List<io.Entry> {
-  io.list(@folder()).filter(entry => {
-    entry.stat.kind == :file
-      and not is_temporary(entry.name)
-      and not entry.name.ends_with(reason_suffix)
+// Each file is looked up by itself, since `io.list` fails if any one of them is denied.
+fn Inbox.list(self) -> List<Arrival> {
+  io.list_names(@folder()).filter_map(name => {
+    if is_temporary(name) or name.ends_with(reason_suffix) { return none }
+    stat = io.stat_no_follow("{@folder()}/{name}") catch io.Error { reason: :denied, .. } {
+      return Arrival { source: @source, name, stat: none }
+    }
+
+    if stat?.kind == :file { Arrival { source: @source, name, stat } } else { none }
   })
+}
+
+fn Inbox.is_being_written(self, name: Str) -> Bool {
+  is_open = io.is_open_for_writing("{@folder()}/{name}") catch io.Error { reason: :denied, .. } {
+    return false
+  }
+
+  is_open == true
 }
 
 // Watches for the given time, and returns the files that were unchanged throughout. This
 // polls, since the system doesn't report what another machine writes to a shared folder.
 pub fn Inbox.watch_for(self, settle: Duration) -> List<Arrival> {
-  before = Map.of(@list(), entry => (copy entry.name, entry.stat))
+  before = Map.of(@list(), file => (copy file.name, file))
   if tasks.sleep(settle) is not :woke { fail NoAnswer {} }
-  @list()
-    .filter(entry => before.get(entry.name) == entry.stat)
-    .filter(entry => io.is_open_for_writing("{@folder()}/{entry.name}") != true)
-    .map(entry => Arrival { source: @source, entry })
+  @list().filter(file => before.get(file.name) == file and not @is_being_written(file.name))
 }
 
 // Moves a file aside. Returns false if it has changed or gone since it was seen.
-pub fn Inbox.hold(self, entry: io.Entry) -> Bool {
-  path: Path = "{@folder()}/{entry.name}"
-  if io.stat_no_follow(path) != entry.stat { return false }
-  io.rename(path, "{@held_folder()}/{entry.name}") catch e {
+pub fn Inbox.hold(self, file: Arrival) -> Bool {
+  path: Path = "{@folder()}/{file.name}"
+  held: Path = "{@held_folder()}/{file.name}"
+  {
+    if io.stat_no_follow(path) != file.stat { return false }
+    io.rename(path, held)
+  } catch e {
     if e.reason is :missing and not io.exists(path) { return false }
+
+    // A move can also fail after it's made. Only the next start would find that file.
+    if e.reason is :denied | :busy and not io.exists(held) { fail Blocked { reason: e.reason } }
     fail e
   }
 

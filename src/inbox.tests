@@ -12,7 +12,7 @@ fn drop(name: Str, contents: Str) { io.save("lab/samples/{name}", contents) }
 
 fn deliver(inbox: Inbox, name: Str, contents: Str) {
   drop(name, contents)
-  expect inbox.hold(inbox.watch_for(1s)[0].entry)
+  expect inbox.hold(inbox.watch_for(1s)[0])
 }
 
 test "only finished files arrive" {
@@ -30,15 +30,25 @@ test "only finished files arrive" {
       drop("late.csv", "a")
     },
   )
-  expect arrivals.map(arrival => copy arrival.entry.name) == ["done.csv"]
+  expect arrivals.map(arrival => copy arrival.name) == ["done.csv"]
 }
 
 test "a file that changed or went after it was seen is left alone" {
   inbox = new_inbox()
   drop("a.csv", "a")
-  seen = inbox.watch_for(1s)[0].entry
+  seen = inbox.watch_for(1s)[0]
   if each(true, false) { drop("a.csv", "ab") } else { io.remove("lab/samples/a.csv") }
   expect not inbox.hold(seen) and inbox.held().is_empty()
+}
+
+test "a file isn't called blocked if it has moved, and only the sync failed" {
+  inbox = new_inbox()
+  drop("a.csv", "a")
+  seen = inbox.watch_for(1s)[0]
+  Disk.sync_yielding.answer_next(:done)
+  Disk.sync_yielding.answer_next(each(:failed(:busy), :failed(:denied)))
+  expect inbox.hold(seen) fails io.Error { reason: :other, .. }
+  expect inbox.held() == ["a.csv"]
 }
 
 test "a held file isn't disturbed by a new one of its name" {
@@ -74,8 +84,8 @@ test "a file with the longest name can be rejected" {
 fn send_bad_file(inbox: Inbox, name: Str, contents: Str) {
   drop(name, contents)
   for arrival in inbox.watch_for(1s) {
-    expect inbox.hold(arrival.entry)
-    inbox.reject(arrival.entry.name, "bad")
+    expect inbox.hold(arrival)
+    inbox.reject(arrival.name, "bad")
   }
 }
 

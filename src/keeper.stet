@@ -1,11 +1,12 @@
-// The keeper owns the lab's state, and makes every change to it. After any failure the state may be
-// ahead of what's saved, so the program has to end, and the next run picks up from the history.
+// The keeper owns the lab's state, and makes every change to it. It goes on past a blocked file or
+// report. After any other failure the state may be ahead of what's saved, so the program has to
+// end, and the next run picks up from the history.
 import csv
 import io
 import system
 import ./events { Event }
 import ./history { History }
-import ./inbox { Arrival, Inbox, Source }
+import ./inbox { Arrival, Blocked, Inbox, Source }
 import ./intake { Invalid }
 import ./lab { Lab }
 import ./outbox { Outbox }
@@ -13,7 +14,17 @@ import ./planner
 import ./sheets
 import ./plates
 
-pub type Keeper { top: Path, max_wait: Duration, state: Lab, history: History, outbox: Outbox }
+pub type Keeper {
+  top: Path,
+  max_wait: Duration,
+  state: Lab,
+  history: History,
+  outbox: Outbox,
+  // The files that have been logged as blocked, each as it was then.
+  blocked_files: Map<(Source, Text), Arrival> = Map(),
+  is_report_stale: Bool = true,
+  pub readonly is_report_blocked: Bool = false,
+}
 
 // Loads the lab, and finishes what an earlier run left half done. The caller holds the lock.
 pub fn Keeper.open(top: Path, max_wait: Duration) -> Keeper {
@@ -36,9 +47,22 @@ pub fn Keeper.open(top: Path, max_wait: Duration) -> Keeper {
 pub fn Keeper.receive(edit self, arrivals: [Arrival]) {
   for arrival in arrivals {
     from = Inbox(@top, arrival.source)
-    if from.hold(arrival.entry) { @take_in(from, arrival.entry.name) }
+    key = (arrival.source, copy arrival.name)
+    is_held = from.hold(arrival) catch Blocked(e) {
+      is_logged = @blocked_files.put(key, arrival) == arrival
+      if not is_logged { log(from, arrival.name, "can't be moved: {e.reason}") }
+      continue
+    }
+
+    if is_held {
+      _ = @blocked_files.swap_remove(key)
+      @take_in(from, arrival.name)
+      @is_report_stale = true
+    }
   }
 }
+
+pub fn Keeper.has_blocked_work(self) -> Bool { @is_report_blocked or not @blocked_files.is_empty() }
 
 fn read_event(from: Inbox, name: Str) -> Event {
   contents = from.read(name) catch e {
@@ -94,16 +118,16 @@ pub fn Keeper.time_to_next_launch(self) -> Duration? {
   planner.next_deadline(@state, now, @max_wait).map(deadline => max(deadline - now, 0s))
 }
 
-// Returns whether any plate was launched.
-pub fn Keeper.launch_due(edit self) -> Bool {
+pub fn Keeper.launch_due(edit self) {
   // The robot never gets a plate before its sample has been booked on disk.
   claim before Outbox.release(_, _) { History.append returned _ }
 
   now = Clock.now()
   first = @state.runs.size
   launched = planner.launch_due(edit @state, now, @max_wait)
-  if launched.is_empty() { return false }
+  if launched.is_empty() { return }
 
+  @is_report_stale = true
   new_plates = @state.ledger.plates[first..]
   for i, plate in new_plates { @outbox.stage(first + i + 1, plate) }
   @history.append(now, launched)
@@ -114,8 +138,18 @@ pub fn Keeper.launch_due(edit self) -> Bool {
     line = "{plates.name(first + i + 1)}: launched with {samples} at {plate.temperature} °C"
     Log.line(system.unquoted_line(line))
   }
-
-  true
 }
 
-pub fn Keeper.write_report(self) { io.save("{@top}/report.csv", sheets.report(@state)) }
+// A report that's blocked stays stale, so the next call tries again.
+pub fn Keeper.update_report(edit self) {
+  if not @is_report_stale { return }
+  io.save("{@top}/report.csv", sheets.report(@state)) catch e {
+    if e.reason is not (:busy | :denied | :is_folder) { fail e }
+    if not @is_report_blocked { Log.line("report.csv: can't be replaced: {e.reason}") }
+    @is_report_blocked = true
+    return
+  }
+
+  @is_report_stale = false
+  @is_report_blocked = false
+}

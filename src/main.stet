@@ -64,6 +64,7 @@ fn main() -> u8 {
       io.Error(failure) => failure.unquoted()
       history.Damaged(damaged) => "{damaged.file} is damaged: {damaged.problem}"
       worker.AlreadyRunning(_) => "another worker is using this lab"
+      worker.Unfinished(_) => "all is done except for what's blocked"
       NoAnswer(_) => "stopped before the work was done"
     }
 

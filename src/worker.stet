@@ -11,6 +11,9 @@ pub data Options { max_wait: Duration, settle: Duration, once: Bool }
 
 pub data AlreadyRunning {}
 
+// A single pass met a blocked file or report, which it has logged, and did all the rest.
+pub data Unfinished {}
+
 // Each item is what one look at one folder found.
 shared port Arrivals = queue.Queue<List<Arrival>> { handle }
 
@@ -20,6 +23,9 @@ fn arrivals(take request: queue.Request<List<Arrival>>) -> queue.Response<List<A
 
 // A sleep doesn't notice that the clock was set or the machine suspended, so none is longer.
 const longest_sleep = 1m
+
+// A blocked report has to be tried at least once a minute, and this leaves time for other work.
+const report_retry = 20s
 
 // Unless `once` is set, this goes on until it fails or is canceled.
 pub fn run(top: Path, options: Options) {
@@ -33,8 +39,9 @@ pub fn run(top: Path, options: Options) {
   // What came while the worker was down is taken in first, so that it can fill the overdue plates.
   waiting = tasks.map(Source.all, source => Inbox(top, source).watch_for(options.settle))
   owner.receive(waiting.flat_map(found => found))
-  _ = owner.launch_due()
-  owner.write_report()
+  owner.launch_due()
+  owner.update_report()
+  if options.once and owner.has_blocked_work() { fail Unfinished {} }
   if options.once { return }
 
   with Arrivals = queue.Queue<List<Arrival>>.new(Source.all.size) {
@@ -56,10 +63,11 @@ fn watch(from: Inbox, settle: Duration) {
 
 fn keep(edit owner: Keeper) {
   while not tasks.is_canceled() {
-    pause = min(owner.time_to_next_launch() else longest_sleep, longest_sleep)
+    longest = if owner.is_report_blocked { report_retry } else { longest_sleep }
+    pause = min(owner.time_to_next_launch() else longest, longest)
     (next, _) = tasks.race(() => queue.pop(arrivals), () => tasks.sleep(pause))
     if next is :ok(found) { owner.receive(found) }
-    has_launched = owner.launch_due()
-    if has_launched or next is :ok(_) { owner.write_report() }
+    owner.launch_due()
+    owner.update_report()
   }
 }

@@ -56,6 +56,14 @@ truncate -s 100G lab/samples/huge
 wait_until test -e lab/rejected/huge
 grep -q 'larger than 16 MB' lab/rejected/huge.reason.txt
 
+# Nor does a folder in the report's place.
+rm lab/report.csv
+mkdir lab/report.csv
+printf 'tube,variant,volume_ul,temperature_c,repeats\nT-900,LATE,20,30,1\n' > lab/samples/late.csv
+has_launched_late() { grep -q ',LATE,' lab/plates/P*.csv 2> /dev/null; }
+wait_until has_launched_late
+[ "$(grep -c "^report.csv: can't be replaced: it's a folder" log)" -eq 1 ]
+
 kill -TERM "$worker"
 wait "$worker"
 worker=
