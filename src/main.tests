@@ -1,6 +1,7 @@
 // These tests run the real main on a simulated machine.
 import file_details
 import io
+import sim
 import tasks
 import server/scenarios {
   CommandResult, HostProcess, power_loss, read_file, set_disk_fault, remove_file, run_command,
@@ -579,9 +580,8 @@ fn Shift.row(self, variant: Str, percent: Int, wanted: Int, doses: Int) -> Text 
   "{variant},30,done,{activity},{activity},{activity},{wanted},{wanted},0,0,{spoiled},{doses - drawn}"
 }
 
-test "whatever fails while files keep arriving, none is lost and no plate is made twice"
-    with scenarios {
-  set_time_limit(600s)
+// The faults go on for `seconds` after the last file is sent.
+fn expect_no_loss_or_double(except: [sim.FaultKind], seconds: Int) {
   with_lab(() => {
     var shift = Shift { worker: start_worker() }
     more_of_b = header + "T2,B,40,30,2\nT4,B,20,30,2\n"
@@ -589,12 +589,12 @@ test "whatever fails while files keep arriving, none is lost and no plate is mad
     shift.go_on(2)
     expect read_file("lab/accepted/first.csv") == two_variants
 
-    simulate(() => {
+    simulate(except: except, () => {
       write_file("lab/samples/first.csv", more_of_b)
       shift.go_on(3)
       write_file("lab/samples/second.csv", new_variant)
       write_file("lab/samples/bad.csv", "nonsense")
-      shift.go_on(9)
+      shift.go_on(seconds)
     })
 
     shift.go_on(25)
@@ -613,4 +613,23 @@ test "whatever fails while files keep arriving, none is lost and no plate is mad
       expect read_file("lab/accepted/{plates.name(number)}.csv") is not none
     }
   })
+}
+
+// Stet gives each test only so much work, which is too little for all of this story's faults. So
+// the first two share out the kinds. If one is ever reported as partly tested, split it again.
+test "whatever crashes while files keep arriving, none is lost and no plate is made twice"
+    with scenarios {
+  set_time_limit(600s)
+  expect_no_loss_or_double(except: [:error], seconds: 9)
+}
+
+test "however the disk fails while files keep arriving, none is lost and no plate is made twice"
+    with scenarios {
+  set_time_limit(600s)
+  expect_no_loss_or_double(except: [:crash, :power_loss], seconds: 9)
+}
+
+test "nor when crashes and disk errors come together, as files keep arriving" with scenarios {
+  set_time_limit(600s)
+  expect_no_loss_or_double(except: [], seconds: 1)
 }
