@@ -1,17 +1,7 @@
 # Notes
 
 ## Open questions
-SPEC.md is a brief, so these were decided without the lab. Each needs a look from someone who knows the assay.
-- **When have a plate's controls failed?** Here: if any control has no reading, if the references aren't all above the blanks, if their mean is negative, less than twice the blanks' or less than 0.01 above it, or if Z′ is below 0.5.
-- **Does the reader end its last row with a line ending?** Here it has to, since that's the only sign that H12 wasn't cut short. If it doesn't, all its files are rejected, and the rule has to go.
-- **Should a list of samples need that line ending too?** Here it doesn't, since typed files often lack it. So a copy that stalls in a row's last cell can turn 30 °C into 3 °C. Even with that rule, one that stalls between rows would lose the rest.
-- **Does the reader name its files itself?** Here the name alone says which plate it is. One plate's readings that are saved under another's name are accepted, and are final. A plate column in the file would let the worker check.
-- **Should a researcher be able to correct or withdraw a tube?** Here they can't. A tube that's given as 2000 µl in place of 20 is booked as 2000, and a wrong temperature is run.
-- **What are the plate and the dose?** Here: 96 wells, with 8 blanks and 8 references, and 20 µl for each repeat. These and the rule above also apply when the history is read back. So a stricter rule withdraws the old results that fail it and queues their repeats again, and any other change needs a new version of the history.
-- **Should retries stop before the sample runs out?** Here they don't. So a bad batch of reference, or a variant that always overflows the reader, uses up its tubes.
-- **Should a plate that never comes back time out?** Here it doesn't, since a reader that's down for a weekend would then use up everyone's sample. Someone has to declare the plate lost.
-- **Does the robot remember which plates it has made?** Rule 7 supposes so, or else that it syncs plates/ when it removes a layout. If it does neither, a power cut can bring back a layout that it has just taken.
-- **What should happen if the end of the history is lost for good?** Here the worker refuses to start, and someone has to clear up by hand (see Files). It can't tell if the whole folder is restored, .work/ included.
+None. The owner has left three things as they are for now: readings under the wrong name, correcting a tube, and limiting retries. Each has its line below.
 
 ## Rules that must always hold
 1. Every plate carries its full set of controls.
@@ -27,7 +17,7 @@ SPEC.md is a brief, so these were decided without the lab. Each needs a look fro
 
 ## Other rules
 Samples
-- A tube's id is never reused. A row that repeats a tube adds no sample, and one that gives it another variant or volume is refused. More sample comes in a new tube.
+- A tube's id is never reused. A row that repeats a tube adds no sample, and one that gives it another variant or volume is refused. More sample comes in a new tube. Nothing that was accepted can be corrected or withdrawn.
 - `volume_ul` is what can be pipetted, without the dead volume. A dose comes from one tube, the oldest that has enough, and it stays spent if the repeat is spoiled.
 - A variant's tubes serve all of its temperatures. Its repeats at a temperature are the most that any row has asked for, so raise `repeats` to measure it again.
 - Of the repeats that are queued at the same moment, spoiled or new, the lower temperature gets its doses first. Otherwise they go in the order that they were queued, even if the clock was put back between them. What's set aside is a dose of the variant, and not one in a particular tube.
@@ -36,6 +26,9 @@ Samples
 - Names of tubes and variants are put in capitals and trimmed, and have to begin with a letter or a digit. One with an invisible character, an unusual space or two spaces in a row is refused. Names that only look alike, such as T-1 and T–1 or 007 and 7, are different.
 
 Plates
+- A plate has 8 blanks and 8 references, and a dose is 20 µl. These and the pass rule also apply when the history is read back. So a stricter rule withdraws the old results that fail it and queues their repeats again, and any other change needs a new version of the history.
+- A plate never times out, and a spoiled repeat is run again for as long as there's a dose for it.
+- The robot remembers the plates that it has made. Rule 7 relies on that, since a power cut can bring back a layout that it has just removed.
 - Overdue repeats get wells first, then variants with the most doses set aside at that temperature, then the oldest, and then by name. A partial plate also takes all the newer compatible samples that fit.
 - A wait starts when a repeat is asked for or requeued, or when its tube arrives if that's later. Its tube is the variant's oldest that has a dose, even if it took a newer one for a dose to be set aside. The wait goes on while the worker is down. If the clock is put back to more than `--max-wait` before any of a variant's waiting repeats at a temperature was queued, or any of its usable tubes arrived, the next repeat's wait ends. If it's put back by less, the wait is that much longer, and so at most doubled. A variant's repeats at a temperature go in the order they were queued, even if the clock was put back between them.
 - A variant's repeats at a temperature are spread over wells first, then over rows and columns, and then kept from having more than one on the edge. With many repeats on full plates, a few may share a row, a column or even a well when they needn't.
@@ -44,13 +37,14 @@ Readings
 - A reader's mark, such as OVER, >4.0 or an empty cell, spoils its well. That's a signal with no digit, or with a letter or one of `< > ≤ ≥ * #` before its first. Repeats that merely disagree are all kept, and the range shows it.
 - Signals are from -1e9 to 1e9, and are rounded to six places before they're judged. A missing well, a malformed number or a last row with no line ending rejects the file, and the plate goes on waiting.
 - A Z′ of exactly 0.5 passes. Activities and medians are rounded to a tenth, and a half goes to the even one.
+- The file's name alone says which plate the readings are for.
 - A plate's first readings, or its loss, are final. The same file again changes nothing, and a different one is rejected.
 
 Files
-- A file is accepted or rejected whole. It has to be UTF-8, and at most 16 MB and 16,384 columns. Columns can be in any order and any case, and unknown ones are ignored.
+- A file is accepted or rejected whole. It has to be UTF-8, and at most 16 MB and 16,384 columns. Columns can be in any order and any case, and unknown ones are ignored. A list of samples needn't end with a line ending.
 - A file with semicolons has to use decimal commas, as a Danish spreadsheet does. One with commas, tabs or bars has decimal points, so there 1.050 is never a thousand and fifty. What the worker writes has commas and decimal points.
 - Folders, links, and names that begin with `.` or `~$` or end in `~`, `.tmp`, `.part` or `.reason.txt` are left alone. So is a file that's known to be open for writing. If a copy from another machine may stall, give it such a name until it's complete.
 - A file that's locked, or that the worker may not even look up, is blocked like one that it may not move. It's tried again after each `--settle`, and its repeats are queued when it's taken in. A file that it may move but not read is rejected.
 - A blocked file is logged again if it's changed or replaced, and the report if it's blocked again after it was written. A new run logs both again.
 - Only one worker runs on a folder. It refuses to start if the history has a gap or can't be replayed.
-- It also refuses if the history has fewer entries than .work/history_size says, as after an older backup is restored. Removing that file lets it go on. It then gives out the forgotten plates' numbers and their sample again, so first throw away those plates, their layouts and their readings.
+- It also refuses if the history has fewer entries than .work/history_size says, as after an older backup is restored. Removing that file lets it go on. It then gives out the forgotten plates' numbers and their sample again, so first throw away those plates, their layouts and their readings. A restore of the whole folder, .work/ included, isn't detected.
