@@ -202,22 +202,11 @@ fn launch_next(
 
   chosen = take_plateful(edit line)
   prove are_ready(state, line.items() + chosen, temperature)
-  prove every a in line.items() {
-    every b in chosen { a.assay.variant != b.assay.variant }
-  }
 
   launch = lay_out(state, chosen, temperature)
   spec repeats = launch.repeats
-  prove every each in line.items() {
-    every repeat in repeats { repeat.variant != each.assay.variant }
-  }
-
-  prove are_timed(state, line.items(), now, max_wait)
-  prove are_ready(state, line.items(), temperature)
   event = book(edit state, launch, now, proof_only(max_wait))
   proof others_stay_ready(old state, state, line.items(), repeats, temperature, now, max_wait)
-  prove are_ready(state, line.items(), temperature)
-  prove are_timed(state, line.items(), now, max_wait)
   prove every key: AssayKey {
     if key.temperature == temperature and is_late(state, key, now, max_wait) {
       has_overdue(line.items(), key) or any each in chosen { each.assay == key }
@@ -307,7 +296,6 @@ pub fn launch_due(edit state: Lab, now: Moment, max_wait: Duration) -> List<Even
   waiting = waiting_assays(state)
   groups = waiting.group_by(key => key.temperature)
   for temperature, compatible in groups {
-    invariant state.is_as_short(old state)
     invariant every key: AssayKey {
       if is_late(state, key, now, max_wait) { waiting.has(key) and _rest.has(key.temperature) }
     }

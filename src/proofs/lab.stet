@@ -66,7 +66,6 @@ proof fn stays_as_short(before: Lab, after: Lab, plate: Plate, key: AssayKey) {
 
   variant = key.variant
   if plate.repeats.find_where(repeat => repeat.variant == variant) is some(at) {
-    next_repeat(plate, at)
     one_dose_fewer(before, after, plate, at)
     waitlists.takes_own_dose(
       before.waitlists.of(variant),
@@ -82,7 +81,6 @@ proof fn stays_as_short(before: Lab, after: Lab, plate: Plate, key: AssayKey) {
     }
 
     prove after.doses(variant) == before.doses(variant)
-    prove after.waitlists.of(variant) == before.waitlists.of(variant)
   }
 }
 
@@ -101,10 +99,8 @@ proof fn one_dose_fewer(before: Lab, after: Lab, plate: Plate, at: Int) {
     plate.repeats.count(repeat => repeat.tube == id) == Int(id == drawn.tube)
   } by {
     prove every i, repeat in plate.repeats { i == at or repeat.tube != id }
-    count_differs_at(plate.repeats, at, repeat => repeat.tube == id, _ => false)
   }
 
-  prove ids.has(drawn.tube)
   if ids.find_where(id => id == drawn.tube) is some(index) {
     sum_differs_at(
       ids,

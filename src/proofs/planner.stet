@@ -93,10 +93,6 @@ proof fn others_stay_ready(
   claim are_ready(after, others, temperature) and are_timed(after, others, now, max_wait)
 
   prove every each in others {
-    after.assays.get(each.assay) == before.assays.get(each.assay)
-  }
-
-  prove every each in others {
     every id: Text {
       if ledger.has_dose(before.ledger.tubes, id, each.assay.variant)
           or ledger.has_dose(after.ledger.tubes, id, each.assay.variant) {
