@@ -84,6 +84,22 @@ test "of two temperatures that are asked for together, the lower gets its doses 
   })
 }
 
+test "a plate with dead references is run again, and one that's just strong enough counts"
+    with scenarios {
+  with_lab(() => {
+    _ = work()
+    write_file("lab/readings/P00001.csv", readings_file(even_signals(0, 0.001, 0.6)))
+    write_file("lab/readings/P00002.csv", readings_file(even_signals(0, 0.01, 0.006)))
+    expect work("") == """
+      readings/P00001.csv: failed: the references are too weak
+      readings/P00002.csv: passed
+
+      """
+    expect results()
+      == ["A,30,testing,60.0,60.0,60.0,2,1,0,1,1,8", "B,30,needs_sample,60.0,60.0,60.0,2,1,0,1,1,0"]
+  })
+}
+
 test "a sample's wait goes on across restarts" with scenarios {
   with_lab(() => {
     _ = work("")
