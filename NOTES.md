@@ -45,6 +45,6 @@ Files
 - A file with semicolons has to use decimal commas, as a Danish spreadsheet does. One with commas, tabs or bars has decimal points, so there 1.050 is never a thousand and fifty. What the worker writes has commas and decimal points.
 - Folders, links, and names that begin with `.` or `~$` or end in `~`, `.tmp`, `.part` or `.reason.txt` are left alone. So is a file that's known to be open for writing. If a copy from another machine may stall, give it such a name until it's complete.
 - A file that's locked, or that the worker may not even look up, is blocked like one that it may not move. It's tried again after each `--settle`, and its repeats are queued when it's taken in. A file that it may move but not read is rejected.
-- A blocked file is logged again if it's changed or replaced, and the report if it's blocked again after it was written. A new run logs both again.
+- A blocked file is logged again if it's changed or replaced, and the report if it's blocked again after it was written. A new run logs both again. Stet's runtime may add a line of its own, such as `Fs.rename failed: denied`, at most once an hour.
 - Only one worker runs on a folder. It refuses to start if the history has a gap or can't be replayed.
 - It also refuses if the history has fewer entries than .work/history_size says, as after an older backup is restored. Removing that file lets it go on. It then gives out the forgotten plates' numbers and their sample again, so first throw away those plates, their layouts and their readings. A restore of the whole folder, .work/ included, isn't detected.

@@ -34,6 +34,7 @@ pub type Lab {
     @tubes_by_variant.get(tube.variant) is some(ids) and ids.has(id)
   }
 
+  // It lists none twice, so no dose is counted twice.
   claim every _, ids in @tubes_by_variant { ids.all_distinct(id => id) }
 
   // A variant's waitlist has each of its waiting repeats, and no others.
