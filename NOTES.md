@@ -1,7 +1,9 @@
 # Notes
 
 ## Open questions
-None. The owner has left three things as they are for now: readings under the wrong name, correcting a tube, and limiting retries. Each has its line below.
+- Should a blocked recall hold up its plate's other files? A recall is to be taken first, but rule 10 says that a blocked file holds up no other, and that rule is kept. So the plate's other files are treated as if the recall hadn't come yet, and may have to be sent again once it has been taken.
+
+The owner has left two things as they are for now: correcting a tube, and limiting retries. Each has its line below.
 
 ## Rules that must always hold
 1. Every plate carries its full set of controls.
@@ -9,17 +11,20 @@ None. The owner has left three things as they are for now: readings under the wr
 3. Readings from a plate whose controls failed never enter a result.
 4. A repeat is never booked without enough sample left.
 5. A repeat only goes on a plate of the temperature that was asked for.
-6. No repeat is forgotten: while a dose is set aside for it, it's launched by the end of its wait, and queued again if it's spoiled.
+6. No repeat is forgotten: while a dose is set aside for it, it's launched by the end of its wait, and queued again if it's spoiled and still needed.
 7. A crash loses no file, counts no tube twice, and sends no plate to the robot twice.
 8. No plate passes with its references less than 0.01 above its blanks.
 9. A later request never takes a dose that an earlier waiting repeat needs.
 10. A blocked file or report holds up no other file and no plate.
+11. Readings that pass on a new plate never count turned round, nor for a plate with another pattern.
+12. Recalled readings are in no result, unless they're sent again.
+13. A recall gives back no spent dose, and leaves no needed repeat forgotten.
 
 ## Other rules
 Samples
-- A tube's id is never reused. A row that repeats a tube adds no sample, and one that gives it another variant or volume is refused. More sample comes in a new tube. Nothing that was accepted can be corrected or withdrawn.
+- A tube's id is never reused. A row that repeats a tube adds no sample, and one that gives it another variant or volume is refused. More sample comes in a new tube. No tube or request that was accepted can be corrected or withdrawn.
 - `volume_ul` is what can be pipetted, without the dead volume. A dose comes from one tube, the oldest that has enough, and it stays spent if the repeat is spoiled.
-- A variant's tubes serve all of its temperatures. Its repeats at a temperature are the most that any row has asked for, so raise `repeats` to measure it again.
+- A variant's tubes serve all of its temperatures. Its repeats at a temperature are the most that any row has asked for, so raise `repeats` to measure it again. That only queues what's lacking, so after a recall it may queue nothing.
 - Of the repeats that are queued at the same moment, spoiled or new, the lower temperature gets its doses first. Otherwise they go in the order that they were queued, even if the clock was put back between them. What's set aside is a dose of the variant, and not one in a particular tube.
 - Plates in an old history stand as they were launched, even if they took an earlier repeat's dose.
 - Volumes (0 to 1,000,000), temperatures (0 to 100) and repeats (1 to 80) are whole numbers. Only equal temperatures share a plate.
@@ -27,7 +32,9 @@ Samples
 
 Plates
 - A plate has 8 blanks and 8 references, and a dose is 20 µl. These and the pass rule also apply when the history is read back. So a stricter rule withdraws the old results that fail it and queues their repeats again, and any other change needs a new version of the history.
-- A plate never times out, and a spoiled repeat is run again for as long as there's a dose for it.
+- Each row has a control in columns 1 to 6 and another six wells to its right, and the plate's pattern says which is the reference. A new plate's pattern goes by its number, and is saved with it. Any 64 in a row differ, each has three to five references in columns 1 to 6, and none is any plate's pattern turned round.
+- Plates in an old history keep the one pattern that they had. A history with a new plate in it can't be read by an older version.
+- A plate never times out, and a spoiled repeat that's still needed is run again for as long as there's a dose for it.
 - The robot remembers the plates that it has made. Rule 7 relies on that, since a power cut can bring back a layout that it has just removed.
 - Overdue repeats get wells first, then variants with the most doses set aside at that temperature, then the oldest, and then by name. A partial plate also takes all the newer compatible samples that fit.
 - A wait starts when a repeat is asked for or requeued, or when its tube arrives if that's later. Its tube is the variant's oldest that has a dose, even if it took a newer one for a dose to be set aside. The wait goes on while the worker is down. If the clock is put back to more than `--max-wait` before any of a variant's waiting repeats at a temperature was queued, or any of its usable tubes arrived, the next repeat's wait ends. If it's put back by less, the wait is that much longer, and so at most doubled. A variant's repeats at a temperature go in the order they were queued, even if the clock was put back between them.
@@ -37,8 +44,15 @@ Readings
 - A reader's mark, such as OVER, >4.0 or an empty cell, spoils its well. That's a signal with no digit, or with a letter or one of `< > ≤ ≥ * #` before its first. Repeats that merely disagree are all kept, and the range shows it.
 - Signals are from -1e9 to 1e9, and are rounded to six places before they're judged. A missing well, a malformed number or a last row with no line ending rejects the file, and the plate goes on waiting.
 - A Z′ of exactly 0.5 passes. Activities and medians are rounded to a tenth, and a half goes to the even one.
-- The file's name alone says which plate the readings are for.
-- A plate's first readings, or its loss, are final. The same file again changes nothing, and a different one is rejected.
+- The file's name alone says which plate the readings are for, and whether to turn them back. The controls only decide whether they're taken.
+- Readings that fail on a plate that's out are rejected if they'd pass, either way round, on any plate that has been launched by then, even one that's read or lost. The reason names the nearest such plate in number, and then the lower. For a .turned.csv, `turned round` in a reason is said of the readings after they were turned back.
+- A plate's readings, or its loss, are final until it's recalled. The same readings again change nothing, and different ones are rejected for that reason, whichever plate they fit.
+
+Recalls
+- A row's `waiting` is `wanted` less `good` and `running`, or 0. A recall calls off the row's last queued repeat if that's no longer needed. If the well is spoiled again, the repeat joins at the back and starts a new wait.
+- Retries that were launched stay and count, so `good` can exceed `wanted`.
+- Of the files that are ready together in readings/, all recalls are taken first, and then the rest by name.
+- A recall's file is never read, so it can be of any size. Recalling a plate that's out is logged as `nothing new`. The robot doesn't get the layout again.
 
 Files
 - A file is accepted or rejected whole. It has to be UTF-8, and at most 16 MB and 16,384 columns. Columns can be in any order and any case, and unknown ones are ignored. A list of samples needn't end with a line ending.
