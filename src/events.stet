@@ -2,6 +2,7 @@
 import json { Json }
 import ./assays { AssayKey, RepeatCount }
 import ./ledger { Microliters }
+import ./patterns { Pattern }
 import ./plates { Repeat, Temperature }
 import ./readings { Signals }
 
@@ -20,6 +21,18 @@ pub type Event = submitted(Submission) | launched(Launch) | read(Readout) | lost
 pub Event is Json { tag = :member("event") }
 
 pub data Submission { requests: List<Request> }
-pub data Launch { temperature: Temperature, repeats: List<Repeat> }
+pub data Launch { temperature: Temperature, pattern: Pattern, repeats: List<Repeat> }
 pub data Readout { plate: Int, signals: Signals }
 pub data Loss { plate: Int }
+
+// A new version makes an older program refuse the history. It would skip a new field, and judge
+// each plate by the wrong pattern.
+pub Launch is Json {
+  version = 2
+  fn upgrade(take old: LaunchV1) -> Launch {
+    Launch { temperature: old.temperature, pattern: patterns.original, repeats: old.repeats }
+  }
+}
+
+data LaunchV1 { temperature: Temperature, repeats: List<Repeat> }
+pub LaunchV1 is Json

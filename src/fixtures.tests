@@ -1,11 +1,17 @@
 // Values that several modules' tests use.
 import ./events { Event, Readout, Request, Submission }
+import ./patterns { Pattern, original }
 import ./readings { Signal, Signals }
 import ./wells
 
 // A plate whose blanks, references and samples each read the same throughout.
-pub fn even_signals(blank: Signal, reference: Signal, sample: Signal) -> Signals {
-  wells.all().map(well => match wells.role(well) {
+pub fn even_signals(
+  blank: Signal,
+  reference: Signal,
+  sample: Signal,
+  pattern: Pattern = original,
+) -> Signals {
+  wells.all().map(well => match pattern.role(well) {
     :blank => some(blank)
     :reference => some(reference)
     :sample => some(sample)
@@ -13,10 +19,12 @@ pub fn even_signals(blank: Signal, reference: Signal, sample: Signal) -> Signals
 }
 
 // The controls pass, and every sample is at 50%.
-pub fn good_signals() -> Signals { even_signals(0.1, 1.1, 0.6) }
+pub fn good_signals(pattern: Pattern = original) -> Signals { even_signals(0.1, 1.1, 0.6, pattern) }
 
 // The references are dead, and the samples would seem very active if they were scaled by them.
-pub fn failed_signals() -> Signals { even_signals(0.1, 0.11, 0.6) }
+pub fn failed_signals(pattern: Pattern = original) -> Signals {
+  even_signals(0.1, 0.11, 0.6, pattern)
+}
 
 pub const start = Moment.epoch()
 

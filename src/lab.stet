@@ -5,7 +5,7 @@ import ./assays { Assay, AssayKey, Measurement }
 import ./events { Event, Launch, Request }
 import ./ledger { Ledger, Microliters, Tube, has_dose }
 import ./plates { Plate, Repeat, Temperature }
-import ./readings { Percent, Reading }
+import ./readings { Percent, Reading, Signals }
 import ./waitlists { Waitlists }
 import ./wells { Well }
 
@@ -43,6 +43,11 @@ pub type Lab {
   // Each repeat is on a plate whose temperature was asked for.
   claim every plate in @ledger.plates {
     every repeat in plate.repeats { @assays.has(assay_of(plate, repeat)) }
+  }
+
+  // A plate's readings are judged and scaled by the pattern that's in its layout.
+  claim every index, run in @runs {
+    if run.outcome is :read(reading) { reading.pattern == @ledger.plates[index].pattern }
   }
 
   // Every measurement in a result is from a plate whose controls passed.
@@ -275,6 +280,7 @@ spec fn Lab.has_booked(self, before: Lab, launch: Launch) -> Bool {
     and @is_running(@runs.size)
     and @ledger.plates.last() is some(plate)
     and plate.temperature == launch.temperature
+    and plate.pattern == launch.pattern
     and plate.repeats == launch.repeats
 }
 
@@ -338,7 +344,8 @@ pub fn Lab.apply(edit self, event: Event, now: Moment) -> Bool {
 
   // A plate that's out always takes its readings, or its loss.
   claim if event is :read(readout) and (old self).is_running(readout.plate) {
-    succeeds and @runs[readout.plate - 1].outcome == :read(Reading(readout.signals))
+    reading = Reading(readout.signals, @ledger.plates[readout.plate - 1].pattern)
+    succeeds and @runs[readout.plate - 1].outcome == :read(reading)
   }
 
   claim if event is :lost(loss) and (old self).is_running(loss.plate) {
@@ -356,7 +363,7 @@ pub fn Lab.apply(edit self, event: Event, now: Moment) -> Bool {
       @launch(launch, now)
       true
     }
-    :read(readout) => @settle(readout.plate, :read(Reading(readout.signals)), now)
+    :read(readout) => @read(readout.plate, readout.signals, now)
     :lost(loss) => @settle(loss.plate, :lost, now)
   }
 }
@@ -458,7 +465,8 @@ fn Lab.launch(edit self, launch: Launch, now: Moment) {
   claim @has_only_used(old self, launch.repeats) and @only_drew_on(old self, launch.temperature)
   claim if (old self).has_set_aside_for(launch) { @is_as_short(old self) }
 
-  plate = Plate.of(launch.temperature, launch.repeats) else fail Refusal.invalid_layout
+  plate =
+    Plate.of(launch.temperature, launch.pattern, launch.repeats) else fail Refusal.invalid_layout
   is_asked_for = plate.repeats.all(repeat => {
     @assays.get(assay_of(plate, repeat)) is some(assay) and not assay.queue.is_empty()
   })
@@ -499,11 +507,24 @@ spec fn has_started(before: Assay, after: Assay, well: Well?) -> Bool {
     and after.measurements == before.measurements
 }
 
+fn Lab.check_launched(self, number: Int) {
+  if not 1 <= number <= @runs.size { fail Refusal.unknown_plate(number) }
+}
+
+fn Lab.read(edit self, number: Int, signals: Signals, now: Moment) -> Bool {
+  @check_launched(number)
+  @settle(number, :read(Reading(signals, @ledger.plates[number - 1].pattern)), now)
+}
+
 // Ends a plate's run. Each of its repeats is either measured or queued again.
 fn Lab.settle(edit self, number: Int, outcome: Outcome, now: Moment) -> Bool {
+  proved require if outcome is :read(reading) {
+    @ledger.plates.get(number - 1)?.pattern == reading.pattern
+  }
+
   claim if fails { identical(self, old self) }
 
-  if not 1 <= number <= @runs.size { fail Refusal.unknown_plate(number) }
+  @check_launched(number)
   if @runs[number - 1].outcome == outcome { return false }
   if @runs[number - 1].outcome is not :running { fail Refusal.already_settled(number) }
 

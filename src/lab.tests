@@ -1,14 +1,15 @@
 import ./events { Loss }
 import ./fixtures { failed_signals, good_signals, readout, request, start, submitted }
+import ./patterns { Pattern, original }
 import ./plates { Temperature }
 
-fn launched(temperature: Temperature, variants: [Str]) -> Event {
+fn launched(temperature: Temperature, variants: [Str], pattern: Pattern = original) -> Event {
   var repeats = List<Repeat>()
   for i, variant in variants {
     repeats.push(Repeat { well: 1 + i, variant, tube: "T-{variant}" })
   }
 
-  :launched(Launch { temperature, repeats })
+  :launched(Launch { temperature, pattern, repeats })
 }
 
 fn Lab.assay(self, variant: Str) -> Assay { @assays[AssayKey { variant, temperature: 30 }] }
@@ -29,6 +30,14 @@ test "a plate that passes gives measurements, and only its unread wells are queu
   expect lab.assay("A").queue == [start, start]
   expect lab.assay("B").measurements.is_empty()
   expect lab.assay("B").queue == [start, start, start + 1h]
+}
+
+test "a plate's readings are judged and scaled by its own pattern" (pattern: Pattern) {
+  var lab = Lab.new()
+  expect lab.apply(submitted([request("A")]), start)
+  expect lab.apply(launched(30, ["A"], pattern), start)
+  expect lab.apply(readout(1, good_signals(pattern)), start)
+  expect lab.assay("A").measurements == [Measurement { plate: 1, well: 1, activity: 50 }]
 }
 
 test "all of a failed or lost plate is queued again, and its sample stays spent" {

@@ -1,8 +1,10 @@
+import ./patterns
+
 // Each pair is a variant and the tube to draw it from.
 fn plate_of(draws_from: [(Str, Str)]) -> Plate {
   var repeats = List<Repeat>()
   for i, (variant, tube) in draws_from { repeats.push(Repeat { well: 1 + i, variant, tube }) }
-  Plate.of(30, repeats) else panic("the plate is valid")
+  Plate.of(30, patterns.original, repeats) else panic("the plate is valid")
 }
 
 fn two_tubes() -> Ledger {

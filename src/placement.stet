@@ -17,7 +17,7 @@ fn cost(well: Well, earlier: [Well]) -> Int { earlier.sum(other => clash(well, o
 pub fn choose_wells(earlier: [List<Well>], seed: Int) -> List<Well> {
   require earlier.size <= wells.for_samples
   claim result.size == earlier.size and result.all_distinct(well => well)
-  claim every well in result { wells.role(well) == :sample }
+  claim every well in result { not wells.is_control(well) }
 
   // Repeat i has order[i], and the wells after the last repeat's are free.
   var order = wells.sample_wells, rng = random.new(seed)
@@ -47,7 +47,7 @@ pub fn choose_wells(earlier: [List<Well>], seed: Int) -> List<Well> {
   }
 
   proof wells.sample_wells_are_free()
-  proof permutation_all(order, wells.sample_wells, well => wells.role(well) == :sample)
+  proof permutation_all(order, wells.sample_wells, well => not wells.is_control(well))
   proof permutation_distinct(order, wells.sample_wells, well => well)
   order.truncate(earlier.size)
   order

@@ -12,7 +12,7 @@ fn place_repeats(assay_count: Size, repeats: Size, seed: Int) -> List<List<Well>
 
 test "three repeats get different rows and columns, even on full plates" (seed: u32, size: u8) {
   for used in place_repeats(wells.for_samples - Int(size) % wells.for_samples, 3, seed) {
-    expect used.all(well => wells.role(well) == :sample)
+    expect used.all(well => not wells.is_control(well))
     expect Set.of(used.map(well => wells.row(well))).size == 3
     expect Set.of(used.map(well => wells.column(well))).size == 3
   }

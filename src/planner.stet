@@ -6,6 +6,7 @@ import ./assays { AssayKey }
 import ./events { Event, Launch }
 import ./lab { Lab }
 import ./ledger
+import ./patterns
 import ./placement
 import ./plates { Repeat, Temperature }
 import ./wells
@@ -125,7 +126,7 @@ fn lay_out(state: Lab, chosen: [Candidate], temperature: Temperature) -> Launch 
     Repeat { well: positions[i], variant: chosen[i].assay.variant, tube: chosen[i].tube }
   })
 
-  Launch { temperature, repeats }
+  Launch { temperature, pattern: patterns.original, repeats }
 }
 
 fn book(edit state: Lab, take launch: Launch, now: Moment, max_wait: ProofOnly<Duration>) -> Event {

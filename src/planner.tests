@@ -130,7 +130,8 @@ test "an old history's plate stands, though it took an earlier repeat's dose" {
   _ = state.apply(at(40, 2, 40), start)
   _ = state.apply(at(20, 2, 40), start + 1h)
   repeat = Repeat { well: 1, variant: "A", tube: "T-A" }
-  expect state.apply(:launched(Launch { temperature: 20, repeats: [repeat] }), start + 1h)
+  launch = Launch { temperature: 20, pattern: patterns.original, repeats: [repeat] }
+  expect state.apply(:launched(launch), start + 1h)
   _ = launch_at(edit state, 24h)
   expect temperatures(state) == [20, 40] and sheets.report(state).count("needs_sample") == 2
 }

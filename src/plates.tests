@@ -1,10 +1,12 @@
+import ./patterns { original }
+
 fn repeat(well: Well, variant: Str) -> Repeat { Repeat { well, variant, tube: "T-{variant}" } }
 
-test "an empty, a partial and a full plate all carry every control" {
+test "an empty, a partial and a full plate all carry every control" (pattern: Pattern) {
   count = each(0, 1, 80)
-  free = wells.all().filter(well => wells.role(well) == :sample)
+  free = wells.all().filter(well => not wells.is_control(well))
   repeats = free[..count].map(well => repeat(well, "V{well}"))
-  plate = Plate.of(30, repeats) else panic("the plate is valid")
+  plate = Plate.of(30, pattern, repeats) else panic("the plate is valid")
 
   contents = wells.all().map(well => plate.content(well))
   expect contents.count(content => content is :blank) == 8
@@ -13,10 +15,11 @@ test "an empty, a partial and a full plate all carry every control" {
 }
 
 test "a plate is refused if a variant or a well is used twice, or a control is displaced" {
-  expect Plate.of(30, [repeat(1, "A"), repeat(2, "B")]) is not none
-  expect Plate.of(30, [repeat(1, "A"), Repeat { well: 2, variant: "A", tube: "other" }]) is none
-  expect Plate.of(30, [repeat(1, "A"), repeat(1, "B")]) is none
-  expect Plate.of(30, [repeat(each(0, 6), "A")]) is none
+  expect Plate.of(30, original, [repeat(1, "A"), repeat(2, "B")]) is not none
+  expect Plate.of(30, original, [repeat(1, "A"), Repeat { well: 2, variant: "A", tube: "other" }])
+    is none
+  expect Plate.of(30, original, [repeat(1, "A"), repeat(1, "B")]) is none
+  expect Plate.of(30, original, [repeat(each(0, 6), "A")]) is none
 }
 
 test "plates have names" {

@@ -1,5 +1,6 @@
 // Judges a plate's controls, and scales its other wells by them.
 import big { Integer }
+import ./patterns { Pattern }
 import ./wells { Well }
 
 pub type Millionths = Decimal(6)
@@ -44,10 +45,10 @@ fn levels_at(signals: Signals, positions: [Well; 8]) -> Levels? {
   levels
 }
 
-fn Controls.of(signals: Signals) -> Controls? {
+fn Controls.of(signals: Signals, pattern: Pattern) -> Controls? {
   Controls {
-    blanks: try levels_at(signals, wells.blanks),
-    references: try levels_at(signals, wells.references),
+    blanks: try levels_at(signals, pattern.blanks()),
+    references: try levels_at(signals, pattern.references()),
   }
 }
 
@@ -98,9 +99,11 @@ fn Controls.fault(self) -> Fault? {
 }
 
 // The signals are private, so `activity` is the only way for one to reach a result.
-pub type Reading { signals: Signals }
+pub type Reading { signals: Signals, pub readonly pattern: Pattern }
 
-pub fn Reading.new(take signals: Signals) -> Reading { Reading { signals } }
+pub fn Reading.new(take signals: Signals, pattern: Pattern) -> Reading {
+  Reading { signals, pattern }
+}
 
 Reading is Equal
 
@@ -112,53 +115,54 @@ spec fn total(signals: [Signal?], positions: [Well; 8]) -> Int {
   positions.sum(well => level(signals, well))
 }
 
-spec fn has_controls(signals: Signals) -> Bool {
-  (every well in wells.blanks { signals[well] is not none })
-    and (every well in wells.references { signals[well] is not none })
+spec fn has_controls(signals: Signals, pattern: Pattern) -> Bool {
+  (every well in pattern.blanks() { signals[well] is not none })
+    and (every well in pattern.references() { signals[well] is not none })
 }
 
 // The references are all above the blanks. Their mean is at least twice the blanks', is at least
 // 0.01 above it, and isn't negative.
-spec fn is_strong(signals: [Signal?]) -> Bool {
-  total(signals, wells.references) >= 2 * total(signals, wells.blanks)
-    and total(signals, wells.references) >= total(signals, wells.blanks) + 8 * 10_000
-    and total(signals, wells.references) >= 0
-    and every blank in wells.blanks {
-      every reference in wells.references { level(signals, blank) < level(signals, reference) }
+spec fn is_strong(signals: [Signal?], pattern: Pattern) -> Bool {
+  total(signals, pattern.references()) >= 2 * total(signals, pattern.blanks())
+    and total(signals, pattern.references()) >= total(signals, pattern.blanks()) + 8 * 10_000
+    and total(signals, pattern.references()) >= 0
+    and every blank in pattern.blanks() {
+      every reference in pattern.references() { level(signals, blank) < level(signals, reference) }
     }
 }
 
 // Whether `activity` is 100 × (signal - blanks' mean) / (references' mean - blanks' mean), to the
 // nearest tenth. The fraction is multiplied out, so that nothing is rounded here.
-spec fn is_scaled(signals: [Signal?], well: Well, activity: Percent) -> Bool {
-  window = total(signals, wells.references) - total(signals, wells.blanks)
-  exact = 1000 * (8 * level(signals, well) - total(signals, wells.blanks))
+spec fn is_scaled(signals: [Signal?], pattern: Pattern, well: Well, activity: Percent) -> Bool {
+  window = total(signals, pattern.references()) - total(signals, pattern.blanks())
+  exact = 1000 * (8 * level(signals, well) - total(signals, pattern.blanks()))
   window > 0 and -window <= 2 * (activity.units * window - exact) <= window
 }
 
 // Returns why the controls failed, or none if they passed.
 pub fn Reading.fault(self) -> Fault? {
-  claim (result == :unread) == not has_controls(@signals)
-  claim (result == :weak) == (has_controls(@signals) and not is_strong(@signals))
+  claim (result == :unread) == not has_controls(@signals, @pattern)
+  claim (result == :weak)
+    == (has_controls(@signals, @pattern) and not is_strong(@signals, @pattern))
 
   // No plate passes on a window that's smaller than its background, on either side of zero.
   claim if result is none {
-    background = total(@signals, wells.blanks)
-    total(@signals, wells.references) - background >= background.abs()
+    background = total(@signals, @pattern.blanks())
+    total(@signals, @pattern.references()) - background >= background.abs()
   }
 
   // Nor does one whose references average less than 0.01 above its blanks.
   claim if result is none {
-    total(@signals, wells.references) - total(@signals, wells.blanks) >= 8 * 10_000
+    total(@signals, @pattern.references()) - total(@signals, @pattern.blanks()) >= 8 * 10_000
   }
 
-  controls = Controls.of(@signals) else return :unread
+  controls = Controls.of(@signals, @pattern) else return :unread
   controls.fault()
 }
 
 // Returns none if the controls failed before Z′ was reached.
 pub fn Reading.z_prime(self) -> F64? {
-  controls = try Controls.of(@signals)
+  controls = try Controls.of(@signals, @pattern)
   if controls.fault() == :weak { none } else { controls.z_prime() }
 }
 
@@ -166,12 +170,12 @@ pub fn Reading.z_prime(self) -> F64? {
 pub fn Reading.activity(self, well: Well) -> Percent? {
   claim never panics except ["deep recursion"]  // big only recurses on far longer numbers.
   claim (result is not none) == (@fault() is none and @signals[well] is not none)
-  claim if result is some(activity) { is_scaled(@signals, well, activity) }
+  claim if result is some(activity) { is_scaled(@signals, @pattern, well, activity) }
 
   // Whatever the thresholds are, nothing is scaled by a missing, dead or swapped control.
   claim if result is not none {
-    every blank in wells.blanks {
-      every reference in wells.references {
+    every blank in @pattern.blanks() {
+      every reference in @pattern.references() {
         @signals[blank] is not none
           and @signals[reference] is not none
           and level(@signals, blank) < level(@signals, reference)
@@ -180,7 +184,7 @@ pub fn Reading.activity(self, well: Well) -> Percent? {
   }
 
   signal = try @signals[well]
-  controls = try Controls.of(@signals)
+  controls = try Controls.of(@signals, @pattern)
   if controls.fault() is not none { return none }
 
   // Working with totals in place of means keeps this exact until the one rounding.

@@ -1,5 +1,6 @@
 import ./events { Launch, Loss, Request }
 import ./fixtures { even_signals, failed_signals, good_signals, readout, request, start, submitted }
+import ./patterns
 import ./plates { Repeat }
 
 // "A,1" has run on four plates, in wells A2 to A5, and B hasn't started.
@@ -20,7 +21,8 @@ fn busy_lab() -> Lab {
   ]
   for index, outcome in outcomes {
     repeat = Repeat { well: 1 + index, variant: "A,1", tube: "T-A,1" }
-    _ = state.apply(:launched(Launch { temperature: 30, repeats: [repeat] }), start + 1h * index)
+    launch = Launch { temperature: 30, pattern: patterns.original, repeats: [repeat] }
+    _ = state.apply(:launched(launch), start + 1h * index)
     _ = state.apply(outcome, start + 1h * index)
   }
 

@@ -9,27 +9,23 @@ pub const for_samples = per_plate - 2 * controls_of_each_kind
 // Wells are numbered along the rows, from A1 to H12.
 pub type Well = Int where 0 <= it < per_plate
 
-pub type Role = blank | reference | sample
+// Each row has one control in columns 1 to 6, and one in the rest. They're staggered, so that a
+// gradient across the plate or a drying edge shows in the controls as it does in the samples.
+pub const left_controls: [Well; 8] = [0, 15, 24, 39, 50, 65, 74, 89]
+pub const right_controls: [Well; 8] = [6, 21, 30, 45, 56, 71, 80, 95]
 
-// Each row has one control of each kind. They're staggered, so that a gradient across the plate or
-// a drying edge shows in the controls as it does in the samples.
-pub const blanks: [Well; 8] = [0, 15, 30, 45, 50, 65, 80, 95]
-pub const references: [Well; 8] = [6, 21, 24, 39, 56, 71, 74, 89]
-
-pub fn role(well: Well) -> Role {
-  if blanks.has(well) { :blank } else if references.has(well) { :reference } else { :sample }
-}
+pub fn is_control(well: Well) -> Bool { left_controls.has(well) or right_controls.has(well) }
 
 pub fn all() -> List<Well> { List.filled_by(per_plate, index => Well(index)) }
 
-pub const sample_wells: List<Well> = all().filter(well => role(well) == :sample)
+pub const sample_wells: List<Well> = all().filter(well => not is_control(well))
 
 // The build works this out, which is far quicker than having the prover go through the wells.
-const avoids_controls = sample_wells.all(well => role(well) == :sample)
+const avoids_controls = sample_wells.all(well => not is_control(well))
 
 pub proof fn sample_wells_are_free() {
   claim sample_wells.size == for_samples and sample_wells.all_distinct(well => well)
-  claim every well in sample_wells { role(well) == :sample }
+  claim every well in sample_wells { not is_control(well) }
 
   prove avoids_controls
 }
@@ -60,11 +56,4 @@ test "every well's name reads back" {
 
 test "a name outside the grid is refused" {
   expect parse(each("", "A", "A0", "A13", "I1", "1A", "Å1", "A-1")) is none
-}
-
-test "each row has one blank, one reference and ten samples" {
-  wanted = each(0..rows)
-  roles = all().filter(well => row(well) == wanted).map(well => role(well))
-  expect roles.count(it => it == :blank) == 1 and roles.count(it => it == :reference) == 1
-  expect roles.count(it => it == :sample) == 10
 }
