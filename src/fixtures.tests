@@ -1,4 +1,5 @@
 // Values that several modules' tests use.
+import arrays
 import ./events { Event, Readout, Request, Submission }
 import ./patterns { Pattern, original }
 import ./readings { Signal, Signals }
@@ -45,4 +46,14 @@ pub fn readings_file(signals: Signals) -> Text {
   }
 
   file
+}
+
+// Reads a plate's pattern from its layout, as the robot does.
+pub fn pattern_in(layout: Str) -> Pattern {
+  rows = layout.lines()[1..].map(line => copy line).chunks(wells.columns).map(row => copy row)
+  Pattern {
+    is_reference_left: arrays.filled_by(
+      row => rows[row][..6].any(it => it.contains(",reference,"))
+    ),
+  }
 }

@@ -16,7 +16,7 @@ fn save_some() -> Lab {
   saved.append(start, [submission])
   saved.append(start + 1h, planner.launch_due(edit state, start + 1h, 1h))
 
-  var signals = good_signals()
+  var signals = good_signals(state.ledger.plates[0].pattern)
   signals[state.ledger.plates[0].repeats[0].well] = none
   for event in [readout(1, signals), :lost(Loss { plate: 2 })] {
     _ = state.apply(event, start + 2h)
@@ -32,13 +32,16 @@ test "the history gives back the lab that was saved" {
   (saved, loaded) = load(".")
   expect saved.size == 4 and sheets.report(loaded) == sheets.report(state)
   expect sheets.plate_list(loaded) == sheets.plate_list(state)
+  expect loaded.ledger.plates.map(it => it.pattern) == state.ledger.plates.map(it => it.pattern)
   expect planner.next_deadline(loaded, start, 4h) == start + 6h
 }
 
 test "a plate that an older version passed on weak references is run again" {
   state = save_some()
   var (saved, _) = load(".")
-  saved.append(start + 3h, [readout(3, even_signals(0, 0.001, 0.6))])
+  saved.append(start + 3h, [
+    readout(3, even_signals(0, 0.001, 0.6, state.ledger.plates[2].pattern)),
+  ])
   loaded = load(".").1
   expect sheets.plate_list(loaded).ends_with(",,failed: the references are too weak\n")
   for key, assay in loaded.assays {

@@ -7,7 +7,8 @@ import server/scenarios {
   CommandResult, HostProcess, power_loss, read_file, set_disk_fault, remove_file, run_command,
   start_command, wait, write_file,
 }
-import ./fixtures { even_signals, failed_signals, good_signals, readings_file }
+import ./fixtures { even_signals, failed_signals, good_signals, pattern_in, readings_file }
+import ./patterns { for_new_plate }
 import ./plates
 import ./readings { Signal }
 
@@ -25,6 +26,9 @@ fn work(options: Str = "--max-wait 0s") -> Text {
   ended.stderr
 }
 
+fn good_readings(plate: Int) -> Text { readings_file(good_signals(for_new_plate(plate))) }
+fn failed_readings(plate: Int) -> Text { readings_file(failed_signals(for_new_plate(plate))) }
+
 // The report's rows, without the header and the wells.
 fn results() -> List<Text> {
   run_command("report lab").stdout.lines()[1..].map(line => copy line.cut_last(',').0)
@@ -41,8 +45,8 @@ test "samples go to plates, a failed plate is run again, and the rest is reporte
     expect read_file("lab/plates/P00002.csv")?.contains(",sample,B,T2,20,30\n") == true
     expect read_file("lab/accepted/first.csv") == two_variants
 
-    write_file("lab/readings/P00001.csv", readings_file(good_signals()))
-    write_file("lab/readings/P00002.csv", readings_file(failed_signals()))
+    write_file("lab/readings/P00001.csv", good_readings(1))
+    write_file("lab/readings/P00002.csv", failed_readings(2))
     expect work() == """
       readings/P00001.csv: passed
       readings/P00002.csv: failed: the references are too weak
@@ -50,7 +54,7 @@ test "samples go to plates, a failed plate is run again, and the rest is reporte
 
       """
 
-    write_file("lab/readings/P00003.csv", readings_file(even_signals(1, 3, 2.2)))
+    write_file("lab/readings/P00003.csv", readings_file(even_signals(1, 3, 2.2, for_new_plate(3))))
     _ = work()
     expect results()
       == ["A,30,done,55.0,50.0,60.0,2,2,0,0,1,7", "B,30,needs_sample,50.0,50.0,50.0,2,1,0,1,1,0"]
@@ -88,8 +92,14 @@ test "a plate with dead references is run again, and one that's just strong enou
     with scenarios {
   with_lab(() => {
     _ = work()
-    write_file("lab/readings/P00001.csv", readings_file(even_signals(0, 0.001, 0.6)))
-    write_file("lab/readings/P00002.csv", readings_file(even_signals(0, 0.01, 0.006)))
+    write_file(
+      "lab/readings/P00001.csv",
+      readings_file(even_signals(0, 0.001, 0.6, for_new_plate(1))),
+    )
+    write_file(
+      "lab/readings/P00002.csv",
+      readings_file(even_signals(0, 0.01, 0.006, for_new_plate(2))),
+    )
     expect work("") == """
       readings/P00001.csv: failed: the references are too weak
       readings/P00002.csv: passed
@@ -97,6 +107,15 @@ test "a plate with dead references is run again, and one that's just strong enou
       """
     expect results()
       == ["A,30,testing,60.0,60.0,60.0,2,1,0,1,1,8", "B,30,needs_sample,60.0,60.0,60.0,2,1,0,1,1,0"]
+  })
+}
+
+test "readings with the old pattern fail on a new plate, if no plate has that pattern"
+    with scenarios {
+  with_lab(() => {
+    _ = work()
+    write_file("lab/readings/P00002.csv", readings_file(even_signals(0, 0.01, 0.006)))
+    expect work("") == "readings/P00002.csv: failed: the references are too weak\n"
   })
 }
 
@@ -126,7 +145,7 @@ test "a lost plate is run again, and its late readings are rejected" with scenar
     write_file("lab/readings/P00001.lost", "")
     expect work() == "readings/P00001.lost: lost\nP00003: launched with 1 sample at 30 °C\n"
 
-    write_file("lab/readings/P00001.csv", readings_file(good_signals()))
+    write_file("lab/readings/P00001.csv", good_readings(1))
     _ = work()
     expect read_file("lab/rejected/P00001.csv.reason.txt")
       == "plate P00001 was already read or declared lost\n"
@@ -189,7 +208,7 @@ test "whichever entries are lost, nothing is launched or reported until they're 
     with scenarios {
   with_lab(() => {
     _ = work()
-    write_file("lab/readings/P00001.csv", readings_file(good_signals()))
+    write_file("lab/readings/P00001.csv", good_readings(1))
     write_file("lab/samples/second.csv", header + "T3,C,40,30,1\n")
     _ = work("")
     _ = run_robot()
@@ -331,7 +350,7 @@ fn send_past_blocks() -> Blocks {
   write_file("lab/samples/a.csv", header + "T3,C,20,20,1\n")
   write_file("lab/samples/b.csv", header + "T4,D,20,40,1\n")
   for number in 1..=2 {
-    write_file("lab/readings/P0000{number}.csv", readings_file(good_signals()))
+    write_file("lab/readings/P0000{number}.csv", good_readings(number))
   }
 
   blocks.set_files(true)
@@ -467,7 +486,7 @@ test "researchers, the reader and someone checking can all act at once" with sce
       }),
       () => tasks.each_index(2, i => {
         while not has_plate(i + 1) { _ = tasks.sleep(500ms) }
-        write_file("lab/readings/P0000{i + 1}.csv", readings_file(good_signals()))
+        write_file("lab/readings/P0000{i + 1}.csv", good_readings(i + 1))
       }),
       () => for _ in 0..10 {
         // A file's samples are all in the report, or none of them.
@@ -502,8 +521,8 @@ test "whatever fails, each file counts once and each plate is made once" with sc
   with_lab(() => {
     _ = work()
     expect run_robot() == ["P1 T1", "P1 T2", "P2 T1", "P2 T2"]
-    write_file("lab/readings/P00001.csv", readings_file(good_signals()))
-    write_file("lab/readings/P00002.csv", readings_file(failed_signals()))
+    write_file("lab/readings/P00001.csv", good_readings(1))
+    write_file("lab/readings/P00002.csv", failed_readings(2))
     write_file("lab/samples/second.csv", header + "T3,C,40,30,3\n")
     write_file("lab/samples/bad.csv", "nonsense")
 
@@ -558,7 +577,9 @@ table signal_of(variant: Str) -> Signal {
 
 fn Shift.make_plate(edit self, number: Int, layout: Str) {
   expect not @made.has(number) and layout.lines().size == 97
-  var signals = if number == 2 { failed_signals() } else { good_signals() }, variants = List<Text>()
+  pattern = pattern_in(layout)
+  var signals = if number == 2 { failed_signals(pattern) } else { good_signals(pattern) }
+  var variants = List<Text>()
   for well, line in layout.lines()[1..] {
     [_, "sample", variant, ..] = line.split(',').list() else continue
     signals[well] = signal_of(variant)

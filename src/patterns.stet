@@ -27,3 +27,47 @@ pub fn Pattern.references(self) -> [Well; 8] {
 pub fn Pattern.role(self, well: Well) -> Role {
   if @blanks().has(well) { :blank } else if @references().has(well) { :reference } else { :sample }
 }
+
+// How the plate looks if it's turned round. Its last row comes first, and left becomes right.
+pub fn Pattern.turned(self) -> Pattern {
+  Pattern { is_reference_left: arrays.filled_by(row => not @is_reference_left[7 - row]) }
+}
+
+// With references on both sides, a gradient across the plate can't pass for the window.
+pub fn Pattern.is_balanced(self) -> Bool { 3 <= @is_reference_left.count(it => it) <= 5 }
+
+// Of each balanced pattern and its turned form, this takes one, unless they look the same.
+fn choose_series() -> List<Pattern> {
+  var chosen = List<Pattern>()
+  for bits in 0..256 {
+    pattern = Pattern { is_reference_left: arrays.filled_by(row => (bits >> row) % 2 == 1) }
+    if pattern.is_balanced() and pattern != pattern.turned() and not chosen.has(pattern.turned()) {
+      chosen.push(pattern)
+    }
+  }
+
+  chosen
+}
+
+// New plates take these in turn. Plates that were launched earlier keep theirs, so a later series
+// mustn't have any of these turned round.
+const series: List<Pattern> = choose_series()
+
+pub fn for_new_plate(number: Int) -> Pattern { series[(number - 1).floor_mod(series.size)] }
+
+// The build works this out, which is far quicker than having the prover go through the patterns.
+const is_series_sound = series.size == 83 and Set.of(series).size == 83 and series.all(pattern => {
+  pattern.is_balanced()
+    and pattern != original
+    and pattern != original.turned()
+    and series.all(other => pattern != other.turned())
+})
+
+pub proof fn new_plates_differ(number: Int, other: Int) {
+  claim for_new_plate(number).is_balanced()
+  claim if 0 < other - number < 83 { for_new_plate(number) != for_new_plate(other) }
+  claim for_new_plate(number) != for_new_plate(other).turned()
+  claim for_new_plate(number) != original and for_new_plate(number) != original.turned()
+
+  prove is_series_sound
+}

@@ -11,3 +11,22 @@ test "in any pattern, each row has one blank, one reference and ten samples" (pa
     expect row.all(well => (pattern.role(well) == :sample) == (original.role(well) == :sample))
   }
 }
+
+// These go by the references' wells alone, as someone would who compared the layouts.
+fn references_of(pattern: Pattern) -> List<Int> { pattern.references().map(it => Int(it)).sorted() }
+
+fn seen_turned(references: [Int]) -> List<Int> { references.map(well => 95 - well).sorted() }
+
+test "a pattern that's turned has its references in the opposite wells" (pattern: Pattern) {
+  expect references_of(pattern.turned()) == seen_turned(references_of(pattern))
+}
+
+test "new plates differ, are balanced, and look like no plate that's turned round" {
+  first = each(1, 99_950)
+  seen = List.filled_by(200, i => references_of(for_new_plate(first + i)))
+  turned = Set.of((seen + [references_of(original)]).map(it => seen_turned(it)))
+  for at, references in seen {
+    expect not seen[at + 1..].first_items(82).has(references) and not turned.has(references)
+    expect 3 <= references.count(well => well % 12 < 6) <= 5
+  }
+}

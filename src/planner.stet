@@ -115,6 +115,7 @@ fn take_plateful(edit line: Heap<Candidate>) -> List<Candidate> {
 fn lay_out(state: Lab, chosen: [Candidate], temperature: Temperature) -> Launch {
   proved require chosen.size <= wells.for_samples and are_ready(state, chosen, temperature)
   claim state.can_launch(result) and state.has_set_aside_for(result)
+  claim result.pattern == patterns.for_new_plate(state.runs.size + 1)
   claim result.temperature == temperature and result.repeats.size == chosen.size
   claim every i, repeat in result.repeats {
     repeat.variant == chosen[i].assay.variant and repeat.tube == chosen[i].tube
@@ -126,7 +127,7 @@ fn lay_out(state: Lab, chosen: [Candidate], temperature: Temperature) -> Launch 
     Repeat { well: positions[i], variant: chosen[i].assay.variant, tube: chosen[i].tube }
   })
 
-  Launch { temperature, pattern: patterns.original, repeats }
+  Launch { temperature, pattern: patterns.for_new_plate(state.runs.size + 1), repeats }
 }
 
 fn book(edit state: Lab, take launch: Launch, now: Moment, max_wait: ProofOnly<Duration>) -> Event {
@@ -135,6 +136,9 @@ fn book(edit state: Lab, take launch: Launch, now: Moment, max_wait: ProofOnly<D
 
   // No repeat goes on a plate unless a dose is set aside for it.
   proved require state.has_set_aside_for(launch)
+
+  // Each plate has the pattern for its number.
+  proved require launch.pattern == patterns.for_new_plate(state.runs.size + 1)
 
   // A partial plate never goes early.
   proved require launch.repeats.size == wells.for_samples or any repeat in launch.repeats {

@@ -1,8 +1,9 @@
 import random
 import ./assays { Measurement, RepeatCount }
 import ./events { Loss, Request }
-import ./fixtures { even_signals, failed_signals, readout, request, start, submitted }
+import ./fixtures { even_signals, failed_signals, pattern_in, readout, request, start, submitted }
 import ./ledger { Microliters }
+import ./patterns { Pattern }
 import ./readings { Millionths, Percent, Signal }
 import ./sheets
 import ./wells { Well }
@@ -205,7 +206,7 @@ data Model {
   tubes: Map<Text, List<Stock>> = Map(),     // by variant
   waiters: Map<Text, List<Waiter>> = Map(),  // by variant
   tallies: Map<AssayKey, Tally> = Map(),
-  plates: Int = 0,
+  patterns: List<Pattern> = [],  // by plate
   out: List<(Int, List<Dose>)> = [],
   // The events that the keeper would have saved.
   history: List<(Moment, Event)> = [],
@@ -284,7 +285,12 @@ fn read_layout(layout: Str) -> List<Dose> {
   })
 }
 
-fn Model.book(edit self, doses: [Dose]) {
+fn Model.book(edit self, layout: Str) {
+  pattern = pattern_in(layout)
+  expect not @patterns.last_items(63).has(pattern)
+  @patterns.push(pattern)
+
+  doses = read_layout(layout)
   expect Set.of(doses.map(it => copy it.assay.variant)).size == doses.size > 0
   expected = @due(doses[0].assay.temperature).map(it => (copy it.tube, it.assay.temperature))
   expect doses.map(it => (copy it.tube, it.assay.temperature)).sorted() == expected.sorted()
@@ -296,8 +302,7 @@ fn Model.book(edit self, doses: [Dose]) {
     tube.left -= 20
   }
 
-  @plates += 1
-  @out.push((@plates, copy doses))
+  @out.push((@patterns.size, doses))
 }
 
 fn Model.launch(edit self, edit state: Lab) {
@@ -306,14 +311,14 @@ fn Model.launch(edit self, edit state: Lab) {
   loop {
     launched = launch_due(edit state, @now, wait)
     for event in launched {
-      @book(read_layout(sheets.layout(state.ledger.plates[@plates])))
+      @book(sheets.layout(state.ledger.plates[@patterns.size]))
       @history.push((@now, event))
     }
 
     if launched.is_empty() or @put_backs == 0 { break }
   }
 
-  expect state.runs.size == @plates and @due(30).is_empty() and @due(40).is_empty()
+  expect state.runs.size == @patterns.size and @due(30).is_empty() and @due(40).is_empty()
 }
 
 fn Model.apply(edit self, edit state: Lab, event: Event) {
@@ -343,9 +348,9 @@ fn Model.finish(edit self, edit state: Lab, skip: Small, how: Return) {
   // No two wells of any plates have the same activity, and a tenth of a percent is 0.01 of signal.
   blank = Signal(Millionths.units(plate % 7 * 100_000))
   var signals = if how is :controls_failed {
-    failed_signals()
+    failed_signals(@patterns[plate - 1])
   } else {
-    even_signals(blank, blank + 10, 0)
+    even_signals(blank, blank + 10, 0, @patterns[plate - 1])
   }
 
   for dose in doses {

@@ -36,13 +36,24 @@ awk -F, -v count="$variants" '
     }
     next
   }
-  FNR == 2 { split("", seen); split("", kinds) }
+  FNR == 2 { split("", seen); split("", kinds); plate++; pattern = turned = ""; left_side = 0 }
+  $2 == "reference" {
+    pattern = pattern " " FNR - 2
+    turned = " " 97 - FNR turned
+    left_side += (FNR - 2) % 12 < 6
+  }
   { kinds[$2]++ }
   $2 == "sample" {
     check(!seen[$3]++, "two repeats share a plate")
     check((left[$4] -= $5) >= 0, "a tube is overdrawn")
     check($6 == temperature[$3], "the temperature is wrong")
   }
-  FNR == 97 { check(kinds["blank"] == 8 && kinds["reference"] == 8, "a control is missing") }
+  FNR == 97 {
+    check(kinds["blank"] == 8 && kinds["reference"] == 8, "a control is missing")
+    check(3 <= left_side && left_side <= 5, "the references are on one side")
+    check(!(pattern in latest) || plate - latest[pattern] >= 64, "a pattern came back too soon")
+    latest[pattern] = plate
+    check(!(turned in latest), "a pattern is another turned round")
+  }
   END { exit broken || reported != count }
 ' campaign.csv plates.csv made/* lab/report.csv
