@@ -4,6 +4,7 @@ part proofs/lab
 import ./assays { Assay, AssayKey, Measurement }
 import ./events { Event, Launch, Request }
 import ./ledger { Ledger, Microliters, Tube, has_dose }
+import ./mixups { Fit }
 import ./plates { Plate, Repeat, Temperature }
 import ./readings { Percent, Reading, Signals }
 import ./waitlists { Waitlists }
@@ -120,6 +121,7 @@ pub type Refusal =
   | not_enough_sample
   | unknown_plate(Int)
   | already_settled(Int)
+  | mixed_up(Fit)
 
 pub fn Refusal.message(self) -> Text {
   match self {
@@ -130,6 +132,10 @@ pub fn Refusal.message(self) -> Text {
     :not_enough_sample => "a plate draws on a tube that doesn't have the sample"
     :unknown_plate(number) => "plate {plates.name(number)} hasn't been launched"
     :already_settled(number) => "plate {plates.name(number)} was already read or declared lost"
+    :mixed_up(fit) => {
+      way = if fit.is_turned { " turned round" } else { "" }
+      "the controls fail here, but fit plate {plates.name(fit.plate)}{way}"
+    }
   }
 }
 
@@ -342,10 +348,14 @@ pub fn Lab.apply(edit self, event: Event, now: Moment) -> Bool {
     @is_as_short(old self)
   }
 
-  // A plate that's out always takes its readings, or its loss.
+  // A plate that's out always takes its loss, and any readings but those that fit elsewhere.
   claim if event is :read(readout) and (old self).is_running(readout.plate) {
+    fails == mixups.is_mixed_up(readout.signals, old @ledger.plates, readout.plate)
+  }
+
+  claim if succeeds and event is :read(readout) {
     reading = Reading(readout.signals, @ledger.plates[readout.plate - 1].pattern)
-    succeeds and @runs[readout.plate - 1].outcome == :read(reading)
+    @runs[readout.plate - 1].outcome == :read(reading)
   }
 
   claim if event is :lost(loss) and (old self).is_running(loss.plate) {
@@ -513,6 +523,11 @@ fn Lab.check_launched(self, number: Int) {
 
 fn Lab.read(edit self, number: Int, signals: Signals, now: Moment) -> Bool {
   @check_launched(number)
+  if @runs[number - 1].outcome is :running
+      and mixups.find(signals, @ledger.plates, number) is some(fit) {
+    fail Refusal.mixed_up(fit)
+  }
+
   @settle(number, :read(Reading(signals, @ledger.plates[number - 1].pattern)), now)
 }
 

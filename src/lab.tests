@@ -59,6 +59,15 @@ test "a plate is settled once" {
   expect lab.assay("A").queue.size == 3
 }
 
+test "readings that failed are nothing new, though a later plate fits them" {
+  var lab = lab_with_one_plate()
+  later = patterns.for_new_plate(2)
+  expect lab.apply(readout(1, good_signals(later)), start) and lab.assay("A").spoiled == 1
+  expect lab.apply(launched(30, ["A"], later), start)
+  expect not lab.apply(readout(1, good_signals(later)), start)
+  expect lab.apply(readout(1, good_signals(later.turned())), start) fails :already_settled(1)
+}
+
 test "a request that's sent again adds no sample and no repeats" {
   var lab = lab_with_one_plate()
   expect not lab.apply(submitted([request("A"), request("A")]), start)

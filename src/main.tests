@@ -119,6 +119,29 @@ test "readings with the old pattern fail on a new plate, if no plate has that pa
   })
 }
 
+test "swapped and turned readings are rejected, and their plates go on waiting" with scenarios {
+  with_lab(() => {
+    _ = work()
+    before = results()
+    write_file("lab/readings/P00001.csv", good_readings(2))
+    write_file("lab/readings/P00002.csv", readings_file(good_signals(for_new_plate(2)).reversed()))
+    expect work() == """
+      readings/P00001.csv: rejected: the controls fail here, but fit plate P00002
+      readings/P00002.csv: rejected: the controls fail here, but fit plate P00002 turned round
+
+      """
+    expect read_file("lab/rejected/P00001.csv.reason.txt")
+      == "the controls fail here, but fit plate P00002\n"
+    expect results() == before
+
+    for number in 1..=2 {
+      write_file("lab/readings/P0000{number}.csv", good_readings(number))
+    }
+
+    expect work() == "readings/P00001.csv: passed\nreadings/P00002.csv: passed\n"
+  })
+}
+
 test "a sample's wait goes on across restarts" with scenarios {
   with_lab(() => {
     _ = work("")

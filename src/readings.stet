@@ -1,4 +1,5 @@
 // Judges a plate's controls, and scales its other wells by them.
+import arrays
 import big { Integer }
 import ./patterns { Pattern }
 import ./wells { Well }
@@ -198,4 +199,35 @@ pub fn Reading.activity(self, well: Well) -> Percent? {
   tenths =
     above_blank.mul_div(1000, window, :half_even) else panic("each reference is above each blank")
   Percent.units(tenths)
+}
+
+// The signals as they'd be if the plate were turned round, so that A1 is H12 and A2 is H11.
+pub fn turned(signals: Signals) -> Signals {
+  claim every well in 0..96 { result[well] == signals[95 - well] }
+
+  signals.reversed()
+}
+
+// Returns the pattern that the signals pass on, if there is one. There can't be two, since each
+// row's reference has to be its higher control.
+pub fn passing_pattern(signals: Signals) -> Pattern? {
+  claim every pattern: Pattern {
+    (result == pattern) == (Reading(signals, pattern).fault() is none)
+  }
+
+  left = try levels_at(signals, wells.left_controls)
+  right = try levels_at(signals, wells.right_controls)
+  shown = Pattern { is_reference_left: arrays.filled_by(row => left[row] > right[row]) }
+  if Reading(signals, shown).fault() is none { shown } else { none }
+}
+
+// Readings that pass on a new plate pass on no plate with another pattern, and on none at all once
+// they're turned round.
+pub proof fn pass_nowhere_else(signals: Signals, number: Int, pattern: Pattern, other: Int) {
+  require Reading(signals, patterns.for_new_plate(number)).fault() is none
+  claim pattern == patterns.for_new_plate(number) or Reading(signals, pattern).fault() is not none
+  claim Reading(turned(signals), patterns.for_new_plate(other)).fault() is not none
+  claim Reading(turned(signals), patterns.original).fault() is not none
+
+  patterns.new_plates_differ(number, other)
 }
