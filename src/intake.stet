@@ -121,14 +121,18 @@ fn parse_signal(digits: Str) -> Signal? {
   Signal.of(try readings.Millionths.from_float(try digits.to_float(), :half_even))
 }
 
-// The name says which plate the file is about: P00001.csv has its readings, and P00001.lost says
-// that none will come.
+// The name says which plate the file is about: P00001.csv has its readings, P00001.turned.csv
+// has them turned round, and P00001.lost says that none will come.
 pub fn readings_event(file_name: Str, contents: [u8]) -> Event {
-  misnamed = Invalid { reason: "the name has to be like P00001.csv or P00001.lost" }
+  misnamed = Invalid {
+    reason: "the name has to be like P00001.csv, P00001.turned.csv or P00001.lost",
+  }
+
   (stem, some(extension)) = file_name.cut('.') else fail misnamed
   plate = plates.parse_name(stem) else fail misnamed
   if extension.equals_no_case_ascii("lost") { return :lost(Loss { plate }) }
-  if not extension.equals_no_case_ascii("csv") { fail misnamed }
+  is_turned = extension.equals_no_case_ascii("turned.csv")
+  if not is_turned and not extension.equals_no_case_ascii("csv") { fail misnamed }
 
   var signals = Map<Well, Signal?>()
   each_row(contents, ["well", "signal"], [], row => {
@@ -146,5 +150,6 @@ pub fn readings_event(file_name: Str, contents: [u8]) -> Event {
     fail Invalid { reason: "the last row has no line ending, so the file may have been cut short" }
   }
 
-  :read(Readout { plate, signals: wells.all().map(well => signals[well]) })
+  as_read = wells.all().map(well => signals[well])
+  :read(Readout { plate, signals: if is_turned { readings.turned(as_read) } else { as_read } })
 }

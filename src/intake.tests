@@ -104,6 +104,18 @@ test "any signals read back, with points or with decimal commas" (drawn: [Signal
   expect readings_event("p7.CSV", file.replace(",", ";").replace(".", ",")) == readout(7, signals)
 }
 
+test "readings that were taken turned round are turned back" (drawn: [Signal?; 96]) {
+  signals = drawn.map(signal => signal)
+  var file = "well,signal\n"
+  for row, letter in "HGFEDCBA".char_list() {
+    for column in 0..12 {
+      file.add("{letter}{12 - column},{signals[row * 12 + column]?.text() else "OVER"}\n")
+    }
+  }
+
+  expect readings_event(each("P00007.turned.csv", "p7.Turned.CSV"), file) == readout(7, signals)
+}
+
 fn with_a2(cell: Str) -> Text {
   readings_file(good_signals()).replace("A2,0.600000", "A2,{cell}")
 }
@@ -140,7 +152,10 @@ test "damaged readings are refused, and don't fail the plate" {
   expect readings_problem("P1.csv", good.cut_text("H12").0) == "there's no row for H12"
   expect readings_problem("P1.csv", good + "A01,1\n") == "line 98: A1 is listed twice"
   expect readings_problem("P1.csv", good + "I1,1\n") == "line 98: well has to be from A1 to H12"
-  expect readings_problem(each("P1", "plate.csv", "P1.xlsx"), good).starts_with("the name")
+  expect readings_problem(
+    each("P1", "plate.csv", "P1.xlsx", "P1.turned", "P1.turned.lost", "P1.old.csv"),
+    good,
+  ).starts_with("the name")
 }
 
 test "readings that are cut short in their last row are refused" {

@@ -142,6 +142,29 @@ test "swapped and turned readings are rejected, and their plates go on waiting" 
   })
 }
 
+test "a .turned.csv is turned back, and then treated as any readings are" with scenarios {
+  with_lab(() => {
+    _ = work()
+    turned = readings_file(good_signals(for_new_plate(1)).reversed())
+    write_file("lab/readings/P00001.turned.csv", turned)
+    write_file("lab/readings/P00002.turned.csv", good_readings(2))
+    expect work() == """
+      readings/P00001.turned.csv: passed
+      readings/P00002.turned.csv: rejected: the controls fail here, but fit plate P00002 turned round
+
+      """
+
+    write_file("lab/readings/P00001.csv", good_readings(1))
+    write_file("lab/readings/P00002.turned.csv", turned)
+    expect work() == """
+      readings/P00001.csv: nothing new
+      readings/P00002.turned.csv: rejected: the controls fail here, but fit plate P00001
+
+      """
+    expect results()[0] == "A,30,testing,50.0,50.0,50.0,2,1,1,0,0,8"
+  })
+}
+
 test "a sample's wait goes on across restarts" with scenarios {
   with_lab(() => {
     _ = work("")
