@@ -21,17 +21,24 @@ pub type Assay {
   pub readonly used_wells: List<Well> = [],
 }
   // No repeat is forgotten: each is waiting, on a plate or measured.
-  claim @wanted == @queue.size + @running + @measurements.size
+  claim @wanted <= @queue.size + @running + @measurements.size
+
+  // Just those that are lacking wait. A recall can leave more measured or running than are wanted.
+  claim @queue.size == max(@wanted - @measurements.size - @running, 0)
 
 pub fn Assay.new() -> Assay { Assay {} }
 
 // Raises the number of good repeats that are wanted. Asking for the same again adds none.
-pub fn Assay.want(edit self, repeats: RepeatCount, now: Moment) {
+// Returns how many were queued.
+pub fn Assay.want(edit self, repeats: RepeatCount, now: Moment) -> Size {
   claim @wanted == max(old @wanted, repeats)
+  claim result <= repeats and @queue.size == old @queue.size + result
 
-  if repeats <= @wanted { return }
-  @queue.grow_by(repeats - @wanted, now)
+  if repeats <= @wanted { return 0 }
+  lacking = max(repeats - @measurements.size - @running - @queue.size, 0)
+  @queue.grow_by(lacking, now)
   @wanted = repeats
+  lacking
 }
 
 pub fn Assay.start(edit self, well: Well) {
@@ -51,14 +58,30 @@ pub fn Assay.measure(edit self, measurement: Measurement) {
   @measurements.push(measurement)
 }
 
-// The repeat starts a new wait, so that one bad well doesn't launch a plate all by itself.
-pub fn Assay.requeue(edit self, now: Moment) {
+// Returns whether the repeat is still needed, and was queued again. It starts a new wait, so that
+// one bad well doesn't launch a plate all by itself.
+pub fn Assay.spoil(edit self, now: Moment) -> Bool {
   require @running > 0
   proved require @running > 0
 
   @running -= 1
   @spoiled += 1
-  @queue.push(now)
+  is_needed = @measurements.size + @running < @wanted
+  if is_needed { @queue.push(now) }
+  is_needed
+}
+
+// Puts the repeat that ended on this plate back to running. Returns whether the last waiting repeat
+// was called off, which happens if this one was spoiled.
+pub fn Assay.recall(edit self, plate: Int) -> Bool {
+  @running += 1
+  if @measurements.find_where(each => each.plate == plate) is some(at) {
+    _ = @measurements.remove(at)
+    return false
+  }
+
+  @spoiled -= 1
+  @queue.pop() is not none
 }
 
 pub data Summary { median: Percent, lowest: Percent, highest: Percent }

@@ -1,6 +1,6 @@
 fn summary_of(activities: [Percent]) -> Summary? {
   var assay = Assay.new()
-  assay.want(4, Moment.epoch())
+  _ = assay.want(4, Moment.epoch())
   for plate, activity in activities {
     assay.start(1)
     assay.measure(Measurement { plate, well: 1, activity })
@@ -21,9 +21,9 @@ test "the result is the median of the good repeats" {
 test "a spoiled repeat waits again, behind the others" {
   var assay = Assay.new()
   start = Moment.epoch()
-  assay.want(2, start)
+  _ = assay.want(2, start)
   assay.start(1)
-  assay.requeue(start + 1h)
-  assay.want(2, start + 2h)
+  expect assay.spoil(start + 1h)
+  _ = assay.want(2, start + 2h)
   expect assay.queue == [start, start + 1h] and assay.spoiled == 1 and assay.running == 0
 }

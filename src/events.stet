@@ -17,13 +17,20 @@ pub data Request {
 
 pub fn Request.assay(self) -> AssayKey { AssayKey { variant: @variant, temperature: @temperature } }
 
-pub type Event = submitted(Submission) | launched(Launch) | read(Readout) | lost(Loss)
+pub type Event =
+  | submitted(Submission)
+  | launched(Launch)
+  | read(Readout)
+  | lost(Loss)
+  | recalled(Recall)
+
 pub Event is Json { tag = :member("event") }
 
 pub data Submission { requests: List<Request> }
 pub data Launch { temperature: Temperature, pattern: Pattern, repeats: List<Repeat> }
 pub data Readout { plate: Int, signals: Signals }
 pub data Loss { plate: Int }
+pub data Recall { plate: Int }
 
 // A new version makes an older program refuse the history. It would skip a new field, and judge
 // each plate by the wrong pattern.

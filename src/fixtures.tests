@@ -1,6 +1,6 @@
 // Values that several modules' tests use.
 import arrays
-import ./events { Event, Readout, Request, Submission }
+import ./events { Event, Readout, Recall, Request, Submission }
 import ./patterns { Pattern, original }
 import ./readings { Signal, Signals }
 import ./wells
@@ -37,6 +37,8 @@ pub fn request(variant: Str) -> Request {
 pub fn submitted(requests: [Request]) -> Event { :submitted(Submission { requests }) }
 
 pub fn readout(plate: Int, signals: Signals) -> Event { :read(Readout { plate, signals }) }
+
+pub fn recalled(plate: Int) -> Event { :recalled(Recall { plate }) }
 
 // Writes signals as the reader does.
 pub fn readings_file(signals: Signals) -> Text {

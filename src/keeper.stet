@@ -101,6 +101,7 @@ fn Keeper.describe(self, event: Event) -> Text {
     :submitted(_) | :launched(_) => "accepted"
     :read(readout) => sheets.describe(@state.runs[readout.plate - 1].outcome)
     :lost(_) => "lost"
+    :recalled(_) => "recalled"
   }
 }
 

@@ -325,7 +325,7 @@ pub fn Lab.apply(edit self, event: Event, now: Moment) -> Bool {
       or (event is :submitted(submission) and submission.requests.any(it => it.assay() == key))
   }
 
-  // No repeat that was wanted is ever called off.
+  // No assay ever wants fewer good repeats than it did.
   claim every key, before in old @assays {
     @assays.get(key) is some(after) and after.wanted >= before.wanted
   }
@@ -362,9 +362,33 @@ pub fn Lab.apply(edit self, event: Event, now: Moment) -> Bool {
     succeeds and @runs[loss.plate - 1].outcome is :lost
   }
 
-  // What became of a plate is final, so a failed one can't be made to pass.
+  // What became of a plate is final until it's recalled, so a failed one can't be made to pass.
   claim every index, run in old @runs {
-    if run.outcome is not :running { index < @runs.size and @runs[index] == run }
+    if run.outcome is not :running
+        and not (event is :recalled(recall) and recall.plate == index + 1) {
+      index < @runs.size and @runs[index] == run
+    }
+  }
+
+  // Any plate that has been launched can be recalled, which changes nothing if it's out.
+  claim if event is :recalled(recall) { succeeds == (1 <= recall.plate <= old @runs.size) }
+  claim if succeeds and event is :recalled(recall) {
+    @is_running(recall.plate) and result == not (old self).is_running(recall.plate)
+  }
+
+  // A recall leaves the plate's readings in no result, and gives back no dose.
+  claim if succeeds and event is :recalled(recall) {
+    every _, assay in @assays { assay.measurements.all(each => each.plate != recall.plate) }
+  }
+
+  claim if event is :recalled(_) { identical(@ledger, old @ledger) }
+
+  // A plate that's out stays out until its own readings or its loss are sent.
+  claim every index, run in old @runs {
+    (index < @runs.size and @runs[index] == run)
+      or run.outcome is not :running
+      or (event is :read(readout) and readout.plate == index + 1)
+      or (event is :lost(loss) and loss.plate == index + 1)
   }
 
   match event {
@@ -375,6 +399,7 @@ pub fn Lab.apply(edit self, event: Event, now: Moment) -> Bool {
     }
     :read(readout) => @read(readout.plate, readout.signals, now)
     :lost(loss) => @settle(loss.plate, :lost, now)
+    :recalled(recall) => @recall(recall.plate)
   }
 }
 
@@ -462,10 +487,10 @@ fn Lab.add_request(edit self, request: Request, now: Moment) -> Bool {
   }
 
   edit assay = @assays.get_or_insert(request.assay(), Assay.new())
-  more = request.repeats - assay.wanted
-  assay.want(request.repeats, now)
-  if more > 0 { @waitlists.join(request.assay(), more, now) }
-  is_new_tube or more > 0
+  is_raised = request.repeats > assay.wanted
+  queued = assay.want(request.repeats, now)
+  if queued > 0 { @waitlists.join(request.assay(), queued, now) }
+  is_new_tube or is_raised
 }
 
 fn Lab.launch(edit self, launch: Launch, now: Moment) {
@@ -531,7 +556,7 @@ fn Lab.read(edit self, number: Int, signals: Signals, now: Moment) -> Bool {
   @settle(number, :read(Reading(signals, @ledger.plates[number - 1].pattern)), now)
 }
 
-// Ends a plate's run. Each of its repeats is either measured or queued again.
+// Ends a plate's run. Each of its repeats is measured, or else queued again if it's needed.
 fn Lab.settle(edit self, number: Int, outcome: Outcome, now: Moment) -> Bool {
   proved require if outcome is :read(reading) {
     @ledger.plates.get(number - 1)?.pattern == reading.pattern
@@ -577,8 +602,7 @@ fn end_repeats(
     edit assay = assays[assay_of(plate, repeat)]
     if outcome is :read(reading) and reading.activity(repeat.well) is some(activity) {
       assay.measure(Measurement { plate: number, well: repeat.well, activity })
-    } else {
-      assay.requeue(now)
+    } else if assay.spoil(now) {
       listed.join(assay_of(plate, repeat), 1, now)
     }
   }
@@ -604,6 +628,59 @@ spec fn has_ended(
       and newest.well == well
       and newest.activity == activity
   } else {
-    after.queue == before.queue + [now] and after.measurements == before.measurements
+    is_needed = after.measurements.size + after.running < after.wanted
+    after.measurements == before.measurements
+      and after.queue == if is_needed { before.queue + [now] } else { before.queue }
+  }
+}
+
+// Takes back a plate's readings or its loss, so that it's out again.
+fn Lab.recall(edit self, number: Int) -> Bool {
+  claim if fails { identical(self, old self) }
+
+  @check_launched(number)
+  if @runs[number - 1].outcome is :running { return false }
+
+  @runs[number - 1].outcome = :running
+  proof one_fewer_out(@ledger.plates, @runs, old @runs, number - 1)
+  recall_repeats(edit @assays, edit @waitlists, @ledger.plates[number - 1], number)
+  true
+}
+
+fn recall_repeats(
+  edit assays: Map<AssayKey, Assay>,
+  edit listed: Waitlists,
+  plate: Plate,
+  number: Int,
+) {
+  proved require lists_all(listed, assays)
+  claim every key: AssayKey { assays.has(key) == (old assays).has(key) }
+  claim every key, assay in assays {
+    was_recalled((old assays)[key], assay, well_of(plate, key), number)
+  }
+
+  claim lists_all(listed, assays)
+
+  for at, repeat in plate.repeats {
+    invariant lists_all(listed, assays)
+    invariant every key: AssayKey { assays.has(key) == (old assays).has(key) }
+    invariant every key, assay in assays {
+      was_recalled((old assays)[key], assay, well_among(plate, at, key), number)
+    }
+
+    proof next_repeat(plate, at)
+    if assays[assay_of(plate, repeat)].recall(number) { listed.call_off(assay_of(plate, repeat)) }
+  }
+}
+
+// What the recall of a plate does to an assay, which has `well` on that plate.
+spec fn was_recalled(before: Assay, after: Assay, well: Well?, plate: Int) -> Bool {
+  if well is none { return after == before }
+  if after.running != before.running + 1 or after.wanted != before.wanted { return false }
+  if not after.queue.is_prefix_of(before.queue) { return false }
+  if before.measurements.find_where(each => each.plate == plate) is some(at) {
+    after.measurements == before.measurements.without(at)
+  } else {
+    after.measurements == before.measurements
   }
 }

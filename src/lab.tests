@@ -1,5 +1,5 @@
 import ./events { Loss }
-import ./fixtures { failed_signals, good_signals, readout, request, start, submitted }
+import ./fixtures { failed_signals, good_signals, readout, recalled, request, start, submitted }
 import ./patterns { Pattern, original }
 import ./plates { Temperature }
 
@@ -104,4 +104,49 @@ test "a plate that breaks a rule isn't launched" {
   expect lab.apply(launched(30, ["A", "B"]), start) fails :not_enough_sample
   expect lab.apply(launched(30, ["A"]), start)
   expect lab.apply(launched(30, ["A"]), start) fails :not_asked_for
+}
+
+test "a recall puts a plate's wells back to running, however it ended, and its sample stays spent" {
+  var lab = lab_with_one_plate(), half_read = good_signals()
+  half_read[2] = none
+  out = copy lab
+  ending = each(readout(1, half_read), readout(1, failed_signals()), Event.lost(Loss { plate: 1 }))
+  for _ in 0..2 {
+    expect lab.apply(ending, start + 1h) and lab.apply(recalled(1), start + 2h)
+    expect lab.runs == out.runs and lab.ledger.tubes == out.ledger.tubes
+    for variant in ["A", "B"] {
+      assay = lab.assay(variant)
+      expect assay.measurements.is_empty() and assay.spoiled == 0 and assay.running == 1
+      expect assay.queue == [start, start]
+    }
+  }
+}
+
+test "a plate that's out has nothing to recall, and one that wasn't launched is refused" {
+  var lab = lab_with_one_plate()
+  expect not lab.apply(recalled(1), start) and lab.assay("A").running == 1
+  expect lab.apply(recalled(each(0, 2)), start) fails :unknown_plate(_)
+}
+
+test "a retry that was launched stays after a recall, and only what's lacking is queued" {
+  var lab = Lab.new()
+  asking = [1, 2, 3].map(repeats => submitted([Request { ..request("A"), repeats }]))
+  for event in [
+    asking[0],
+    launched(30, ["A"]),
+    :lost(Loss { plate: 1 }),
+    launched(30, ["A"]),
+    recalled(1),
+  ] {
+    expect lab.apply(event, start)
+  }
+
+  expect lab.assay("A").running == 2
+  if each(true, false) {
+    expect lab.apply(:lost(Loss { plate: 1 }), start) and lab.assay("A").queue.is_empty()
+    expect lab.apply(:lost(Loss { plate: 2 }), start) and lab.assay("A").queue.size == 1
+  } else {
+    expect lab.apply(asking[1], start) and lab.assay("A").queue.is_empty()
+    expect lab.apply(asking[2], start) and lab.assay("A").queue.size == 1
+  }
 }

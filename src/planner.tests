@@ -1,7 +1,9 @@
 import random
 import ./assays { Measurement, RepeatCount }
 import ./events { Loss, Request }
-import ./fixtures { even_signals, failed_signals, pattern_in, readout, request, start, submitted }
+import ./fixtures {
+  even_signals, failed_signals, pattern_in, readout, recalled, request, start, submitted,
+}
 import ./ledger { Microliters }
 import ./patterns { Pattern }
 import ./readings { Millionths, Percent, Signal }
@@ -112,6 +114,21 @@ test "a spoiled repeat gets its dose after those that were waiting" {
   expect temperatures(state) == [20, 40]
 }
 
+test "a recall calls off the last repeat queued, and its dose goes to the next in line" {
+  var state = Lab.new()
+  _ = state.apply(at(20, 1, 60), start)
+  _ = launch_at(edit state, wait)
+  _ = state.apply(:lost(Loss { plate: 1 }), start + 5h)
+  _ = state.apply(at(20, 2, 60), start + 6h)
+  _ = state.apply(at(40, 1, 60), start + 7h)
+  expect sheets.report(state).contains("\nA,40,needs_sample,")
+
+  _ = state.apply(recalled(1), start + 8h)
+  expect next_deadline(state, start + 8h, wait) == start + 5h + wait
+  _ = launch_at(edit state, 24h)
+  expect temperatures(state) == [20, 20, 40]
+}
+
 // The three repeats have the same times in both cases, so those can't say which came last.
 test "the last repeat to be asked for goes without, even if the clock was put back" {
   warm = [(at(40, 1, 40), 3h), (at(40, 2, 40), 1h)]
@@ -185,6 +202,7 @@ type Step =
   | pass_hours(Small)
   | put_clock_back(Small)
   | finish(Small, Return)
+  | recall(Small)
 
 data Stock { id: Text, left: Int, arrived: Moment }
 data Dose { well: Well, assay: AssayKey, tube: Text }
@@ -197,7 +215,7 @@ data Tally {
   wanted: Int = 0,
   queue: List<Moment> = [],
   good: List<Measurement> = [],
-  spoiled: Int = 0,
+  spoiled: List<Int> = [],  // the plates
 }
 
 data Model {
@@ -208,6 +226,7 @@ data Model {
   tallies: Map<AssayKey, Tally> = Map(),
   patterns: List<Pattern> = [],  // by plate
   out: List<(Int, List<Dose>)> = [],
+  ended: List<(Int, List<Dose>)> = [],
   // The events that the keeper would have saved.
   history: List<(Moment, Event)> = [],
 }
@@ -225,6 +244,18 @@ fn Model.enqueue(edit self, assay: AssayKey) {
   for at in reverse 1..waiters.size {
     if waiters[at - 1].queued != @now or waiters[at - 1].temperature <= assay.temperature { break }
     waiters.swap(at - 1, at)
+  }
+}
+
+// Queues repeats, or calls off the last ones, until just those that are lacking wait.
+fn Model.balance(edit self, assay: AssayKey) {
+  lacking = max(@tallies[assay].wanted - @tallies[assay].good.size - @running(assay), 0)
+  while @tallies[assay].queue.size < lacking { @enqueue(assay) }
+  while @tallies[assay].queue.size > lacking {
+    _ = @tallies[assay].queue.pop()
+    edit waiters = @waiters[assay.variant]
+    at = waiters.find_last_where(it => it.temperature == assay.temperature) else panic("it waits")
+    _ = waiters.remove(at)
   }
 }
 
@@ -333,17 +364,16 @@ fn Model.submit(edit self, edit state: Lab, requests: [Request]) {
       tubes.push(Stock { id: asked.tube, left: asked.volume, arrived: @now })
     }
 
-    _ = @tallies.get_or_insert(asked.assay(), Tally {})
-    while @tallies[asked.assay()].wanted < asked.repeats {
-      @tallies[asked.assay()].wanted += 1
-      @enqueue(asked.assay())
-    }
+    edit tally = @tallies.get_or_insert(asked.assay(), Tally {})
+    tally.wanted = max(tally.wanted, asked.repeats)
+    @balance(asked.assay())
   }
 }
 
 fn Model.finish(edit self, edit state: Lab, skip: Small, how: Return) {
   if @out.is_empty() { return }
   (plate, doses) = @out.remove(skip % @out.size)
+  @ended.push((plate, copy doses))
 
   // No two wells of any plates have the same activity, and a tenth of a percent is 0.01 of signal.
   blank = Signal(Millionths.units(plate % 7 * 100_000))
@@ -366,12 +396,27 @@ fn Model.finish(edit self, edit state: Lab, skip: Small, how: Return) {
     if is_read and how is :good | :some_wells_unread {
       tally.good.push(Measurement { plate, well: dose.well, activity: Percent.units(tenths) })
     } else {
-      tally.spoiled += 1
-      @enqueue(dose.assay)
+      tally.spoiled.push(plate)
     }
+
+    @balance(dose.assay)
   }
 
   @apply(edit state, if how is :lost { :lost(Loss { plate }) } else { readout(plate, signals) })
+}
+
+// The plate goes to the front of those that are out, so that it often ends again soon.
+fn Model.recall(edit self, edit state: Lab, skip: Small) {
+  if @ended.is_empty() { return }
+  (plate, doses) = @ended.remove(@ended.size - 1 - skip % @ended.size)
+  @out.insert(0, (plate, copy doses))
+  for dose in doses {
+    @tallies[dose.assay].good.retain(it => it.plate != plate)
+    @tallies[dose.assay].spoiled.retain(it => it != plate)
+    @balance(dose.assay)
+  }
+
+  @apply(edit state, recalled(plate))
 }
 
 fn Model.check(self, state: Lab) {
@@ -383,7 +428,8 @@ fn Model.check(self, state: Lab) {
   for key, tally in @tallies {
     assay = state.assays[key]
     expect assay.measurements == tally.good and assay.queue == tally.queue
-    expect assay.spoiled == tally.spoiled and assay.running == @running(key)
+    expect assay.spoiled == tally.spoiled.size and assay.running == @running(key)
+    expect state.doses_short(key) == tally.queue.size - @set_aside(key)
   }
 
   deadline = next_deadline(state, @now, wait)
@@ -394,7 +440,7 @@ fn Model.check(self, state: Lab) {
 fn Model.report_row(self, key: AssayKey) -> Text {
   tally = @tallies[key]
   doses = @doses_left(key.variant)
-  status = if tally.good.size == tally.wanted {
+  status = if tally.good.size >= tally.wanted {
     "done"
   } else if @set_aside(key) < tally.queue.size {
     "needs_sample"
@@ -413,7 +459,8 @@ fn Model.report_row(self, key: AssayKey) -> Text {
     "{median},{sorted[0]},{sorted[sorted.size - 1]}"
   }
 
-  counts = "{tally.wanted},{tally.good.size},{@running(key)},{tally.queue.size},{tally.spoiled}"
+  counts =
+    "{tally.wanted},{tally.good.size},{@running(key)},{tally.queue.size},{tally.spoiled.size}"
   used = tally.good.map(it => "P{it.plate.zero_pad(5)}:{wells.name(it.well)}").join(" ")
   "{key.variant},{key.temperature},{status},{result},{counts},{doses},{used}"
 }
@@ -450,6 +497,7 @@ fn Model.take(edit self, edit state: Lab, step: Step) {
       @put_backs += 1
     }
     :finish(skip, how) => @finish(edit state, skip, how)
+    :recall(skip) => @recall(edit state, skip)
   }
 
   @launch(edit state)
@@ -505,6 +553,7 @@ test "a clock that's put back ends the wait of a repeat that isn't first in its 
 // Generated lists are mostly short, so few of them get as far as a second tube or a third result.
 test "it agrees throughout long campaigns" {
   var rng = random.new(each(0..8)), steps = List<Step>()
+  has_recalls = each(false, true)
   for _ in 0..100 {
     (a, b, c) = (Small(rng.below(3)), Small(rng.below(3)), Small(rng.below(3)))
     steps.push(match rng.below(12) {
@@ -514,6 +563,8 @@ test "it agrees throughout long campaigns" {
       7 | 8 => :finish(a, :good)
       else => :finish(a, Return.all[rng.below(4)])
     })
+
+    if has_recalls and rng.below(5) == 0 { steps.push(:recall(b)) }
   }
 
   expect_as_modeled(steps)

@@ -38,7 +38,7 @@ pub fn layout(plate: Plate) -> Text {
 }
 
 fn status(assay: Assay, doses_short: Size) -> Str {
-  if assay.measurements.size == assay.wanted { return "done" }
+  if assay.measurements.size >= assay.wanted { return "done" }
   if doses_short > 0 { "needs_sample" } else { "testing" }
 }
 

@@ -82,6 +82,23 @@ pub fn Waitlists.leave(edit self, key: AssayKey) {
 
   edit batches = @by_variant[key.variant]
   at = batches.find_where(it => it.temperature == key.temperature) else panic("a repeat is waiting")
+  take_one(edit batches, at)
+}
+
+// Takes out the assay's last waiting repeat. Its dose, if it had one, goes to the next in line.
+pub fn Waitlists.call_off(edit self, key: AssayKey) {
+  proved require @waiting(key) > 0
+  claim every other: AssayKey {
+    @waiting(other) == (old self).waiting(other) - Int(other == key)
+  }
+
+  edit batches = @by_variant[key.variant]
+  at = batches.find_last_where(it => it.temperature == key.temperature)
+    else panic("a repeat is waiting")
+  take_one(edit batches, at)
+}
+
+fn take_one(edit batches: List<Batch>, at: Int) {
   if batches[at].repeats > 1 { batches[at].repeats -= 1 } else { _ = batches.remove(at) }
 }
 
