@@ -3,6 +3,7 @@
 import io
 import system
 import tasks
+import ./intake
 
 pub type Source = samples | readings
 
@@ -43,9 +44,17 @@ fn is_temporary(name: Str) -> Bool {
 // replace it in rejected/.
 const reason_suffix = ".reason.txt"
 
+// Lists files in the order that they're taken in. Recalls go first, so that one can be sent
+// together with the readings that are to replace what it takes back.
+fn Inbox.names_in(self, folder: Path) -> List<Text> {
+  names = io.list_names(folder)
+  if @source != :readings { return names }
+  names.sorted_by(name => intake.recall_event(name) is none)
+}
+
 // Each file is looked up by itself, since `io.list` fails if any one of them is denied.
 fn Inbox.list(self) -> List<Arrival> {
-  io.list_names(@folder()).filter_map(name => {
+  @names_in(@folder()).filter_map(name => {
     if is_temporary(name) or name.ends_with(reason_suffix) { return none }
     stat = io.stat_no_follow("{@folder()}/{name}") catch io.Error { reason: :denied, .. } {
       return Arrival { source: @source, name, stat: none }
@@ -90,7 +99,7 @@ pub fn Inbox.hold(self, file: Arrival) -> Bool {
 }
 
 // The files that an earlier run moved aside and didn't finish.
-pub fn Inbox.held(self) -> List<Text> { io.list_names(@held_folder()) }
+pub fn Inbox.held(self) -> List<Text> { @names_in(@held_folder()) }
 
 // That's three times the size of a list of 200,000 variants.
 pub const max_file_megabytes = 16

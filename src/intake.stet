@@ -2,7 +2,7 @@
 import csv
 import unicode
 import ./assays { RepeatCount }
-import ./events { Event, Loss, Readout, Request, Submission }
+import ./events { Event, Loss, Readout, Recall, Request, Submission }
 import ./ledger
 import ./plates
 import ./readings { Signal }
@@ -121,11 +121,18 @@ fn parse_signal(digits: Str) -> Signal? {
   Signal.of(try readings.Millionths.from_float(try digits.to_float(), :half_even))
 }
 
+// A file named P00001.recall takes back that plate's readings or its loss, whatever it holds.
+pub fn recall_event(file_name: Str) -> Event? {
+  (stem, extension) = file_name.cut('.')
+  if not (try extension).equals_no_case_ascii("recall") { return none }
+  :recalled(Recall { plate: try plates.parse_name(stem) })
+}
+
 // The name says which plate the file is about: P00001.csv has its readings, P00001.turned.csv
 // has them turned round, and P00001.lost says that none will come.
 pub fn readings_event(file_name: Str, contents: [u8]) -> Event {
   misnamed = Invalid {
-    reason: "the name has to be like P00001.csv, P00001.turned.csv or P00001.lost",
+    reason: "the name has to be like P00001.csv, P00001.turned.csv, P00001.lost or P00001.recall",
   }
 
   (stem, some(extension)) = file_name.cut('.') else fail misnamed

@@ -1,4 +1,4 @@
-import ./fixtures { good_signals, readings_file, readout, request, submitted }
+import ./fixtures { good_signals, readings_file, readout, recalled, request, submitted }
 
 const header = "tube,variant,volume_ul,temperature_c,repeats\n"
 
@@ -175,6 +175,12 @@ test "wherever readings are cut short, they're refused" {
 
 test "a plate is declared lost by a file's name" {
   expect readings_event("P00002.lost", "dropped on the floor") == :lost(Loss { plate: 2 })
+}
+
+test "a plate is recalled by a file's name" {
+  expect recall_event(each("P00002.recall", "p2.RECALL")) == recalled(2)
+  name = each("P2", "P2.csv", "plate.recall", "P2.recall.txt", "P2.turned.recall")
+  expect recall_event(name) is none
 }
 
 test "no damage to a file makes the parser panic" (position: u16, new_byte: u8?, is_samples: Bool) {

@@ -65,6 +65,8 @@ pub fn Keeper.receive(edit self, arrivals: [Arrival]) {
 pub fn Keeper.has_blocked_work(self) -> Bool { @is_report_blocked or not @blocked_files.is_empty() }
 
 fn read_event(from: Inbox, name: Str) -> Event {
+  if from.source == :readings and intake.recall_event(name) is some(recall) { return recall }
+
   contents = from.read(name) catch e {
     match e.reason {
       :denied => fail Invalid { reason: "the worker isn't allowed to read the file" }

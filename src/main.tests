@@ -198,6 +198,62 @@ test "a lost plate is run again, and its late readings are rejected" with scenar
   })
 }
 
+test "a recall is taken before its plate's other files, on one pass and by a running worker"
+    with scenarios {
+  with_lab(() => {
+    _ = work()
+    write_file("lab/readings/P00001.csv", good_readings(1))
+    _ = work()
+    process = if each(true, false) { some(start_command("run lab")) } else { none }
+    wait(3s)
+
+    better = even_signals(0.1, 1.1, 0.9, for_new_plate(1))
+    (name, contents, outcome, row) = each(
+      ("P00001.csv", good_readings(1), "passed", "50.0,50.0,50.0,2,1,1,0,0,8"),
+      ("P00001.csv", readings_file(better), "passed", "80.0,80.0,80.0,2,1,1,0,0,8"),
+      (
+        "P00001.turned.csv",
+        readings_file(better.reversed()),
+        "passed",
+        "80.0,80.0,80.0,2,1,1,0,0,8",
+      ),
+      ("P00001.lost", "", "lost", ",,,2,0,1,1,1,8"),
+    )
+    recall = each("P00001.recall", "p1.RECALL")
+    write_file("lab/readings/{name}", contents)
+    write_file("lab/readings/{recall}", "")
+    wait(5s)
+    log = if process is some(running) { running.stderr() } else { work("") }
+    expect log == "readings/{recall}: recalled\nreadings/{name}: {outcome}\n"
+    expect results()[0] == "A,30,testing,{row}" and is_report_current()
+  })
+}
+
+test "a recalled plate is running again, whatever the file holds, and isn't made again"
+    with scenarios {
+  with_lab(() => {
+    _ = work()
+    _ = run_robot()
+    out = (results(), run_command("plates lab"))
+    write_file("lab/readings/P00001.csv", good_readings(1))
+    _ = work()
+
+    contents = List.filled(each(1, 16_000_001), u8(0xff))
+    scenarios.main_host().edit_disk(disk => disk.write_file("lab/readings/P00001.recall", contents))
+    write_file("lab/readings/P00002.recall", "")
+    write_file("lab/readings/P00009.recall", "")
+    write_file("lab/samples/P00001.recall", "")
+    expect work() == """
+      samples/P00001.recall: rejected: there's no column tube
+      readings/P00001.recall: recalled
+      readings/P00002.recall: nothing new
+      readings/P00009.recall: rejected: plate P00009 hasn't been launched
+
+      """
+    expect (results(), run_command("plates lab")) == out and run_robot().is_empty()
+  })
+}
+
 test "a bad file is rejected whole, and doesn't hold up the others" with scenarios {
   with_lab(() => {
     write_file("lab/samples/bad.csv", header + "T3,C,200,30,3\nT4,D,lots,30,3\n")
@@ -329,6 +385,20 @@ test "a file that can't be moved doesn't hold up a good one beside it" with scen
 
         """,
     }
+  })
+}
+
+test "a blocked recall doesn't hold up its plate's other files" with scenarios {
+  with_lab(() => {
+    _ = work()
+    write_file("lab/readings/P00001.csv", good_readings(1))
+    write_file("lab/readings/P00001.recall", "")
+    set_denied("lab/readings/P00001.recall", true)
+    ended = run_command("run lab --once")
+    expect ended.exit_code == 1 and ended.stderr.contains("readings/P00001.csv: passed\n")
+
+    set_denied("lab/readings/P00001.recall", false)
+    expect work() == "readings/P00001.recall: recalled\n"
   })
 }
 
@@ -587,6 +657,30 @@ test "whatever fails, each file counts once and each plate is made once" with sc
     expect read_file("lab/accepted/second.csv") is not none
     expect read_file("lab/rejected/bad.csv") == "nonsense"
     expect read_file("lab/rejected/bad.csv.reason.txt") == "there's no column tube\n"
+  })
+}
+
+test "whatever fails, a recall takes back the old readings and not those sent with it"
+    with scenarios {
+  set_time_limit(300s)
+  with_lab(() => {
+    _ = work()
+    write_file("lab/readings/P00001.csv", good_readings(1))
+    write_file("lab/readings/P00002.lost", "")
+    _ = work("")
+    _ = run_robot()
+    write_file(
+      "lab/readings/P00001.csv",
+      readings_file(even_signals(0.1, 1.1, 0.9, for_new_plate(1))),
+    )
+    for number in 1..=2 { write_file("lab/readings/P0000{number}.recall", "") }
+
+    simulate(() => { _ = run_command("run lab --once --max-wait 0s") })
+    _ = work()
+    power_loss()
+    expect results()
+      == ["A,30,testing,80.0,80.0,80.0,2,1,1,0,0,8", "B,30,testing,80.0,80.0,80.0,2,1,1,0,0,0"]
+    expect is_report_current() and run_robot().is_empty()
   })
 }
 
