@@ -1,6 +1,7 @@
 // These tests run the real main on a simulated machine.
 import file_details
 import io
+import json
 import sim
 import tasks
 import server/scenarios {
@@ -10,7 +11,8 @@ import server/scenarios {
 import ./fixtures { even_signals, failed_signals, good_signals, pattern_in, readings_file }
 import ./patterns { for_new_plate }
 import ./plates
-import ./readings { Signal }
+import ./readings { Signal, Signals }
+import ./wells { Well }
 
 const header = "tube,variant,volume_ul,temperature_c,repeats\n"
 const two_variants = header + "T1,A,200,30,2\nT2,B,40,30,2\n"
@@ -251,6 +253,88 @@ test "a recalled plate is running again, whatever the file holds, and isn't made
 
       """
     expect (results(), run_command("plates lab")) == out and run_robot().is_empty()
+  })
+}
+
+// Writes a history as the version before patterns did. It begins with a request for A at 30 °C.
+fn write_old_history(volume: Int, repeats: Int, entries: [Text]) {
+  request = `{"tube":"T1","variant":"A","volume":`
+    + "{volume}"
+    + `,"temperature":30,"repeats":`
+    + "{repeats}}"
+  submission = `{"event":"submitted","requests":[` + request + "]}"
+  for index, events in [submission][..] + entries {
+    entry = `{"at":"` + "{Clock.now()}" + `","events":[` + events + "]}"
+    write_file("lab/history/0000000{index + 1}.json", entry)
+  }
+}
+
+fn old_launches(positions: [Well]) -> Text {
+  opening = `{"event":"launched","temperature":30,"repeats":[{"well":`
+  positions.map(well => opening + "{well}" + `,"variant":"A","tube":"T1"}]}`).join(",")
+}
+
+// One well has a sample, and the references are 1.1 unless they're dead.
+fn old_signals(well: Well, sample: Signal, reference: Signal = 1.1) -> Signals {
+  var signals = even_signals(0.1, reference, 0.1)
+  signals[well] = sample
+  signals
+}
+
+fn old_readout(plate: Int, signals: Signals) -> Text {
+  `{"event":"read","plate":` + "{plate}" + `,"signals":` + json.encode(signals) + "}"
+}
+
+test "an old history's plates can be recalled, and their retries still count" with scenarios {
+  scenarios.run(main, autostart: false, () => {
+    write_old_history(100, 3, [
+      old_launches([20, 10, 42]),
+      old_readout(1, old_signals(20, 0.6)),
+      old_readout(2, old_signals(10, 0.7, reference: 0.1)),
+      old_launches([67]),
+      old_readout(3, old_signals(53, 0.9)),
+      old_readout(4, old_signals(67, 0.8)),
+    ])
+    write_file("lab/readings/P00002.csv", readings_file(old_signals(10, 0.7)))
+    write_file("lab/readings/P00002.recall", "")
+    write_file("lab/readings/P00003.recall", "Read turned round.\n")
+    expect work().count(": recalled\n") == 2
+    expect run_command("report lab").stdout
+      .ends_with("wells\nA,30,done,60.0,50.0,70.0,3,3,1,0,0,1,P00001:B9 P00004:F8 P00002:A11\n")
+
+    is_raised = each(true, false)
+    write_file("lab/readings/P00003.turned.csv", readings_file(old_signals(53, 0.9)))
+    if is_raised {
+      write_file("lab/samples/more.csv", header + "T1,A,100,30,4\n")
+    }
+
+    expect work().ends_with("readings/P00003.turned.csv: passed\n")
+    row = "A,30,done,65.0,50.0,80.0,{3 + Int(is_raised)},4,0,0,0,1,"
+    expect run_command("report lab").stdout
+      .ends_with("wells\n{row}P00001:B9 P00004:F8 P00002:A11 P00003:D7\n")
+  })
+}
+
+test "an old plate's readings are rejected on a new plate, and a recall gives back no dose"
+    with scenarios {
+  scenarios.run(main, autostart: false, () => {
+    write_old_history(40, 2, [
+      old_launches([20, 10]),
+      old_readout(1, old_signals(20, 0.6, reference: 0.1)),
+      old_readout(2, old_signals(10, 0.6)),
+    ])
+    for name in ["P00001.recall", "P00002.lost", "P00002.recall"] {
+      write_file("lab/readings/{name}", "")
+    }
+
+    write_file("lab/samples/b.csv", header + "T2,B,20,40,1\n")
+    expect work().ends_with("P00002.lost: lost\nP00003: launched with 1 sample at 40 °C\n")
+
+    write_file("lab/readings/P00003.csv", readings_file(old_signals(20, 0.6)))
+    expect work() == "readings/P00003.csv: rejected: the controls fail here, but fit plate P00002\n"
+    write_file("lab/readings/P00009.recall", "")
+    expect work() == "readings/P00009.recall: rejected: plate P00009 hasn't been launched\n"
+    expect results() == ["A,30,needs_sample,,,,2,0,1,1,1,0", "B,40,testing,,,,1,0,1,0,0,0"]
   })
 }
 
