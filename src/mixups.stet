@@ -1,12 +1,12 @@
 // Finds the plate that readings may belong to, if they don't fit the one that they were sent for.
 import ./plates { Plate }
-import ./readings { Reading, Signals }
+import ./readings { Signals }
 
 // `is_turned` is set if the readings only fit that plate when they're turned round.
 pub data Fit { plate: Int, is_turned: Bool }
 
 pub spec fn passes_on(signals: Signals, plate: Plate) -> Bool {
-  Reading(signals, plate.pattern).fault() is none
+  readings.passing_pattern(signals) == plate.pattern
 }
 
 pub spec fn fits(signals: Signals, plate: Plate) -> Bool {
@@ -17,6 +17,11 @@ pub spec fn is_mixed_up(signals: Signals, launched: [Plate], number: Int) -> Boo
   1 <= number <= launched.size
     and not passes_on(signals, launched[number - 1])
     and any plate in launched { fits(signals, plate) }
+}
+
+spec fn is_as_near(plate: Int, other: Int, number: Int) -> Bool {
+  (plate - number).abs() < (other - number).abs()
+    or ((plate - number).abs() == (other - number).abs() and plate <= other)
 }
 
 // Returns none if the signals pass on the plate with this number, or fit no plate at all.
@@ -32,9 +37,7 @@ pub fn find(signals: Signals, launched: [Plate], number: Int) -> Fit? {
   // It's the nearest in number that they fit, and then the lower.
   claim if result is some(fit) {
     every index, plate in launched {
-      if fits(signals, plate) {
-        ((fit.plate - number).abs(), fit.plate) <= ((index + 1 - number).abs(), index + 1)
-      }
+      if fits(signals, plate) { is_as_near(fit.plate, index + 1, number) }
     }
   }
 
@@ -47,6 +50,14 @@ pub fn find(signals: Signals, launched: [Plate], number: Int) -> Fit? {
 
   var nearest: Fit? = none
   for index, plate in launched {
+    invariant every earlier in 0..index {
+      if launched[earlier].pattern == straight or launched[earlier].pattern == turned {
+        nearest is some(fit) and is_as_near(fit.plate, earlier + 1, number)
+      }
+    }
+
+    invariant if nearest is some(fit) { fit.plate <= index }
+
     if plate.pattern != straight and plate.pattern != turned { continue }
     if nearest is some(fit) and (fit.plate - number).abs() <= (index + 1 - number).abs() {
       continue

@@ -1,5 +1,6 @@
 import ./fixtures { failed_signals, good_signals }
 import ./patterns { Pattern, for_new_plate, original }
+import ./readings { Reading }
 import ./wells
 
 fn plates_with(layouts: [Pattern]) -> List<Plate> {

@@ -24,17 +24,28 @@ pub fn Pattern.references(self) -> [Well; 8] {
   arrays.filled_by(row => control(row, @is_reference_left[row]))
 }
 
+pub proof fn each_row_has_both(pattern: Pattern) {
+  claim every row in 0..8 {
+    (blank, reference) = (pattern.blanks()[row], pattern.references()[row])
+    wells.row(blank) == row and wells.row(reference) == row and blank != reference
+  }
+}
+
 pub fn Pattern.role(self, well: Well) -> Role {
   if @blanks().has(well) { :blank } else if @references().has(well) { :reference } else { :sample }
 }
 
 // How the plate looks if it's turned round. Its last row comes first, and left becomes right.
 pub fn Pattern.turned(self) -> Pattern {
+  claim every row in 0..8 { result.references()[row] == 95 - @references()[7 - row] }
+
   Pattern { is_reference_left: arrays.filled_by(row => not @is_reference_left[7 - row]) }
 }
 
 // With references on both sides, a gradient across the plate can't pass for the window.
-pub fn Pattern.is_balanced(self) -> Bool { 3 <= @is_reference_left.count(it => it) <= 5 }
+pub fn Pattern.is_balanced(self) -> Bool {
+  3 <= @references().count(well => wells.column(well) < 6) <= 5
+}
 
 // Of each balanced pattern and its turned form, this takes one, unless they look the same.
 fn choose_series() -> List<Pattern> {
@@ -53,7 +64,7 @@ fn choose_series() -> List<Pattern> {
 // mustn't have any of these turned round.
 const series: List<Pattern> = choose_series()
 
-pub fn for_new_plate(number: Int) -> Pattern { series[(number - 1).floor_mod(series.size)] }
+pub fn for_new_plate(number: Int) -> Pattern { series[number.floor_mod(series.size)] }
 
 // The build works this out, which is far quicker than having the prover go through the patterns.
 const is_series_sound = series.size == 83 and Set.of(series).size == 83 and series.all(pattern => {

@@ -53,6 +53,7 @@ pub fn Plate.of(temperature: Temperature, pattern: Pattern, repeats: [Repeat]) -
 // Returns what the robot puts in a well.
 pub fn Plate.content(self, well: Well) -> Content {
   // Whatever else is on the plate, it has all of its controls.
+  claim (result is :blank | :reference) == wells.is_control(well)
   claim (result is :blank) == @pattern.blanks().has(well)
   claim (result is :reference) == @pattern.references().has(well)
 

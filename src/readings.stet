@@ -211,13 +211,20 @@ pub fn turned(signals: Signals) -> Signals {
 // Returns the pattern that the signals pass on, if there is one. There can't be two, since each
 // row's reference has to be its higher control.
 pub fn passing_pattern(signals: Signals) -> Pattern? {
+  claim if result is some(pattern) { Reading(signals, pattern).fault() is none }
   claim every pattern: Pattern {
-    (result == pattern) == (Reading(signals, pattern).fault() is none)
+    if Reading(signals, pattern).fault() returns fault { fault is not none or result == pattern }
   }
 
   left = try levels_at(signals, wells.left_controls)
   right = try levels_at(signals, wells.right_controls)
   shown = Pattern { is_reference_left: arrays.filled_by(row => left[row] > right[row]) }
+  prove every pattern: Pattern {
+    if is_strong(signals, pattern) { pattern == shown }
+  } by {
+    strong_shows_pattern(signals, pattern)
+  }
+
   if Reading(signals, shown).fault() is none { shown } else { none }
 }
 
@@ -229,5 +236,29 @@ pub proof fn pass_nowhere_else(signals: Signals, number: Int, pattern: Pattern, 
   claim Reading(turned(signals), patterns.for_new_plate(other)).fault() is not none
   claim Reading(turned(signals), patterns.original).fault() is not none
 
+  own = patterns.for_new_plate(number)
   patterns.new_plates_differ(number, other)
+  strong_shows_pattern(signals, own)
+  strong_shows_pattern(signals, pattern)
+  strong_both_ways(signals, own, patterns.for_new_plate(other))
+  strong_both_ways(signals, own, patterns.original)
+}
+
+proof fn strong_shows_pattern(signals: Signals, pattern: Pattern) {
+  claim if is_strong(signals, pattern) {
+    every row in 0..8 {
+      left = level(signals, wells.left_controls[row])
+      right = level(signals, wells.right_controls[row])
+      if pattern.is_reference_left[row] { left > right } else { left < right }
+    }
+  }
+}
+
+proof fn strong_both_ways(signals: Signals, pattern: Pattern, other: Pattern) {
+  claim if is_strong(signals, pattern) and is_strong(turned(signals), other) {
+    pattern == other.turned()
+  }
+
+  strong_shows_pattern(signals, pattern)
+  strong_shows_pattern(turned(signals), other)
 }
