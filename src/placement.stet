@@ -47,7 +47,6 @@ pub fn choose_wells(earlier: [List<Well>], seed: Int) -> List<Well> {
   }
 
   proof wells.sample_wells_are_free()
-  proof permutation_all(order, wells.sample_wells, well => not wells.is_control(well))
   proof permutation_distinct(order, wells.sample_wells, well => well)
   order.truncate(earlier.size)
   order

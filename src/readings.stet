@@ -238,10 +238,7 @@ pub proof fn pass_nowhere_else(signals: Signals, number: Int, pattern: Pattern, 
 
   own = patterns.for_new_plate(number)
   patterns.new_plates_differ(number, other)
-  strong_shows_pattern(signals, own)
-  strong_shows_pattern(signals, pattern)
   strong_both_ways(signals, own, patterns.for_new_plate(other))
-  strong_both_ways(signals, own, patterns.original)
 }
 
 proof fn strong_shows_pattern(signals: Signals, pattern: Pattern) {
