@@ -32,8 +32,8 @@ Samples
 
 Plates
 - A plate has 8 blanks and 8 references, and a dose is 20 µl. These and the pass rule also apply when the history is read back. So a stricter rule withdraws the old results that fail it and queues their repeats again, and any other change needs a new version of the history.
-- Each row has a control in columns 1 to 6 and another six wells to its right, and the plate's pattern says which is the reference. A new plate's pattern goes by its number, and is saved with it. Any 64 in a row differ, each has three to five references in columns 1 to 6, and none is any plate's pattern turned round.
-- Plates in an old history keep the one pattern that they had. A history with a new plate in it can't be read by an older version.
+- Each row has a control in columns 1 to 6 and another six wells to its right, and the plate's pattern says which is the reference. A new plate's pattern goes by its number, and is saved with it.
+- Plates in an old history keep the one pattern that they had. An older version of the program refuses a history that has a new plate or a recall in it.
 - A plate never times out, and a spoiled repeat that's still needed is run again for as long as there's a dose for it.
 - The robot remembers the plates that it has made. Rule 7 relies on that, since a power cut can bring back a layout that it has just removed.
 - Overdue repeats get wells first, then variants with the most doses set aside at that temperature, then the oldest, and then by name. A partial plate also takes all the newer compatible samples that fit.
@@ -49,8 +49,7 @@ Readings
 - A plate's readings, or its loss, are final until it's recalled. The same readings again change nothing, and different ones are rejected for that reason, whichever plate they fit.
 
 Recalls
-- A row's `waiting` is `wanted` less `good` and `running`, or 0. A recall calls off the row's last queued repeat if that's no longer needed. If the well is spoiled again, the repeat joins at the back and starts a new wait.
-- Retries that were launched stay and count, so `good` can exceed `wanted`.
+- A repeat that's called off loses its place. If the recalled well is spoiled again, the repeat joins at the back and starts a new wait.
 - Of the files that are ready together in readings/, all recalls are taken first, and then the rest by name.
 - A recall's file is never read, so it can be of any size. Recalling a plate that's out is logged as `nothing new`. The robot doesn't get the layout again.
 

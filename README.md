@@ -19,23 +19,41 @@ A file that the worker is denied moving stays where it is, and counts for nothin
 |-|-|
 | samples/ | Researchers put CSV files here, with the columns `tube,variant,volume_ul,temperature_c`, and `repeats` if they don't want 3. List a tube once for each temperature |
 | plates/P00001.csv | A layout for the robot, which may remove it: `well,content,variant,tube,volume_ul,temperature_c` |
-| readings/P00001.csv | The reader puts `well,signal` here, for all 96 wells. If a plate will never be read, make a file named P00001.lost |
+| readings/P00001.csv | The reader puts `well,signal` here, for all 96 wells. If they were taken turned round, name the file P00001.turned.csv. If a plate will never be read, make a file named P00001.lost. To take back its readings or its loss, make one named P00001.recall |
 | report.csv | Each variant's activity at each temperature, kept up to date |
 | accepted/, rejected/ | Files that have been read. A rejected one has its reason beside it, and can be mended and sent again |
 | history/, .work/ | The worker's own. history/ is the record of everything, so back it up. An older backup is refused, as NOTES.md explains |
 
 A plate fails if a control has no reading, if its Z′ is below 0.5, or if its references are too weak. They all have to be above the blanks, and their mean has to be at least twice the blanks', not negative, and at least 0.01 above the blanks'. Exactly 0.01 is enough. So signals have to be absorbances, or larger numbers.
 
-An activity is a percentage of the reference, after the blank is subtracted, on the repeat's own plate. The report gives the median of the good repeats, their range and their wells. Its status is `done`, `testing`, or `needs_sample` if one of the row's own waiting repeats has no dose set aside. `doses_left` counts all the variant's doses.
+An activity is a percentage of the reference, after the blank is subtracted, on the repeat's own plate. The report gives the median of the good repeats, their range and their wells. Its status is `done` once `good` is at least `wanted`. Until then it's `testing`, or `needs_sample` if one of the row's own waiting repeats has no dose set aside. `doses_left` counts all the variant's doses.
 
 A variant's doses are set aside for its waiting repeats, at all temperatures, in the order that those were queued. A spoiled repeat joins at the back. One with no dose set aside goes on no plate, and doesn't count towards a full one, until more sample comes. NOTES.md has the finer rules.
+
+## Mixed-up readings
+Each row has a blank and a reference. Which is which is the plate's pattern, and its layout shows it. New plates take 83 patterns in turn, and none of those is any plate's turned round. Plates from before there were patterns all have the same one.
+
+Readings whose controls fail on their plate, but would pass on any launched plate either way round, are rejected, and the plate goes on waiting. The reason names the nearest plate that they fit, and says `turned round` if they only fit it that way. Rename the file and send it again. If a plate really was filled with another's pattern, declare it lost.
+
+These mix-ups can still pass:
+- Readings of another plate with the same pattern. That's two new plates whose numbers are 83, 166, 249 and so on apart, or any two old plates. Plates from different lab folders can share a pattern too. For the same reason, the plate that a reason names may not be the one that was read.
+- An old plate that's read turned round, or whose readings are wrongly named .turned.csv, since its pattern looks the same both ways.
+- Anything that leaves the controls looking right, such as swapped tubes or sample wells, the wrong temperature, or a batch of reference that's evenly too weak or too strong.
+
+Readings that fit no plate fail the one that they're named for, even if they're another's. Nothing checks that a .lost or a .recall names the right plate.
+
+## Recalling a plate
+A file named P00001.recall in readings/ makes that plate `running` again. Its wells no longer count as good or spoiled, and its doses stay spent. It then takes readings or a .lost file, as any plate that's out does. So to throw out a bad batch of reference, recall its plates and declare them lost. Make the recall first, or send both together.
+
+A row's `waiting` is always `wanted` less `good` and `running`, or 0. So a recall calls off repeats that are no longer needed, the last queued first. Retries that were already launched stay and count, so `good` can exceed `wanted`. The result uses all good wells, and `wells` lists them in the order that their readings were accepted.
 
 ## What's proved, and what's tested
 ### Proved
 These hold of the worker's state, whatever is sent to it or loaded from the history.
 
 Plates and sample
-- Every plate has a blank or a reference in each of its control wells, and no sample takes one's place.
+- Every plate has a blank or a reference in each of its control wells, one of each in every row, and no sample takes one's place.
+- The planner gives any 83 plates in a row different patterns. Each has three to five references in columns 1 to 6, and none is the old pattern, or any of these turned round.
 - No two repeats of one variant share a plate.
 - All the repeats ever booked from a tube add up to no more than it held, and are of that tube's variant. A tube keeps the volume that it was first given, however often it's sent.
 - A repeat's plate has a temperature that was asked for its variant.
@@ -45,11 +63,14 @@ Results
 - On a plate that passed, every control was read, every reference was above every blank, and the references' mean was at least twice the blanks', at least 0.01 above it and not negative. A plate that meets those can only fail by its Z′, which is only tested.
 - An activity is scaled so that its own plate's blanks average 0% and its references 100%, to the nearest tenth.
 - A result is the median of its measurements, and its range runs from the lowest of them to the highest.
-- A plate that's out always takes its readings or its loss, and they're final.
+- A plate's readings are judged and scaled by its own pattern. Readings that pass with a pattern that the planner gives pass with no other pattern. Turned round, they pass with none that it gives, nor with the old one.
+- A plate that's out always takes its loss. It refuses readings just when they fail on it and would pass on a launched plate, either way round. The search finds the nearest such plate, then the lower, and whether they only fit it turned round. The reason's wording is only tested.
+- A plate's readings or its loss are final until that plate is recalled.
+- Any launched plate can be recalled. It's then out, and in no result, until readings or a loss are sent for it. A recall changes no tube and no booking.
 
 Repeats
-- A list of samples is refused only if it disagrees about a tube, and the repeats that it asks for are never called off.
-- Each repeat that's wanted is waiting, is on a plate that's still out, or is measured. So a spoiled one is waiting again.
+- A list of samples is refused only if it disagrees about a tube, and the number of good repeats that are wanted never falls.
+- Each repeat that's wanted is waiting, is on a plate that's still out, or is measured. Just as many wait as are lacking, after a spoiled well or a recall too.
 - The planner never proposes a plate that's refused.
 - The planner only launches a repeat that has a dose set aside, and no other repeat loses its dose by that. Repeats that join a variant's waiting list never go ahead of one that was queued at another moment.
 - When the planner has run, no variant's next repeat that has a dose set aside has been waiting, with sample at hand, for `--max-wait` or longer. The deadline that the planner gives is no later than the end of any such wait. Here a tube counts as arriving no earlier than the variant's older tubes, which only matters if the clock was put back.
@@ -62,11 +83,11 @@ They begin after a file has been parsed, and end before the layouts and the repo
 
 ### Only tested
 - **Z′,** and which way half a tenth of an activity is rounded. Verdicts and activities are compared with a plain version in whole numbers, on uneven controls and right at the limit.
-- **How plates are filled:** the order in which repeats get wells, that each joins the waiting list when it's asked for or spoiled, which goes first of those queued at the same moment, that the oldest tube is drawn on, that a full plate goes at once, when a wait starts, and that no more repeats are run than were asked for. Random campaigns compare each layout, each deadline and the report with a plain model. Every well has its own activity, and in some the clock is put back.
-- **The report's status.** In those campaigns, it has to warn of just the rows that are then left without sample.
-- **Reading and writing the files,** including that readings are refused wherever they're cut short, and that no invisible character makes a second name.
+- **How plates are filled:** the order in which repeats get wells, that each joins the waiting list when it's asked for or spoiled, which goes first of those queued at the same moment, which one a recall calls off, that the oldest tube is drawn on, that a full plate goes at once, and when a wait starts. Random campaigns compare each layout, each deadline and the report with a plain model. Every well has its own activity, and in some the clock is put back or plates are recalled.
+- **The report's status,** its count of spoiled wells and the order of its wells. In those campaigns, it has to warn of just the rows that are then left without sample.
+- **Reading and writing the files,** including that readings are refused wherever they're cut short, that a .turned.csv is turned back, that a recall is taken first, that each plate gets its pattern back from the history, and that no invisible character makes a second name.
 - **The spread of positions,** that the running worker wakes for a deadline, and that a history with any of its entries missing is refused.
 - **Blocked files and a blocked report,** in every mix, on a single pass and on a running worker.
-- **Crashes:** that one loses no file, counts no tube twice and releases no plate twice. Simulated kills, power cuts and disk errors are tried on a single pass, and on a worker that keeps running while files arrive and the robot takes its plates. `stet test --thorough` tries every single fault that it can make in those runs.
+- **Crashes:** that one loses no file, counts no tube twice, releases no plate twice and recalls no readings that came with the recall. Simulated kills, power cuts and disk errors are tried on a single pass, and on a worker that keeps running while files arrive and the robot takes its plates. `stet test --thorough` tries every single fault that it can make in those runs.
 
 test/large.sh checks the rules on the layouts and the report of 10,000 variants. With 200,000 variants on 8,100 plates, loading the history and printing the report took about a second and 270 MB.
