@@ -1,5 +1,4 @@
 // Values that several modules' tests use.
-import arrays
 import ./events { Event, Readout, Recall, Request, Submission }
 import ./patterns { Pattern, original }
 import ./readings { Signal, Signals }
@@ -54,8 +53,6 @@ pub fn readings_file(signals: Signals) -> Text {
 pub fn pattern_in(layout: Str) -> Pattern {
   rows = layout.lines()[1..].map(line => copy line).chunks(wells.columns).map(row => copy row)
   Pattern {
-    is_reference_left: arrays.filled_by(
-      row => rows[row][..6].any(it => it.contains(",reference,"))
-    ),
+    is_reference_left: wells.by_row(row => rows[row][..6].any(it => it.contains(",reference,"))),
   }
 }

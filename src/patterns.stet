@@ -1,5 +1,4 @@
 // Which of a plate's control wells are blanks, and which are references.
-import arrays
 import ./wells { Well }
 
 // For each row, whether its left control is the reference. Its other control is the blank.
@@ -17,11 +16,11 @@ fn control(row: Int, is_left: Bool) -> Well {
 }
 
 pub fn Pattern.blanks(self) -> [Well; 8] {
-  arrays.filled_by(row => control(row, not @is_reference_left[row]))
+  wells.by_row(row => control(row, not @is_reference_left[row]))
 }
 
 pub fn Pattern.references(self) -> [Well; 8] {
-  arrays.filled_by(row => control(row, @is_reference_left[row]))
+  wells.by_row(row => control(row, @is_reference_left[row]))
 }
 
 pub proof fn each_row_has_both(pattern: Pattern) {
@@ -39,10 +38,10 @@ pub fn Pattern.role(self, well: Well) -> Role {
 pub fn Pattern.turned(self) -> Pattern {
   claim every row in 0..8 { result.references()[row] == 95 - @references()[7 - row] }
 
-  Pattern { is_reference_left: arrays.filled_by(row => not @is_reference_left[7 - row]) }
+  Pattern { is_reference_left: wells.by_row(row => not @is_reference_left[7 - row]) }
 }
 
-// With references on both sides, a gradient across the plate can't pass for the window.
+// With references on both sides, a gradient across the plate affects them as it does the blanks.
 pub fn Pattern.is_balanced(self) -> Bool {
   3 <= @references().count(well => wells.column(well) < 6) <= 5
 }
@@ -51,7 +50,7 @@ pub fn Pattern.is_balanced(self) -> Bool {
 fn choose_series() -> List<Pattern> {
   var chosen = List<Pattern>()
   for bits in 0..256 {
-    pattern = Pattern { is_reference_left: arrays.filled_by(row => (bits >> row) % 2 == 1) }
+    pattern = Pattern { is_reference_left: wells.by_row(row => (bits >> row) % 2 == 1) }
     if pattern.is_balanced() and pattern != pattern.turned() and not chosen.has(pattern.turned()) {
       chosen.push(pattern)
     }

@@ -1,5 +1,4 @@
 // Judges a plate's controls, and scales its other wells by them.
-import arrays
 import big { Integer }
 import ./patterns { Pattern }
 import ./wells { Well }
@@ -218,7 +217,7 @@ pub fn passing_pattern(signals: Signals) -> Pattern? {
 
   left = try levels_at(signals, wells.left_controls)
   right = try levels_at(signals, wells.right_controls)
-  shown = Pattern { is_reference_left: arrays.filled_by(row => left[row] > right[row]) }
+  shown = Pattern { is_reference_left: wells.by_row(row => left[row] > right[row]) }
   prove every pattern: Pattern {
     if is_strong(signals, pattern) { pattern == shown }
   } by {

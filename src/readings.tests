@@ -1,4 +1,3 @@
-import arrays
 import big { Integer }
 import random
 import ./fixtures { even_signals, failed_signals, good_signals }
@@ -206,7 +205,7 @@ test "so are plates with any signals at all" (drawn: [Signal; 96], pattern: Patt
 test "a thousand uneven plates get the plain verdict, and every verdict is common" {
   var rng = random.new(1), verdicts = List<Fault?>()
   for _ in 0..1000 {
-    pattern = Pattern { is_reference_left: arrays.filled_by(_ => rng.below(2) == 0) }
+    pattern = Pattern { is_reference_left: wells.by_row(_ => rng.below(2) == 0) }
     signals = uneven_signals(edit rng, pattern)
     verdicts.push(Reading(signals, pattern).fault())
     expect verdicts.last() == some(plain_fault(signals, pattern))

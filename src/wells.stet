@@ -33,6 +33,10 @@ pub proof fn sample_wells_are_free() {
 pub fn row(well: Well) -> Int { well / columns }
 pub fn column(well: Well) -> Int { well % columns }
 
+pub fn by_row<T: Plain>(value: fn(Int) -> T) -> [T; 8] {
+  [value(0), value(1), value(2), value(3), value(4), value(5), value(6), value(7)]
+}
+
 pub fn is_on_edge(well: Well) -> Bool {
   row(well) == 0 or row(well) == rows - 1 or column(well) == 0 or column(well) == columns - 1
 }
