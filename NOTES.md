@@ -1,9 +1,9 @@
 # Notes
 
 ## Open questions
-- Should a blocked recall hold up its plate's other files? A recall is to be taken first, but rule 10 says that a blocked file holds up no other, and that rule is kept. So the plate's other files are treated as if the recall hadn't come yet, and may have to be sent again once it has been taken.
+- What should happen if a tube really held less than has already been booked from it? A correction replaces the volume up or down, but this one would leave repeats booked without enough sample, and rule 4 is kept. So the file is rejected, and the reason says how much was booked. Correcting the tube to that figure leaves it empty. Until someone does, the mistyped volume stands and can still be drawn on. Nothing marks the wells that may have been short of sample.
 
-The owner has left two things as they are for now: correcting a tube, and limiting retries. Each has its line below.
+The owner has left one thing as it is for now: limiting retries. It has its line below.
 
 ## Rules that must always hold
 1. Every plate carries its full set of controls.
@@ -19,16 +19,25 @@ The owner has left two things as they are for now: correcting a tube, and limiti
 11. Readings that pass on a new plate never count turned round, nor for a plate with another pattern.
 12. Recalled readings are in no result, unless they're sent again.
 13. A recall gives back no spent dose, and leaves no needed repeat forgotten.
+14. A tube's volume on record only changes by a correction, and its variant never does.
+15. Sending a correction twice in a row is the same as sending it once.
 
 ## Other rules
 Samples
-- A tube's id is never reused. A row that repeats a tube adds no sample, and one that gives it another variant or volume is refused. More sample comes in a new tube. No tube or request that was accepted can be corrected or withdrawn.
+- A tube's id is never reused. A row that repeats a tube adds no sample, and one that gives it another variant is refused. So is one with another volume, unless the file corrects that tube. More sample comes in a new tube. Only a volume can be corrected, and no tube or request that was accepted can be withdrawn.
 - `volume_ul` is what can be pipetted, without the dead volume. A dose comes from one tube, the oldest that has enough, and it stays spent if the repeat is spoiled.
 - A variant's tubes serve all of its temperatures. Its repeats at a temperature are the most that any row has asked for, so raise `repeats` to measure it again. That only queues what's lacking, so after a recall it may queue nothing.
 - Of the repeats that are queued at the same moment, spoiled or new, the lower temperature gets its doses first. Otherwise they go in the order that they were queued, even if the clock was put back between them. What's set aside is a dose of the variant, and not one in a particular tube.
 - Plates in an old history stand as they were launched, even if they took an earlier repeat's dose.
 - Volumes (0 to 1,000,000), temperatures (0 to 100) and repeats (1 to 80) are whole numbers. Only equal temperatures share a plate.
 - Names of tubes and variants are put in capitals and trimmed, and have to begin with a letter or a digit. One with an invisible character, an unusual space or two spaces in a row is refused. Names that only look alike, such as T-1 and T–1 or 007 and 7, are different.
+
+Corrections
+- A correction gives what the tube held when it was first listed, so the doses that were booked from it stay spent, even on plates that were lost or recalled. It can't go below those.
+- The tube has to be known from an earlier file, and not just from another row of the same one. Lists that are ready together are taken by name, whether or not they have corrections.
+- A correction starts no new wait, since the tube keeps its time of arrival. So repeats that get a dose by it may be launched at once. If it takes doses away, the repeats that were queued last go without.
+- A correction to the volume that's on record is logged as `nothing new`, unless the file has other news. An earlier correction that's sent again after a later one counts as a new one.
+- An older version of the program refuses a history in which a volume was changed.
 
 Plates
 - A plate has 8 blanks and 8 references, and a dose is 20 µl. These and the pass rule also apply when the history is read back. So a stricter rule withdraws the old results that fail it and queues their repeats again, and any other change needs a new version of the history.
@@ -51,6 +60,7 @@ Readings
 Recalls
 - A repeat that's called off loses its place. If the recalled well is spoiled again, the repeat joins at the back and starts a new wait.
 - Of the files that are ready together in readings/, all recalls are taken first, and then the rest by name.
+- A blocked recall doesn't hold up its plate's other files. They're treated as if the recall hadn't come yet, and may have to be sent again once it has been taken.
 - A recall's file is never read, so it can be of any size. Recalling a plate that's out is logged as `nothing new`. The robot doesn't get the layout again.
 
 Files
