@@ -9,6 +9,9 @@ pub const dose: Microliters = 20
 
 pub data Tube { variant: Text, volume: Microliters, left: Microliters, arrived: Moment }
 
+// How much has been booked from the tube.
+pub fn Tube.spent(self) -> Int { @volume - @left }
+
 pub type Ledger { pub readonly tubes: Map<Text, Tube>, pub readonly plates: List<Plate> }
   // Each tube has lost one dose for each repeat that was ever booked from it.
   claim every id: Text { used(@tubes, id) == dose * draws(@plates, id) }
@@ -49,6 +52,20 @@ pub fn Ledger.add_tube(
 
   if @tubes.has(id) { return false }
   @tubes[id] = Tube { variant, volume, left: volume, arrived: now }
+  true
+}
+
+// Replaces what a tube is said to have held at first. What was booked from it stays spent. Returns
+// false if that's the volume on record already.
+pub fn Ledger.correct(edit self, id: Text, volume: Microliters) -> Bool {
+  proved require @tubes.get(id) is some(tube) and tube.spent() <= volume
+  claim result == (volume != (old @tubes)[id].volume)
+  claim if not result { identical(self, old self) }
+
+  edit tube = @tubes[id]
+  if volume == tube.volume { return false }
+  tube.left = volume - tube.spent()
+  tube.volume = volume
   true
 }
 

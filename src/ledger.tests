@@ -38,3 +38,14 @@ test "a tube that's added again isn't refilled" {
   expect ledger.book(plate_of([("A", "T1")]))
   expect not ledger.add_tube("T1", "A", 40, Moment.epoch()) and ledger.tubes["T1"].left == 20
 }
+
+test "a corrected tube has its new volume, less what was booked from it" {
+  var ledger = two_tubes()
+  plate = plate_of([("A", "T1")])
+  expect ledger.book(plate)
+
+  (volume, left) = each((20, 0), (39, 19), (200, 180))
+  expect ledger.correct("T1", volume) and not ledger.correct("T1", volume)
+  expect ledger.tubes["T1"] == Tube { variant: "A", volume, left, arrived: Moment.epoch() }
+  expect ledger.book(plate) == (left >= 20) and ledger.tubes["T2"].left == 39
+}
