@@ -13,7 +13,12 @@ pub data Request {
   volume: Microliters,
   temperature: Temperature,
   repeats: RepeatCount,
+  // Whether `volume` is to replace the one that the tube has on record.
+  is_correction: Bool = false,
 }
+
+// An older program skips `is_correction`, and then refuses the history if the volume differs.
+pub Request is Json { omits_defaults = true }
 
 pub fn Request.assay(self) -> AssayKey { AssayKey { variant: @variant, temperature: @temperature } }
 

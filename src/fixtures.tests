@@ -1,5 +1,6 @@
 // Values that several modules' tests use.
 import ./events { Event, Readout, Recall, Request, Submission }
+import ./ledger { Microliters }
 import ./patterns { Pattern, original }
 import ./readings { Signal, Signals }
 import ./wells
@@ -31,6 +32,10 @@ pub const start = Moment.epoch()
 // Three repeats at 30 °C, from a tube of ten doses.
 pub fn request(variant: Str) -> Request {
   Request { tube: "T-{variant}", variant, volume: 200, temperature: 30, repeats: 3 }
+}
+
+pub fn correction(variant: Str, volume: Microliters) -> Request {
+  Request { ..request(variant), volume, is_correction: true }
 }
 
 pub fn submitted(requests: [Request]) -> Event { :submitted(Submission { requests }) }

@@ -1,6 +1,6 @@
 import system { FakeDisk }
 import ./events { Loss }
-import ./fixtures { even_signals, good_signals, readout, request, start, submitted }
+import ./fixtures { correction, even_signals, good_signals, readout, request, start, submitted }
 import ./patterns
 import ./planner
 import ./sheets
@@ -34,6 +34,14 @@ test "the history gives back the lab that was saved" {
   expect sheets.plate_list(loaded) == sheets.plate_list(state)
   expect loaded.ledger.plates.map(it => it.pattern) == state.ledger.plates.map(it => it.pattern)
   expect planner.next_deadline(loaded, start, 4h) == start + 6h
+}
+
+test "a correction comes back from the history, and other requests are saved as they always were" {
+  _ = save_some()
+  var (saved, _) = load(".")
+  saved.append(start + 3h, [submitted([correction("A", 100)])])
+  expect load(".").1.doses_left("A") == 2
+  expect not io.read_text("history/00000001.json").contains("correction")
 }
 
 test "a plate that an older version passed on weak references is run again" {

@@ -116,6 +116,9 @@ fn assay_of(plate: Plate, repeat: Repeat) -> AssayKey {
 
 pub type Refusal =
   | tube_differs(tube: Text, variant: Text, volume: Microliters)
+  | unknown_tube(Text)
+  | variant_differs(tube: Text, variant: Text)
+  | less_than_spent(tube: Text, spent: Int)
   | invalid_layout
   | not_asked_for
   | not_enough_sample
@@ -127,6 +130,11 @@ pub fn Refusal.message(self) -> Text {
   match self {
     :tube_differs(tube, variant, volume) =>
       "tube {tube} was already given as {volume} µl of {variant}"
+    :unknown_tube(tube) => "tube {tube} can't be corrected, since it hasn't been listed before"
+    :variant_differs(tube, variant) =>
+      "tube {tube} was given as {variant}, and only its volume can be corrected"
+    :less_than_spent(tube, spent) =>
+      "tube {tube} can't be corrected to less than the {spent} µl that was already booked from it"
     :invalid_layout => "a plate uses a well or a variant twice, or displaces a control"
     :not_asked_for => "a plate has a repeat that isn't waiting at its temperature"
     :not_enough_sample => "a plate draws on a tube that doesn't have the sample"
@@ -258,9 +266,16 @@ spec fn is_recorded(tubes: Map<Text, Tube>, request: Request) -> Bool {
     and tube.volume == request.volume
 }
 
-spec fn keeps_tubes(before: Map<Text, Tube>, after: Map<Text, Tube>) -> Bool {
+spec fn corrects(requests: [Request], id: Text) -> Bool {
+  requests.any(it => it.is_correction and it.tube == id)
+}
+
+// Whether each tube is still the same one, with the same volume unless a request corrects it.
+spec fn keeps_tubes(before: Map<Text, Tube>, after: Map<Text, Tube>, requests: [Request]) -> Bool {
   every id, tube in before {
-    after.get(id) is some(later) and later.variant == tube.variant and later.volume == tube.volume
+    after.get(id) is some(later)
+      and later.variant == tube.variant
+      and (later.volume == tube.volume or corrects(requests, id))
   }
 }
 
@@ -309,8 +324,8 @@ pub fn Lab.apply(edit self, event: Event, now: Moment) -> Bool {
   // An event that isn't new changes nothing, so the history can leave it out.
   claim if succeeds and not result { identical(self, old self) }
 
-  // A submission is refused only if it disagrees about a tube. Otherwise its tubes are recorded as
-  // they were given, and its repeats are wanted.
+  // A submission is refused only if it disagrees about a tube, or has a correction that can't be
+  // made. Otherwise its tubes are recorded as they were given, and its repeats are wanted.
   claim if event is :submitted(submission) {
     succeeds == tubes_agree(old @ledger.tubes, submission.requests)
   }
@@ -330,8 +345,13 @@ pub fn Lab.apply(edit self, event: Event, now: Moment) -> Bool {
     @assays.get(key) is some(after) and after.wanted >= before.wanted
   }
 
-  // No tube is refilled or relabeled, and no booking is taken back.
-  claim keeps_tubes(old @ledger.tubes, @ledger.tubes)
+  // No tube is relabeled, only a correction changes a volume, and no booking is taken back.
+  claim if event is :submitted(submission) {
+    keeps_tubes(old @ledger.tubes, @ledger.tubes, submission.requests)
+  } else {
+    keeps_tubes(old @ledger.tubes, @ledger.tubes, [])
+  }
+
   claim (old @ledger.plates).is_prefix_of(@ledger.plates)
 
   // A plate is refused only if it breaks a rule. Otherwise it's booked as it was laid out.
@@ -405,37 +425,67 @@ pub fn Lab.apply(edit self, event: Event, now: Moment) -> Bool {
 
 spec fn tubes_agree(tubes: Map<Text, Tube>, requests: [Request]) -> Bool {
   every request in requests {
-    (not tubes.has(request.tube) or is_recorded(tubes, request)) and every other in requests {
+    agrees_with_record(tubes, request, requests) and every other in requests {
       other.tube != request.tube
         or (other.variant == request.variant and other.volume == request.volume)
     }
   }
 }
 
-// Fails if a request disagrees about a tube with the ledger, or with an earlier request.
+spec fn agrees_with_record(tubes: Map<Text, Tube>, request: Request, requests: [Request]) -> Bool {
+  if request.is_correction { return can_correct(tubes, request) }
+  not tubes.has(request.tube) or is_recorded(tubes, request) or corrects(requests, request.tube)
+}
+
+spec fn can_correct(tubes: Map<Text, Tube>, request: Request) -> Bool {
+  tubes.get(request.tube) is some(tube)
+    and tube.variant == request.variant
+    and request.volume >= tube.volume - tube.left
+}
+
+// Returns the ids of the tubes that the requests correct, or fails if one of them can't be.
+fn Lab.check_corrections(self, requests: [Request]) -> Set<Text> {
+  var corrected = Set<Text>()
+  for request in requests {
+    if not request.is_correction { continue }
+    tube = @ledger.tubes.get(request.tube) else fail Refusal.unknown_tube(request.tube)
+    if tube.variant != request.variant { fail Refusal.variant_differs(request.tube, tube.variant) }
+
+    // Any less would leave repeats booked without enough sample.
+    if request.volume < tube.spent() { fail Refusal.less_than_spent(request.tube, tube.spent()) }
+    corrected.add(request.tube)
+  }
+
+  corrected
+}
+
+// Fails if a request disagrees about a tube with the ledger, or with an earlier request. A tube
+// that's being corrected is like a new one, whose first request sets what the others have to say.
 fn Lab.check_tubes(self, requests: [Request]) {
   claim succeeds == tubes_agree(@ledger.tubes, requests)
 
-  var new_tubes = Map<Text, (Text, Microliters)>()
+  corrected = @check_corrections(requests)
+  var first_given = Map<Text, (Text, Microliters)>()
   for at, request in requests {
-    invariant every id, (variant, volume) in new_tubes {
+    invariant every id, (variant, volume) in first_given {
       requests.any(it => it.tube == id and it.variant == variant and it.volume == volume)
     }
 
     invariant every earlier in requests[..at] {
-      if @ledger.tubes.has(earlier.tube) {
+      if @ledger.tubes.has(earlier.tube) and not corrected.has(earlier.tube) {
         is_recorded(@ledger.tubes, earlier)
       } else {
-        new_tubes.get(earlier.tube) is some((variant, volume))
+        first_given.get(earlier.tube) is some((variant, volume))
           and variant == earlier.variant
           and volume == earlier.volume
       }
     }
 
-    (variant, volume) = if @ledger.tubes.get(request.tube) is some(tube) {
+    (variant, volume) = if @ledger.tubes.get(request.tube) is some(tube)
+        and not corrected.has(request.tube) {
       (copy tube.variant, tube.volume)
     } else {
-      copy new_tubes.get_or_insert(request.tube, (copy request.variant, request.volume))
+      copy first_given.get_or_insert(request.tube, (copy request.variant, request.volume))
     }
 
     if variant != request.variant or volume != request.volume {
@@ -453,7 +503,8 @@ fn Lab.submit(edit self, requests: [Request], now: Moment) -> Bool {
   claim has_grown(old @assays, @assays, requests)
   claim succeeds == tubes_agree(old @ledger.tubes, requests)
   claim if succeeds and not result { identical(self, old self) }
-  claim keeps_tubes(old @ledger.tubes, @ledger.tubes) and @ledger.plates == old @ledger.plates
+  claim keeps_tubes(old @ledger.tubes, @ledger.tubes, requests)
+  claim @ledger.plates == old @ledger.plates
 
   @check_tubes(requests)
   var is_new = false
@@ -461,7 +512,8 @@ fn Lab.submit(edit self, requests: [Request], now: Moment) -> Bool {
     invariant tubes_agree(@ledger.tubes, requests)
     invariant every earlier in requests[..at] { @has_taken(earlier) }
     invariant is_new or identical(self, old self)
-    invariant keeps_tubes(old @ledger.tubes, @ledger.tubes) and @ledger.plates == old @ledger.plates
+    invariant keeps_tubes(old @ledger.tubes, @ledger.tubes, requests)
+    invariant @ledger.plates == old @ledger.plates
     invariant has_grown(old @assays, @assays, requests)
 
     if @add_request(request, now) { is_new = true }
@@ -480,17 +532,21 @@ spec fn has_grown(
     and (every key, _ in after { before.has(key) or requests.any(it => it.assay() == key) })
 }
 
+// The request has been checked, so it only gives a tube another volume if that's being corrected.
 fn Lab.add_request(edit self, request: Request, now: Moment) -> Bool {
+  proved require not @ledger.tubes.has(request.tube) or can_correct(@ledger.tubes, request)
+
   is_new_tube = @ledger.add_tube(request.tube, request.variant, request.volume, now)
   if is_new_tube {
     @tubes_by_variant.get_or_insert(request.variant, []).push(request.tube)
   }
 
+  is_corrected = not is_new_tube and @ledger.correct(request.tube, request.volume)
   edit assay = @assays.get_or_insert(request.assay(), Assay.new())
   is_raised = request.repeats > assay.wanted
   queued = assay.want(request.repeats, now)
   if queued > 0 { @waitlists.join(request.assay(), queued, now) }
-  is_new_tube or is_raised
+  is_new_tube or is_corrected or is_raised
 }
 
 fn Lab.launch(edit self, launch: Launch, now: Moment) {

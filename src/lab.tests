@@ -1,5 +1,7 @@
 import ./events { Loss }
-import ./fixtures { failed_signals, good_signals, readout, recalled, request, start, submitted }
+import ./fixtures {
+  correction, failed_signals, good_signals, readout, recalled, request, start, submitted,
+}
 import ./patterns { Pattern, original }
 import ./plates { Temperature }
 
@@ -93,6 +95,68 @@ test "a disagreement about a tube refuses the whole submission" {
   )
   expect lab.apply(submitted([request("C"), wrong]), start) fails :tube_differs(_, _, 200)
   expect lab.doses_left("C") == 0 and lab.assays.size == 2
+}
+
+test "a correction replaces a tube's volume, up or down, and is nothing new the second time" {
+  var lab = lab_with_one_plate()
+  for (volume, doses) in [(2000, 99), (20, 0), (59, 1), (200, 9)] {
+    fix = submitted([correction("A", volume)])
+    expect lab.apply(fix, start + 1h)
+    once = copy lab
+    expect not lab.apply(fix, start + 2h) and lab == once
+    expect lab.ledger.tubes["T-A"]
+      == Tube { variant: "A", volume, left: volume - 20, arrived: start }
+    expect lab.doses_left("A") == doses and lab.doses_left("B") == 9
+    expect lab.doses_short(request("A").assay()) == max(2 - doses, 0)
+  }
+}
+
+test "after a correction, an ordinary request has to give the corrected volume" {
+  var lab = lab_with_one_plate()
+  expect lab.apply(submitted([correction("A", 80)]), start)
+  expect lab.apply(submitted([request("A")]), start) fails :tube_differs("T-A", "A", 80)
+  expect not lab.apply(submitted([Request { ..request("A"), volume: 80 }]), start)
+}
+
+test "one correction among a tube's requests is enough, and all of their repeats count" {
+  var lab = lab_with_one_plate()
+  requests = [
+    Request { ..correction("A", 80), repeats: 4 },
+    Request { ..request("A"), volume: 80, temperature: 40 },
+  ]
+  expect lab.apply(submitted(each(copy requests[..], requests.reversed())), start)
+  expect lab.doses_left("A") == 3 and lab.assay("A").wanted == 4 and lab.assays.size == 3
+}
+
+test "a correction that can't be made refuses the whole submission, and names its tube" {
+  var lab = lab_with_one_plate()
+  before = copy lab
+  wrong: List<Request> = each(
+    [correction("C", 200)],
+    [request("C"), correction("C", 200)],
+    [Request { ..correction("A", 200), variant: "B" }],
+    [correction("A", 19)],
+    [correction("A", 80), correction("A", 100)],
+    [correction("A", 80), request("A")],
+    [request("A"), correction("A", 80)],
+    [Request { ..request("A"), variant: "B", volume: 80 }, correction("A", 80)],
+    [Request { ..request("A"), volume: 80 }],
+  )
+  _ = lab.apply(submitted([correction("B", 40)][..] + wrong), start) catch e {
+    expect e.message().starts_with("tube {wrong[0].tube} ") and lab == before
+    return
+  }
+
+  panic("it was accepted")
+}
+
+test "a tube can't be corrected to less than was booked, whatever became of the plate" {
+  var lab = lab_with_one_plate()
+  endings = [Event.lost(Loss { plate: 1 }), recalled(1)]
+  for event in endings.first_items(each(0..3)) { expect lab.apply(event, start) }
+  expect lab.apply(submitted([correction("A", 19)]), start) fails :less_than_spent("T-A", 20)
+  expect lab.apply(submitted([correction("A", 20)]), start)
+  expect lab.apply(launched(30, ["A"]), start) fails :not_enough_sample
 }
 
 test "a plate that breaks a rule isn't launched" {
