@@ -69,6 +69,14 @@ fn Row.number(self, column: Str, low: Int, high: Int) -> Int {
   fail @invalid("{column} has to be a whole number from {low} to {high}")
 }
 
+fn Row.is_yes(self, column: Str) -> Bool {
+  match @cells[column].lower_ascii() {
+    "yes" => true
+    "no" | "" => false
+    else => fail @invalid("{column} has to be yes, no or empty")
+  }
+}
+
 fn Row.request(self) -> Request {
   Request {
     tube: @name("tube"),
@@ -80,13 +88,14 @@ fn Row.request(self) -> Request {
     } else {
       @number("repeats", 1, wells.for_samples)
     },
+    is_correction: @is_yes("correction"),
   }
 }
 
 pub fn samples_event(contents: [u8]) -> Event {
   var requests = List<Request>()
   columns: List<Str> = ["tube", "variant", "volume_ul", "temperature_c"]
-  each_row(contents, columns, ["repeats"], row => requests.push(row.request()))
+  each_row(contents, columns, ["repeats", "correction"], row => requests.push(row.request()))
   if requests.is_empty() { fail Invalid { reason: "the file has no samples" } }
   :submitted(Submission { requests })
 }

@@ -1,4 +1,4 @@
-import ./fixtures { good_signals, readings_file, readout, recalled, request, submitted }
+import ./fixtures { correction, good_signals, readings_file, readout, recalled, request, submitted }
 
 const header = "tube,variant,volume_ul,temperature_c,repeats\n"
 
@@ -88,6 +88,21 @@ test "a bad row is refused by its line" {
     ("T,A,200", ""),
   )
   expect samples_problem("{header}T0,B,200,30,3\n{row}\n").starts_with("line 3: {problem}")
+}
+
+fn with_correction(cell: Str) -> Text {
+  "tube,variant,volume_ul,temperature_c,Correction\nT-A,A,200,30,{cell}\n"
+}
+
+test "a correction is yes, no or empty, in any case" {
+  expect samples_event(with_correction(each("yes", "YES", " yEs ")))
+    == submitted([correction("A", 200)])
+  expect samples_event(with_correction(each("no", "No", "", " "))) == submitted([request("A")])
+}
+
+test "anything else in the column of corrections is refused" {
+  cell = each("maybe", "y", "ja", "true", "1", "yes!", "yes no", "ye\u{17f}", "yes\u{200b}")
+  expect samples_problem(with_correction(cell)) == "line 2: correction has to be yes, no or empty"
 }
 
 test "a file that isn't a list of samples is refused" {
