@@ -2,7 +2,8 @@ import random
 import ./assays { Measurement, RepeatCount }
 import ./events { Loss, Request }
 import ./fixtures {
-  even_signals, failed_signals, pattern_in, readout, recalled, request, start, submitted,
+  correction, even_signals, failed_signals, pattern_in, readout, recalled, request, start,
+  submitted,
 }
 import ./ledger { Microliters }
 import ./patterns { Pattern }
@@ -71,6 +72,17 @@ test "a variant that runs out waits for another tube, and that starts a new wait
   _ = state.apply(submitted([Request { ..request("A"), tube: "T2" }]), start + 24h)
   expect launch_at(edit state, 24h).is_empty() and launch_at(edit state, 24h + wait) == [1]
   expect state.ledger.plates[2].repeats[0].tube == "T2"
+}
+
+test "a corrected tube keeps its place among its variant's tubes, and its time of arrival" {
+  var state = lab_with([Request { ..request("A"), volume: 2 }])
+  _ = state.apply(submitted([Request { ..request("A"), tube: "T2" }]), start + 1h)
+  expect next_deadline(state, start + 1h, wait) == start + 1h + wait
+
+  _ = state.apply(submitted([correction("A", 40)]), start + 2h)
+  expect next_deadline(state, start + 2h, wait) == start + wait
+  expect launch_at(edit state, wait) == [1, 1] and launch_at(edit state, 1h + wait) == [1]
+  expect state.ledger.plates.map(plate => copy plate.repeats[0].tube) == ["T-A", "T-A", "T2"]
 }
 
 test "two temperatures share a variant's sample" {
@@ -196,6 +208,14 @@ test "however far the clock is put back, every repeat has gone within two waits"
 type Small = Int where 0 <= it <= 2
 type Return = good | some_wells_unread | controls_failed | lost
 
+// How much a correction leaves in its tube.
+table Correction | left: Int {
+  too_little     | -1
+  nothing        | 0
+  one_dose       | 39
+  plenty         | 100
+}
+
 type Step =
   | submit(variant: Small, tube: Small, is_warm: Bool, extra_repeats: Small)
   | crowd(Small, is_warm: Bool)
@@ -203,8 +223,9 @@ type Step =
   | put_clock_back(Small)
   | finish(Small, Return)
   | recall(Small)
+  | correct(variant: Small, tube: Small, to: Correction, is_warm: Bool)
 
-data Stock { id: Text, left: Int, arrived: Moment }
+data Stock { id: Text, volume: Microliters, left: Int, arrived: Moment }
 data Dose { well: Well, assay: AssayKey, tube: Text }
 data Turn { assay: AssayKey, tube: Text, since: Moment, is_overdue: Bool, repeats: Int }
 
@@ -361,13 +382,36 @@ fn Model.submit(edit self, edit state: Lab, requests: [Request]) {
   for asked in requests {
     edit tubes = @tubes.get_or_insert(asked.variant, [])
     if not tubes.any(it => it.id == asked.tube) {
-      tubes.push(Stock { id: asked.tube, left: asked.volume, arrived: @now })
+      tubes.push(Stock { id: asked.tube, volume: asked.volume, left: asked.volume, arrived: @now })
     }
 
     edit tally = @tallies.get_or_insert(asked.assay(), Tally {})
     tally.wanted = max(tally.wanted, asked.repeats)
     @balance(asked.assay())
   }
+}
+
+fn Model.stock(self, variant: Str, id: Str) -> Stock? {
+  copy try (try @tubes.get(variant)).first_where(it => it.id == id)
+}
+
+fn Model.correct(edit self, edit state: Lab, asked: Request, to: Correction) {
+  stock = @stock(asked.variant, asked.tube) else {
+    expect state.apply(submitted([asked]), @now) fails :unknown_tube(_)
+    return
+  }
+
+  volume = Microliters.of(stock.volume - stock.left + to.left) else return
+  fix = Request { ..asked, volume }
+  if to.left < 0 {
+    expect state.apply(submitted([fix]), @now) fails :less_than_spent(_, _)
+    return
+  }
+
+  edit tube = @tubes[asked.variant].first_where(it => it.id == asked.tube) else panic("it's known")
+  tube = Stock { ..stock, volume, left: to.left }
+  @submit(edit state, [fix])
+  expect not state.apply(submitted([fix]), @now)
 }
 
 fn Model.finish(edit self, edit state: Lab, skip: Small, how: Return) {
@@ -480,7 +524,7 @@ fn Model.take(edit self, edit state: Lab, step: Step) {
       asked = Request {
         tube: "T{variant}-{tube}",
         variant: "V{variant}",
-        volume: [19, 40, 110][tube],
+        volume: @stock("V{variant}", "T{variant}-{tube}")?.volume else [19, 40, 110][tube],
         temperature: if is_warm { 40 } else { 30 },
         repeats: 1 + extra_repeats,
       }
@@ -498,6 +542,16 @@ fn Model.take(edit self, edit state: Lab, step: Step) {
     }
     :finish(skip, how) => @finish(edit state, skip, how)
     :recall(skip) => @recall(edit state, skip)
+    :correct(variant, tube, to, is_warm) => {
+      asked = Request {
+        ..correction("V{variant}", 200),
+        tube: "T{variant}-{tube}",
+        temperature: if is_warm { 40 } else { 30 },
+        repeats: 1,
+      }
+
+      @correct(edit state, asked, to)
+    }
   }
 
   @launch(edit state)
@@ -553,7 +607,7 @@ test "a clock that's put back ends the wait of a repeat that isn't first in its 
 // Generated lists are mostly short, so few of them get as far as a second tube or a third result.
 test "it agrees throughout long campaigns" {
   var rng = random.new(each(0..8)), steps = List<Step>()
-  has_recalls = each(false, true)
+  (has_recalls, has_corrections) = each((false, false), (true, false), (true, true))
   for _ in 0..100 {
     (a, b, c) = (Small(rng.below(3)), Small(rng.below(3)), Small(rng.below(3)))
     steps.push(match rng.below(12) {
@@ -565,6 +619,9 @@ test "it agrees throughout long campaigns" {
     })
 
     if has_recalls and rng.below(5) == 0 { steps.push(:recall(b)) }
+    if has_corrections and rng.below(3) == 0 {
+      steps.push(:correct(c, b, Correction.all[rng.below(4)], a == 0))
+    }
   }
 
   expect_as_modeled(steps)
