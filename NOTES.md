@@ -37,7 +37,7 @@ Corrections
 - The tube has to be known from an earlier file, and not just from another row of the same one. Lists that are ready together are taken by name, whether or not they have corrections.
 - A correction starts no new wait, since the tube keeps its time of arrival. So repeats that get a dose by it may be launched at once. If it takes doses away, the repeats that were queued last go without.
 - A correction to the volume that's on record is logged as `nothing new`, unless the file has other news. An earlier correction that's sent again after a later one counts as a new one.
-- An older version of the program refuses a history in which a volume was changed.
+- An older version of the program refuses a history that has a correction in it.
 
 Plates
 - A plate has 8 blanks and 8 references, and a dose is 20 µl. These and the pass rule also apply when the history is read back. So a stricter rule withdraws the old results that fail it and queues their repeats again, and any other change needs a new version of the history.

@@ -17,7 +17,8 @@ pub data Request {
   is_correction: Bool = false,
 }
 
-// An older program skips `is_correction`, and then refuses the history if the volume differs.
+// An older program refuses a history that has `is_correction`, so only a correction is saved with
+// it.
 pub Request is Json { omits_defaults = true }
 
 pub fn Request.assay(self) -> AssayKey { AssayKey { variant: @variant, temperature: @temperature } }
