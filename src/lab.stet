@@ -260,6 +260,10 @@ spec fn Lab.has_taken(self, request: Request) -> Bool {
     and assay.wanted >= request.repeats
 }
 
+spec fn Lab.has_taken_all(self, requests: [Request]) -> Bool {
+  every request in requests { @has_taken(request) }
+}
+
 spec fn is_recorded(tubes: Map<Text, Tube>, request: Request) -> Bool {
   tubes.get(request.tube) is some(tube)
     and tube.variant == request.variant
@@ -275,7 +279,15 @@ spec fn keeps_tubes(before: Map<Text, Tube>, after: Map<Text, Tube>, requests: [
   every id, tube in before {
     after.get(id) is some(later)
       and later.variant == tube.variant
+      and later.arrived == tube.arrived
       and (later.volume == tube.volume or corrects(requests, id))
+  }
+}
+
+// Whether each variant's tubes are in the order that they were, with any new ones after them.
+spec fn keeps_order(before: Map<Text, List<Text>>, after: Map<Text, List<Text>>) -> Bool {
+  every variant, ids in before {
+    after.get(variant) is some(later) and ids.is_prefix_of(later)
   }
 }
 
@@ -330,9 +342,15 @@ pub fn Lab.apply(edit self, event: Event, now: Moment) -> Bool {
     succeeds == tubes_agree(old @ledger.tubes, submission.requests)
   }
 
-  claim if succeeds and event is :submitted(submission) {
-    every request in submission.requests { @has_taken(request) }
+  claim if succeeds and event is :submitted(submission) { @has_taken_all(submission.requests) }
+
+  // So it's nothing new the second time, even if it has corrections.
+  claim if event is :submitted(submission) and (old self).has_taken_all(submission.requests) {
+    succeeds and not result
   }
+
+  // It books nothing and gives back no dose, so what's left in a tube follows its volume.
+  claim if event is :submitted(_) { @ledger.plates == old @ledger.plates }
 
   // Nothing else adds an assay, so a repeat can't go on a plate of another temperature.
   claim every key, _ in @assays {
@@ -352,6 +370,7 @@ pub fn Lab.apply(edit self, event: Event, now: Moment) -> Bool {
     keeps_tubes(old @ledger.tubes, @ledger.tubes, [])
   }
 
+  claim keeps_order(old @tubes_by_variant, @tubes_by_variant)
   claim (old @ledger.plates).is_prefix_of(@ledger.plates)
 
   // A plate is refused only if it breaks a rule. Otherwise it's booked as it was laid out.
@@ -445,8 +464,18 @@ spec fn can_correct(tubes: Map<Text, Tube>, request: Request) -> Bool {
 
 // Returns the ids of the tubes that the requests correct, or fails if one of them can't be.
 fn Lab.check_corrections(self, requests: [Request]) -> Set<Text> {
+  claim succeeds == every request in requests {
+    not request.is_correction or can_correct(@ledger.tubes, request)
+  }
+
+  claim if succeeds {
+    every id: Text { result.has(id) == corrects(requests, id) }
+  }
+
   var corrected = Set<Text>()
-  for request in requests {
+  for at, request in requests {
+    invariant every id: Text { corrected.has(id) == corrects(requests[..at], id) }
+
     if not request.is_correction { continue }
     tube = @ledger.tubes.get(request.tube) else fail Refusal.unknown_tube(request.tube)
     if tube.variant != request.variant { fail Refusal.variant_differs(request.tube, tube.variant) }
@@ -496,14 +525,13 @@ fn Lab.check_tubes(self, requests: [Request]) {
 
 fn Lab.submit(edit self, requests: [Request], now: Moment) -> Bool {
   claim if fails { identical(self, old self) }
-  claim if succeeds {
-    every request in requests { @has_taken(request) }
-  }
-
+  claim if succeeds { @has_taken_all(requests) }
+  claim if (old self).has_taken_all(requests) { succeeds and not result }
   claim has_grown(old @assays, @assays, requests)
   claim succeeds == tubes_agree(old @ledger.tubes, requests)
   claim if succeeds and not result { identical(self, old self) }
   claim keeps_tubes(old @ledger.tubes, @ledger.tubes, requests)
+  claim keeps_order(old @tubes_by_variant, @tubes_by_variant)
   claim @ledger.plates == old @ledger.plates
 
   @check_tubes(requests)
@@ -512,7 +540,9 @@ fn Lab.submit(edit self, requests: [Request], now: Moment) -> Bool {
     invariant tubes_agree(@ledger.tubes, requests)
     invariant every earlier in requests[..at] { @has_taken(earlier) }
     invariant is_new or identical(self, old self)
+    invariant not (is_new and (old self).has_taken_all(requests))
     invariant keeps_tubes(old @ledger.tubes, @ledger.tubes, requests)
+    invariant keeps_order(old @tubes_by_variant, @tubes_by_variant)
     invariant @ledger.plates == old @ledger.plates
     invariant has_grown(old @assays, @assays, requests)
 
