@@ -34,7 +34,7 @@ Samples
 
 Corrections
 - A correction gives what the tube held when it was first listed, so the doses that were booked from it stay spent, even on plates that were lost or recalled. It can't go below those.
-- The tube has to be known from an earlier file, and not just from another row of the same one. Lists that are ready together are taken by name, whether or not they have corrections.
+- The tube has to be known from an earlier file, and not just from another row of the same one. Lists that are ready together are taken by name, whether or not they have corrections. Of two corrections of a tube, the one that's taken last stands, even if it was sent first and was blocked.
 - A correction starts no new wait, since the tube keeps its time of arrival. So repeats that get a dose by it may be launched at once. If it takes doses away, the repeats that were queued last go without.
 - A correction to the volume that's on record is logged as `nothing new`, unless the file has other news. An earlier correction that's sent again after a later one counts as a new one.
 - An older version of the program refuses a history that has a correction in it.

@@ -17,7 +17,7 @@ A file that the worker is denied moving stays where it is, and counts for nothin
 ## The folder
 | Path | What's there |
 |-|-|
-| samples/ | Researchers put CSV files here, with the columns `tube,variant,volume_ul,temperature_c`, and `repeats` if they don't want 3. List a tube once for each temperature |
+| samples/ | Researchers put CSV files here, with the columns `tube,variant,volume_ul,temperature_c`, and `repeats` if they don't want 3. List a tube once for each temperature. A column `correction` mends a mistyped volume |
 | plates/P00001.csv | A layout for the robot, which may remove it: `well,content,variant,tube,volume_ul,temperature_c` |
 | readings/P00001.csv | The reader puts `well,signal` here, for all 96 wells. If they were taken turned round, name the file P00001.turned.csv. If a plate will never be read, make a file named P00001.lost. To take back its readings or its loss, make one named P00001.recall |
 | report.csv | Each variant's activity at each temperature, kept up to date |
@@ -29,6 +29,18 @@ A plate fails if a control has no reading, if its Z′ is below 0.5, or if its r
 An activity is a percentage of the reference, after the blank is subtracted, on the repeat's own plate. The report gives the median of the good repeats, their range and their wells. Its status is `done` once `good` is at least `wanted`. Until then it's `testing`, or `needs_sample` if one of the row's own waiting repeats has no dose set aside. `doses_left` counts all the variant's doses.
 
 A variant's doses are set aside for its waiting repeats, at all temperatures, in the order that those were queued. A spoiled repeat joins at the back. One with no dose set aside goes on no plate, and doesn't count towards a full one, until more sample comes. NOTES.md has the finer rules.
+
+## Correcting a tube
+If T1 was listed with 20 µl but really held 200, put a list like this in samples/:
+
+    tube,variant,volume_ul,temperature_c,correction
+    T1,V1,200,30,yes
+
+Give what the tube held when it was first listed, and not what's in it now. That replaces its volume, up or down, and the doses that were booked from it stay spent. `doses_left`, the doses set aside and the statuses follow at once. The tube keeps its time of arrival and its place among its variant's tubes. From then on an ordinary row has to give the new volume, and the tube can be corrected again.
+
+A cell of `correction` is `yes`, `no` or empty, in any case, and the last two mean an ordinary row. All of a file's rows for one tube have to agree, and one `yes` among them is enough. The row's temperature and repeats count as any row's do, so if you asked for fewer than 3 repeats, give `repeats` again.
+
+The whole file is rejected if a cell says anything else, or if a `yes` is for an unknown tube or gives another variant. It's also rejected if the volume is less than has already been booked from the tube. The reason then says how much that is, and a correction to that figure leaves the tube empty. Send it soon, since the mistyped volume stands until then.
 
 ## Mixed-up readings
 Each row has a blank and a reference. Which is which is the plate's pattern, and its layout shows it. New plates take 83 patterns in turn, and none of those is any plate's turned round. Plates from before there were patterns all have the same one.
@@ -55,7 +67,9 @@ Plates and sample
 - Every plate has a blank or a reference in each of its control wells, one of each in every row, and no sample takes one's place.
 - The planner gives any 83 plates in a row different patterns. Each has three to five references in columns 1 to 6, and none is the old pattern, or any of these turned round.
 - No two repeats of one variant share a plate.
-- All the repeats ever booked from a tube add up to no more than it held, and are of that tube's variant. A tube keeps the volume that it was first given, however often it's sent.
+- All the repeats ever booked from a tube add up to no more than its volume on record, after a correction too, and are of that tube's variant.
+- A tube's volume on record only changes by a correction of that tube, and is then the one that was given. Its variant, its time of arrival and its place among its variant's tubes never change. What's left in it is its volume less all that was booked from it.
+- A list of samples that's refused changes nothing. One that's sent twice in a row changes nothing the second time, with or without corrections.
 - A repeat's plate has a temperature that was asked for its variant.
 
 Results
@@ -69,7 +83,7 @@ Results
 - Any launched plate can be recalled. It's then out, and in no result, until readings or a loss are sent for it. A recall changes no tube and no booking.
 
 Repeats
-- A list of samples is refused only if it disagrees about a tube, and the number of good repeats that are wanted never falls.
+- A list of samples is refused just when it disagrees about a tube, or has a correction for an unknown tube, with another variant or to less than was booked. The number of good repeats that are wanted never falls.
 - Each repeat that's wanted is waiting, is on a plate that's still out, or is measured. Just as many wait as are lacking, after a spoiled well or a recall too.
 - The planner never proposes a plate that's refused.
 - The planner only launches a repeat that has a dose set aside, and no other repeat loses its dose by that. Repeats that join a variant's waiting list never go ahead of one that was queued at another moment.
@@ -83,11 +97,11 @@ They begin after a file has been parsed, and end before the layouts and the repo
 
 ### Only tested
 - **Z′,** and which way half a tenth of an activity is rounded. Verdicts and activities are compared with a plain version in whole numbers, on uneven controls and right at the limit.
-- **How plates are filled:** the order in which repeats get wells, that each joins the waiting list when it's asked for or spoiled, which goes first of those queued at the same moment, which one a recall calls off, that the oldest tube is drawn on, that a full plate goes at once, and when a wait starts. Random campaigns compare each layout, each deadline and the report with a plain model. Every well has its own activity, and in some the clock is put back or plates are recalled.
+- **How plates are filled:** the order in which repeats get wells, that each joins the waiting list when it's asked for or spoiled, which goes first of those queued at the same moment, which one a recall calls off, that the oldest tube is drawn on, that a full plate goes at once, and when a wait starts. Random campaigns compare each layout, each deadline and the report with a plain model. Every well has its own activity, and in some the clock is put back, plates are recalled or tubes are corrected.
 - **The report's status,** its count of spoiled wells and the order of its wells. In those campaigns, it has to warn of just the rows that are then left without sample.
-- **Reading and writing the files,** including that readings are refused wherever they're cut short, that a .turned.csv is turned back, that a recall is taken first, that each plate gets its pattern back from the history, and that no invisible character makes a second name.
+- **Reading and writing the files,** including that readings are refused wherever they're cut short, which rows are corrections, that a reason names the tube, that a .turned.csv is turned back, that a recall is taken first, that each plate gets its pattern back from the history, and that no invisible character makes a second name.
 - **The spread of positions,** that the running worker wakes for a deadline, and that a history with any of its entries missing is refused.
 - **Blocked files and a blocked report,** in every mix, on a single pass and on a running worker.
-- **Crashes:** that one loses no file, counts no tube twice, releases no plate twice and recalls no readings that came with the recall. Simulated kills, power cuts and disk errors are tried on a single pass, and on a worker that keeps running while files arrive and the robot takes its plates. `stet test --thorough` tries every single fault that it can make in those runs.
+- **Crashes:** that one loses no file, counts no tube twice, releases no plate twice, undoes no correction and recalls no readings that came with the recall. Simulated kills, power cuts and disk errors are tried on a single pass, and on a worker that keeps running while files arrive and the robot takes its plates. `stet test --thorough` tries every single fault that it can make in those runs.
 
 test/large.sh checks the rules on the layouts and the report of 10,000 variants. With 200,000 variants on 8,100 plates, loading the history and printing the report took about a second and 270 MB.
