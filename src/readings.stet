@@ -193,7 +193,7 @@ pub fn Reading.activity(self, well: Well) -> Percent? {
 
   // Each reference is at least a unit above each blank, which keeps the quotient within an Int.
   prove every i in 0..8 { controls.references[i] > controls.blanks[i] }
-  prove window >= 8
+  prove window >= 8  // That's a unit for each of the eight rows.
   prove -16_000_000_000_000_000 <= above_blank <= 16_000_000_000_000_000
   tenths =
     above_blank.mul_div(1000, window, :half_even) else panic("each reference is above each blank")
@@ -218,6 +218,8 @@ pub fn passing_pattern(signals: Signals) -> Pattern? {
   left = try levels_at(signals, wells.left_controls)
   right = try levels_at(signals, wells.right_controls)
   shown = Pattern { is_reference_left: wells.by_row(row => left[row] > right[row]) }
+
+  // So only this pattern has to be tried.
   prove every pattern: Pattern {
     if is_strong(signals, pattern) { pattern == shown }
   } by {
@@ -255,6 +257,7 @@ proof fn strong_both_ways(signals: Signals, pattern: Pattern, other: Pattern) {
     pattern == other.turned()
   }
 
+  // Each way round, the signals show their pattern.
   strong_shows_pattern(signals, pattern)
   strong_shows_pattern(turned(signals), other)
 }
