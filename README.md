@@ -61,13 +61,13 @@ A row's `waiting` is always `wanted` less `good` and `running`, or 0. So a recal
 
 ## What's proved, and what's tested
 ### Proved
-These hold of the worker's state, whatever is sent to it or loaded from the history.
+These hold of the worker's records, whatever is sent to it or loaded from the history. They can't show that the records are true. A mistyped volume can still overdraw the real tube, and the mix-ups that are listed above can still put wrong readings in a result.
 
 Plates and sample
 - Every plate has a blank or a reference in each of its control wells, one of each in every row, and no sample takes one's place.
-- The planner gives any 83 plates in a row different patterns. Each has three to five references in columns 1 to 6, and none is the old pattern, or any of these turned round.
+- Any 83 new plates in a row get different patterns. Each has three to five references in columns 1 to 6, and none is the old pattern, or any of these turned round.
 - No two repeats of one variant share a plate.
-- All the repeats ever booked from a tube add up to no more than its volume on record, after a correction too, and are of that tube's variant.
+- All the repeats ever booked from a tube are of its variant, and add up to no more than its volume on record. A correction that would break this is refused, even if it's true.
 - A tube's volume on record only changes by a correction of that tube, and is then the one that was given. Its variant, its time of arrival and its place among its variant's tubes never change. What's left in it is its volume less all that was booked from it.
 - A list of samples that's refused changes nothing. One that's sent twice in a row changes nothing the second time, with or without corrections.
 - A repeat's plate has a temperature that was asked for its variant.
@@ -77,20 +77,21 @@ Results
 - On a plate that passed, every control was read, every reference was above every blank, and the references' mean was at least twice the blanks', at least 0.01 above it and not negative. A plate that meets those can only fail by its Z′, which is only tested.
 - An activity is scaled so that its own plate's blanks average 0% and its references 100%, to the nearest tenth.
 - A result is the median of its measurements, and its range runs from the lowest of them to the highest.
-- A plate's readings are judged and scaled by its own pattern. Readings that pass with a pattern that the planner gives pass with no other pattern. Turned round, they pass with none that it gives, nor with the old one.
-- A plate that's out always takes its loss. It refuses readings just when they fail on it and would pass on a launched plate, either way round. The search finds the nearest such plate, then the lower, and whether they only fit it turned round. The reason's wording is only tested.
+- A plate's readings are judged and scaled by its own pattern. Readings that pass on a new plate pass on no plate with another pattern. Turned round, they pass on no plate, new or old.
+- A plate that's out always takes its loss. It refuses well-formed readings just when they fail on it and would pass on a launched plate, either way round. The search finds the nearest such plate, the lower if two are as near, and whether they only fit it turned round. That the reason names that plate is only tested.
 - A plate's readings or its loss are final until that plate is recalled.
 - Any launched plate can be recalled. It's then out, and in no result, until readings or a loss are sent for it. A recall changes no tube and no booking.
 
 Repeats
-- A list of samples is refused just when it disagrees about a tube, or has a correction for an unknown tube, with another variant or to less than was booked. The number of good repeats that are wanted never falls.
+- A well-formed list of samples is refused just when it disagrees about a tube, or has a correction for an unknown tube, with another variant or to less than was booked.
+- The number of good repeats that are wanted is at least what any accepted row asked for, and never falls.
 - Each repeat that's wanted is waiting, is on a plate that's still out, or is measured. Just as many wait as are lacking, after a spoiled well or a recall too.
-- The planner never proposes a plate that's refused.
+- The planner, which decides what to launch, never proposes a plate that the worker would refuse to book.
 - The planner only launches a repeat that has a dose set aside, and no other repeat loses its dose by that. Repeats that join a variant's waiting list never go ahead of one that was queued at another moment.
-- When the planner has run, no variant's next repeat that has a dose set aside has been waiting, with sample at hand, for `--max-wait` or longer. The deadline that the planner gives is no later than the end of any such wait. Here a tube counts as arriving no earlier than the variant's older tubes, which only matters if the clock was put back.
-- A partial plate only goes if the wait of a repeat on it has ended.
+- Each time the planner runs, it leaves no repeat overdue, and it asks to run again by the time that the next one will be. A repeat is overdue if it's its variant's next at that temperature, has a dose set aside, and has waited for `--max-wait` with sample at hand. If the clock was put back, a tube counts here as arriving no earlier than the variant's older tubes.
+- A partial plate only goes if a repeat on it has waited for `--max-wait`, or if the clock has been put back by more than that.
 
-It's also proved that the worker adds to the history before it files a file with news as accepted, and before it releases a new plate's layout, and that it reads no more than 16 MB of a file that's sent to it. That the history gets the right events, and which layouts are released, is only tested.
+It's also proved that the worker adds to the history before it files a file with news as accepted, and before it releases a new plate's layout, and that it reads no more than 16 MB of a file that's sent to it. It's only tested that the history gets the right events, that a layout is hidden from the robot until it's released, and that the right layouts are released.
 
 ### Where the proofs stop
 They begin after a file has been parsed, and end before the layouts and the report are written as CSV. They're about calls that finish, so it isn't proved that the planner always does, or that nothing panics. Indexes and arithmetic are checked at run time, and so is each event as the history is loaded. They take the plate's grid and the size of a dose from the code, and they know a tube or a variant only by its name.
@@ -99,7 +100,7 @@ They begin after a file has been parsed, and end before the layouts and the repo
 - **Z′,** and which way half a tenth of an activity is rounded. Verdicts and activities are compared with a plain version in whole numbers, on uneven controls and right at the limit.
 - **How plates are filled:** the order in which repeats get wells, that each joins the waiting list when it's asked for or spoiled, which goes first of those queued at the same moment, which one a recall calls off, that the oldest tube is drawn on, that a full plate goes at once, and when a wait starts. Random campaigns compare each layout, each deadline and the report with a plain model. Every well has its own activity, and in some the clock is put back, plates are recalled or tubes are corrected.
 - **The report's status,** its count of spoiled wells and the order of its wells. In those campaigns, it has to warn of just the rows that are then left without sample.
-- **Reading and writing the files,** including that readings are refused wherever they're cut short, which rows are corrections, that a reason names the tube, that a .turned.csv is turned back, that a recall is taken first, that each plate gets its pattern back from the history, and that no invisible character makes a second name.
+- **Reading and writing the files,** including that readings are refused wherever they're cut short, which rows are corrections, that a reason names the tube, that a .turned.csv is turned back, that a recall is taken first, that each plate gets its pattern back from the history, and that no space, nor any character that Unicode lists as not drawn, makes a second name.
 - **The spread of positions,** that the running worker wakes for a deadline, and that a history with any of its entries missing is refused.
 - **Blocked files and a blocked report,** in every mix, on a single pass and on a running worker.
 - **Crashes:** that one loses no file, counts no tube twice, releases no plate twice, undoes no correction and recalls no readings that came with the recall. Simulated kills, power cuts and disk errors are tried on a single pass, and on a worker that keeps running while files arrive and the robot takes its plates. `stet test --thorough` tries every single fault that it can make in those runs.
