@@ -256,6 +256,44 @@ test "a recalled plate is running again, whatever the file holds, and isn't made
   })
 }
 
+// The controls pass, and 0.9 is 80%.
+fn readings_with(plate: Int, sample: Signal) -> Text {
+  readings_file(even_signals(0.1, 1.1, sample, for_new_plate(plate)))
+}
+
+test "a recall takes back what's sent with it for a plate that's out, which can be sent again"
+    with scenarios {
+  scenarios.run(main, autostart: false, () => {
+    write_file("lab/samples/a.csv", header + "T1,A,100,30,1\nT2,B,100,40,1\nT3,C,100,50,1\n")
+    _ = work()
+    write_file("lab/readings/P00003.csv", good_readings(3))
+    _ = work()
+
+    write_file("lab/readings/P00001.csv", good_readings(1))
+    write_file("lab/readings/P00002.lost", "")
+    write_file("lab/readings/P00003.csv", readings_with(3, 0.9))
+    for number in 1..=3 { write_file("lab/readings/P0000{number}.recall", "") }
+    expect work() == """
+      readings/P00003.recall: recalled
+      readings/P00001.csv: taken back by its recall
+      readings/P00002.lost: taken back by its recall
+      readings/P00003.csv: passed
+      readings/P00001.recall: recalled
+      readings/P00002.recall: recalled
+
+      """
+    expect results() == [
+      "A,30,testing,,,,1,0,1,0,0,4",
+      "B,40,testing,,,,1,0,1,0,0,4",
+      "C,50,done,80.0,80.0,80.0,1,1,0,0,0,4",
+    ]
+
+    write_file("lab/readings/P00001.csv", good_readings(1))
+    expect work() == "readings/P00001.csv: passed\n"
+    expect results()[0] == "A,30,done,50.0,50.0,50.0,1,1,0,0,0,4"
+  })
+}
+
 // Writes a history as the version before patterns did. It begins with a request for A at 30 °C.
 fn write_old_history(volume: Int, repeats: Int, entries: [Text]) {
   request = `{"tube":"T1","variant":"A","volume":`
