@@ -294,6 +294,70 @@ test "a recall takes back what's sent with it for a plate that's out, which can 
   })
 }
 
+// What can be sent about P00001, and what its status is if that counts.
+table Ending | file: Str           | status: Str {
+  passed     | "P00001.csv"        | "passed"
+  failed     | "p1.CSV"            | "failed: the references are too weak"
+  turned     | "P00001.turned.csv" | "passed"
+  lost       | "P00001.lost"       | "lost"
+}
+
+fn Ending.send(self) {
+  write_file("lab/readings/{@file}", match self {
+    :passed => good_readings(1)
+    :failed => failed_readings(1)
+    :turned => readings_file(good_signals(for_new_plate(1)).reversed())
+    :lost => ""
+  })
+}
+
+fn first_status() -> Text {
+  run_command("plates lab").stdout.lines()[1].cut_last(',').1 else ""
+}
+
+test "whatever comes with the recall of a plate that's out, the lab is left as it was"
+    with scenarios {
+  set_time_limit(120s)
+  with_lab(() => {
+    _ = work()
+    before = (results(), run_command("plates lab"))
+    process = if each(true, false) { some(start_command("run lab --max-wait 0s")) } else { none }
+    wait(3s)
+
+    sent = Ending.all.filter(_ => each(true, false))
+    recalls: List<Str> = each(["P00001.recall"], ["P00001.recall", "p1.RECALL"])
+    for ending in sent { ending.send() }
+    for name in recalls { write_file("lab/readings/{name}", "") }
+    wait(5s)
+    log = if process is some(running) { running.stderr() } else { work() }
+    expect (results(), run_command("plates lab")) == before and is_report_current()
+    expect log.contains("P00001.recall: recalled\n") == not sent.is_empty()
+    expect io.list_names("lab/accepted").size == 1 + sent.size + recalls.size
+
+    again = sent.last() else return
+    again.send()
+    if process is none { _ = work() } else { wait(5s) }
+    expect first_status() == again.status
+  })
+}
+
+test "whatever comes with the recalls of a plate that has ended, it replaces what was there"
+    with scenarios {
+  set_time_limit(120s)
+  with_lab(() => {
+    _ = work()
+    each(Ending.all).send()
+    _ = work()
+
+    ending = each(Ending.all)
+    ending.send()
+    recalls: List<Str> = each(["P00001.recall"], ["P00001.recall", "p1.RECALL"])
+    for name in recalls { write_file("lab/readings/{name}", "") }
+    _ = work()
+    expect first_status() == ending.status
+  })
+}
+
 // Writes a history as the version before patterns did. It begins with a request for A at 30 °C.
 fn write_old_history(volume: Int, repeats: Int, entries: [Text]) {
   request = `{"tube":"T1","variant":"A","volume":`
@@ -885,6 +949,31 @@ test "whatever fails, a recall takes back the old readings and not those sent wi
     expect results()
       == ["A,30,testing,80.0,80.0,80.0,2,1,1,0,0,8", "B,30,testing,80.0,80.0,80.0,2,1,1,0,0,0"]
     expect is_report_current() and run_robot().is_empty()
+  })
+}
+
+test "whatever fails, what comes with the recall of a plate that's out is never in a result"
+    with scenarios {
+  set_time_limit(300s)
+  with_lab(() => {
+    _ = work()
+    _ = run_robot()
+    before = results()
+    Ending.passed.send()
+    Ending.lost.send()
+    write_file("lab/readings/P00001.recall", "")
+
+    simulate(() => { _ = run_command("run lab --once --max-wait 0s") })
+    expect results() == before
+    _ = work()
+    power_loss()
+    expect results() == before and run_robot().is_empty()
+    for name in ["P00001.csv", "P00001.lost", "P00001.recall"] {
+      expect read_file("lab/accepted/{name}") is not none
+    }
+
+    Ending.passed.send()
+    expect work() == "readings/P00001.csv: passed\n"
   })
 }
 
