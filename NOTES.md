@@ -17,7 +17,7 @@ The owner has left one thing as it is for now: limiting retries. It has its line
 9. A later request never takes a dose that an earlier waiting repeat needs.
 10. A blocked file or report holds up no other file and no plate.
 11. Readings that pass on a new plate never count turned round, nor for a plate with another pattern.
-12. Recalled readings are in no result, unless they're sent again.
+12. Recalled readings are in no result, unless they're sent again. Nor are readings that are taken in together with the recall of a plate that's out.
 13. A recall gives back no spent dose, and leaves no needed repeat forgotten.
 14. A tube's volume on record only changes by a correction, and its variant never does.
 15. Sending a correction twice in a row is the same as sending it once.
@@ -59,9 +59,10 @@ Readings
 
 Recalls
 - A repeat that's called off loses its place. If the recalled well is spoiled again, the repeat joins at the back and starts a new wait.
-- Of the files that are ready together in readings/, all recalls are taken first, and then the rest by name.
+- Of the files that are ready together in readings/, recalls are taken first, and then the rest by name. The recall of a plate that's out is logged last, once the readings and the loss that it takes back have been filed. Those go to accepted/, and not into the history. Malformed ones are still rejected.
+- If the worker is stopped part way through such a recall, it also takes back what's ready for that plate at the next start.
 - A blocked recall doesn't hold up its plate's other files. They're treated as if the recall hadn't come yet, and may have to be sent again once it has been taken.
-- A recall's file is never read, so it can be of any size. Recalling a plate that's out is logged as `nothing new`. The robot doesn't get the layout again.
+- A recall's file is never read, so it can be of any size. Recalling a plate that's out is logged as `nothing new`, unless that takes back a file. The robot doesn't get the layout again.
 
 Files
 - A file is accepted or rejected whole. It has to be UTF-8, and at most 16 MB and 16,384 columns. Columns can be in any order and any case, and unknown ones are ignored. A list of samples needn't end with a line ending.

@@ -55,7 +55,13 @@ These mix-ups can still pass:
 Readings that fit no plate fail the one that they're named for, even if they're another's. Nothing checks that a .lost or a .recall names the right plate.
 
 ## Recalling a plate
-A file named P00001.recall in readings/ makes that plate `running` again. Its wells no longer count as good or spoiled, and its doses stay spent. It then takes readings or a .lost file, as any plate that's out does. So to throw out a bad batch of reference, recall its plates and declare them lost. Make the recall first, or send both together.
+A file named P00001.recall in readings/ makes that plate `running` again. Its wells no longer count as good or spoiled, and its doses stay spent. It then takes readings or a .lost file, as any plate that's out does. So to throw out a bad batch of reference, recall its plates and declare them lost.
+
+If a plate's recall is ready together with its readings or its loss, what happens goes by the plate, since the files can't show what was meant:
+- **If it's already read or lost,** the recall goes first, and the other file replaces what it took back.
+- **If it's out,** the recall takes the other file back. The plate stays `running`, no retry is launched, the log says `recalled`, and the file can be sent again.
+
+That rule can't tell wrong readings from their replacement. If you send wrong readings, a recall and then the right ones while the worker is down, they're all taken back, so send the right ones again once the log says `recalled`. And a recall only takes back what's ready with it. Readings that are blocked or still being written count when they're taken in, and need a recall of their own.
 
 A row's `waiting` is always `wanted` less `good` and `running`, or 0. So a recall calls off repeats that are no longer needed, the last queued first. Retries that were already launched stay and count, so `good` can exceed `wanted`. The result uses all good wells, and `wells` lists them in the order that their readings were accepted.
 
@@ -100,9 +106,9 @@ They begin after a file has been parsed, and end before the layouts and the repo
 - **Z′,** and which way half a tenth of an activity is rounded. Verdicts and activities are compared with a plain version in whole numbers, on uneven controls and right at the limit.
 - **How plates are filled:** the order in which repeats get wells, that each joins the waiting list when it's asked for or spoiled, which goes first of those queued at the same moment, which one a recall calls off, that the oldest tube is drawn on, that a full plate goes at once, and when a wait starts. Random campaigns compare each layout, each deadline and the report with a plain model. Every well has its own activity, and in some the clock is put back, plates are recalled or tubes are corrected.
 - **The report's status,** its count of spoiled wells and the order of its wells. In those campaigns, it has to warn of just the rows that are then left without sample.
-- **Reading and writing the files,** including that readings are refused wherever they're cut short, which rows are corrections, that a reason names the tube, that a .turned.csv is turned back, that a recall is taken first, that each plate gets its pattern back from the history, and that no space, nor any character that Unicode lists as not drawn, makes a second name.
+- **Reading and writing the files,** including that readings are refused wherever they're cut short, which rows are corrections, that a reason names the tube, that a .turned.csv is turned back, what a recall does to the files that come with it, that each plate gets its pattern back from the history, and that no space, nor any character that Unicode lists as not drawn, makes a second name.
 - **The spread of positions,** that the running worker wakes for a deadline, and that a history with any of its entries missing is refused.
 - **Blocked files and a blocked report,** in every mix, on a single pass and on a running worker.
-- **Crashes:** that one loses no file, counts no tube twice, releases no plate twice, undoes no correction and recalls no readings that came with the recall. Simulated kills, power cuts and disk errors are tried on a single pass, and on a worker that keeps running while files arrive and the robot takes its plates. `stet test --thorough` tries every single fault that it can make in those runs.
+- **Crashes:** that one loses no file, counts no tube twice, releases no plate twice, undoes no correction, and doesn't change what a recall does to the readings that came with it. Simulated kills, power cuts and disk errors are tried on a single pass, and on a worker that keeps running while files arrive and the robot takes its plates. `stet test --thorough` tries every single fault that it can make in those runs.
 
 test/large.sh checks the rules on the layouts and the report of 10,000 variants. With 200,000 variants on 8,100 plates, loading the history and printing the report took about a second and 270 MB.

@@ -7,7 +7,8 @@ import ./intake
 
 pub type Source = samples | readings
 
-pub type Inbox { top: Path, pub readonly source: Source }
+// `held_in` names the folder in .work/ that its files are moved aside to.
+pub type Inbox { top: Path, pub readonly source: Source, held_in: Text }
 
 // A file as it was when it was seen to be complete. It has no `stat` if even a look was denied.
 pub data Arrival { source: Source, name: Text, stat: io.Stat? }
@@ -15,10 +16,16 @@ pub data Arrival { source: Source, name: Text, stat: io.Stat? }
 // The file couldn't be moved, and is still where it was.
 pub data Blocked { reason: system.FsError }
 
-pub fn Inbox.new(top: Path, source: Source) -> Inbox { Inbox { top, source } }
+pub fn Inbox.new(top: Path, source: Source) -> Inbox { Inbox { top, source, held_in: source.name } }
+
+// The recall of a plate that's out is held apart. After a crash, nothing else would tell it from
+// one that has just put its plate out, and whose new readings have to count.
+pub fn Inbox.for_open_recalls(top: Path) -> Inbox {
+  Inbox { top, source: :readings, held_in: "recalls" }
+}
 
 fn Inbox.folder(self) -> Path { "{@top}/{@source.name}" }
-fn Inbox.held_folder(self) -> Path { "{@top}/.work/{@source.name}" }
+fn Inbox.held_folder(self) -> Path { "{@top}/.work/{@held_in}" }
 fn Inbox.accepted_folder(self) -> Path { "{@top}/accepted" }
 fn Inbox.rejected_folder(self) -> Path { "{@top}/rejected" }
 
@@ -28,6 +35,17 @@ pub fn Inbox.create(self) {
   for folder in [@accepted_folder(), @rejected_folder(), @held_folder(), @folder()] {
     io.make_folders(folder)
     io.sync(folder)
+  }
+
+  // A power cut can leave a file in both places, before it has been read. It mustn't count as two,
+  // since a recall's double would take back the readings that were to replace the old ones.
+  for name in @held() {
+    held: Path = "{@held_folder()}/{name}"
+    sent = io.stat_no_follow("{@folder()}/{name}") catch io.Error { reason: :denied, .. } {
+      continue
+    }
+
+    if sent == io.stat_no_follow(held) { io.remove(held) }
   }
 }
 
@@ -44,8 +62,8 @@ fn is_temporary(name: Str) -> Bool {
 // replace it in rejected/.
 const reason_suffix = ".reason.txt"
 
-// Lists files in the order that they're taken in. Recalls go first, so that one can be sent
-// together with the readings that are to replace what it takes back.
+// Lists files in the order that they're taken in. Recalls go first, since they decide what becomes
+// of their plates' other files.
 fn Inbox.names_in(self, folder: Path) -> List<Text> {
   names = io.list_names(folder)
   if @source != :readings { return names }

@@ -131,10 +131,14 @@ fn parse_signal(digits: Str) -> Signal? {
 }
 
 // A file named P00001.recall takes back that plate's readings or its loss, whatever it holds.
-pub fn recall_event(file_name: Str) -> Event? {
+pub fn recalled_plate(file_name: Str) -> Int? {
   (stem, extension) = file_name.cut('.')
   if not (try extension).equals_no_case_ascii("recall") { return none }
-  :recalled(Recall { plate: try plates.parse_name(stem) })
+  plates.parse_name(stem)
+}
+
+pub fn recall_event(file_name: Str) -> Event? {
+  :recalled(Recall { plate: try recalled_plate(file_name) })
 }
 
 // The name says which plate the file is about: P00001.csv has its readings, P00001.turned.csv

@@ -14,6 +14,10 @@ import ./planner
 import ./sheets
 import ./plates
 
+// The recall of a plate that's out. It stays open until the files that came with it have been
+// filed, and takes back the plate's readings and its loss meanwhile, so that they never count.
+data OpenRecall { name: Text, has_taken_back: Bool = false }
+
 pub type Keeper {
   top: Path,
   max_wait: Duration,
@@ -22,6 +26,7 @@ pub type Keeper {
   outbox: Outbox,
   // The files that have been logged as blocked, each as it was then.
   blocked_files: Map<(Source, Text), Arrival> = Map(),
+  open_recalls: Map<Int, OpenRecall> = Map(),  // by plate
   is_report_stale: Bool = true,
   pub readonly is_report_blocked: Bool = false,
 }
@@ -35,6 +40,16 @@ pub fn Keeper.open(top: Path, max_wait: Duration) -> Keeper {
 
   var keeper = Keeper { top, max_wait, state, history: saved, outbox: Outbox.create(top) }
   keeper.outbox.release(keeper.state.runs.size)
+
+  // These stay open for the first files to be received, as some of theirs may not have been moved.
+  recalls = Inbox.for_open_recalls(top)
+  recalls.create()
+  for name in recalls.held() {
+    if intake.recalled_plate(name) is some(plate) {
+      keeper.open_recalls[plate] = OpenRecall { name }
+    }
+  }
+
   for source in Source.all {
     from = Inbox(top, source)
     from.create()
@@ -44,22 +59,46 @@ pub fn Keeper.open(top: Path, max_wait: Duration) -> Keeper {
   keeper
 }
 
+// Takes in files that are ready together, with the recalls first.
 pub fn Keeper.receive(edit self, arrivals: [Arrival]) {
-  for arrival in arrivals {
-    from = Inbox(@top, arrival.source)
-    key = (arrival.source, copy arrival.name)
-    is_held = from.hold(arrival) catch Blocked(e) {
-      is_logged = @blocked_files.put(key, arrival) == arrival
-      if not is_logged { log(from, arrival.name, "can't be moved: {e.reason}") }
-      continue
-    }
+  recalls = Inbox.for_open_recalls(@top)
 
-    if is_held {
-      _ = @blocked_files.swap_remove(key)
+  // This is settled before any recall is taken, since that puts its plate out.
+  plates_out = arrivals.map(arrival => @recalled_while_out(arrival))
+  for at, arrival in arrivals {
+    from = Inbox(@top, arrival.source)
+    if plates_out[at] is some(plate) and not @open_recalls.has(plate) {
+      if @hold(recalls, arrival) { @open_recalls[plate] = OpenRecall { name: arrival.name } }
+    } else if @hold(from, arrival) {
       @take_in(from, arrival.name)
       @is_report_stale = true
     }
   }
+
+  for _, recall in replace(edit @open_recalls, Map()) {
+    recalls.accept(recall.name)
+    log(recalls, recall.name, if recall.has_taken_back { "recalled" } else { "nothing new" })
+  }
+}
+
+// Returns the plate's number, if the file is the recall of a plate that's out.
+fn Keeper.recalled_while_out(self, file: Arrival) -> Int? {
+  if file.source != :readings { return none }
+  plate = try intake.recalled_plate(file.name)
+  if @state.runs.get(plate - 1)?.outcome == :running { plate } else { none }
+}
+
+// Moves a file aside. Returns false if it's blocked, or has changed or gone.
+fn Keeper.hold(edit self, from: Inbox, file: Arrival) -> Bool {
+  key = (file.source, copy file.name)
+  is_held = from.hold(file) catch Blocked(e) {
+    is_logged = @blocked_files.put(key, file) == file
+    if not is_logged { log(from, file.name, "can't be moved: {e.reason}") }
+    return false
+  }
+
+  if is_held { _ = @blocked_files.swap_remove(key) }
+  is_held
 }
 
 pub fn Keeper.has_blocked_work(self) -> Bool { @is_report_blocked or not @blocked_files.is_empty() }
@@ -81,9 +120,24 @@ fn read_event(from: Inbox, name: Str) -> Event {
   }
 }
 
+// Returns whether an open recall has taken the event back.
+fn Keeper.take_back(edit self, event: Event) -> Bool {
+  plate = match event {
+    :read(readout) => readout.plate
+    :lost(loss) => loss.plate
+    else => return false
+  }
+
+  edit recall = @open_recalls.get(plate) else return false
+  recall.has_taken_back = true
+  true
+}
+
 fn Keeper.take_in(edit self, from: Inbox, name: Str) {
-  // A file is only filed as accepted once its news is on disk, or if it had none.
-  claim before Inbox.accept(_, _) { History.append returned _ or Lab.apply returned false }
+  // A file is only filed as accepted once its news is on disk, if it had none, or if it's recalled.
+  claim before Inbox.accept(_, _) {
+    History.append returned _ or Lab.apply returned false or Keeper.take_back returned true
+  }
 
   // No file can take much memory. A held one is read at each start, so it would stop the lab.
   claim before io.read(_, max_bytes) { 0 <= max_bytes <= 16_000_000 }
@@ -91,6 +145,11 @@ fn Keeper.take_in(edit self, from: Inbox, name: Str) {
 
   now = Clock.now()
   event = read_event(from, name) catch Invalid(e) { return reject(from, name, e.reason) }
+  if @take_back(event) {
+    from.accept(name)
+    return log(from, name, "taken back by its recall")
+  }
+
   is_new = @state.apply(event, now) catch e { return reject(from, name, e.message()) }
   if is_new { @history.append(now, [event]) }
 

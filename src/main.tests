@@ -200,7 +200,7 @@ test "a lost plate is run again, and its late readings are rejected" with scenar
   })
 }
 
-test "a recall is taken before its plate's other files, on one pass and by a running worker"
+test "a read plate's recall is taken before its other files, on one pass and by a running worker"
     with scenarios {
   with_lab(() => {
     _ = work()
@@ -248,8 +248,8 @@ test "a recalled plate is running again, whatever the file holds, and isn't made
     expect work() == """
       samples/P00001.recall: rejected: there's no column tube
       readings/P00001.recall: recalled
-      readings/P00002.recall: nothing new
       readings/P00009.recall: rejected: plate P00009 hasn't been launched
+      readings/P00002.recall: nothing new
 
       """
     expect (results(), run_command("plates lab")) == out and run_robot().is_empty()
@@ -667,6 +667,18 @@ test "a blocked recall doesn't hold up its plate's other files" with scenarios {
 
     set_denied("lab/readings/P00001.recall", false)
     expect work() == "readings/P00001.recall: recalled\n"
+  })
+}
+
+test "blocked readings don't hold up their recall, which doesn't claim to have taken them back"
+    with scenarios {
+  with_lab(() => {
+    _ = work()
+    write_file("lab/readings/P00001.csv", good_readings(1))
+    write_file("lab/readings/P00001.recall", "")
+    set_denied("lab/readings/P00001.csv", true)
+    ended = run_command("run lab --once")
+    expect ended.exit_code == 1 and ended.stderr.contains("readings/P00001.recall: nothing new\n")
   })
 }
 
