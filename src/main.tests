@@ -177,6 +177,23 @@ test "a sample's wait goes on across restarts" with scenarios {
   })
 }
 
+test "another request that draws on the older tube doesn't start a wait again" with scenarios {
+  scenarios.run(main, autostart: false, () => {
+    write_file("lab/samples/a.csv", header + "T0,WT,20,30,1\n")
+    _ = work("")
+    wait(3h)
+    others = List.filled_by(79, i => "U{i},V{i},20,40,1\n").join("")
+    write_file("lab/samples/b.csv", header + "T1,WT,20,40,1\n" + others)
+    expect work("") == "samples/b.csv: accepted\nP00001: launched with 80 samples at 40 °C\n"
+    expect read_file("lab/plates/P00001.csv")?.contains(",WT,T0,") == true
+
+    wait(59m)
+    expect work("") == ""
+    wait(1m)
+    expect work("") == "P00002: launched with 1 sample at 30 °C\n"
+  })
+}
+
 test "a layout that the robot has taken doesn't come back" with scenarios {
   with_lab(() => {
     _ = work()
@@ -414,6 +431,41 @@ test "an old history's plates can be recalled, and their retries still count" wi
     row = "A,30,done,65.0,50.0,80.0,{3 + Int(is_raised)},4,0,0,0,1,"
     expect run_command("report lab").stdout
       .ends_with("wells\n{row}P00001:B9 P00004:F8 P00002:A11 P00003:D7\n")
+  })
+}
+
+test "in an old history too, only a variant that had no sample waits from its new tube's arrival"
+    with scenarios {
+  scenarios.run(main, autostart: false, () => {
+    write_file(
+      "lab/history/00000001.json",
+      """
+        \{"at":"2000-01-01T08:00:00Z","events":[\{"event":"submitted","requests":[
+          \{"tube":"T0","variant":"WT","volume":20,"temperature":30,"repeats":1},
+          \{"tube":"T5","variant":"V2","volume":0,"temperature":50,"repeats":1}]}]}
+        """,
+    )
+    write_file(
+      "lab/history/00000002.json",
+      """
+        \{"at":"2024-01-01T08:00:00Z","events":[\{"event":"submitted","requests":[
+          \{"tube":"T1","variant":"WT","volume":20,"temperature":40,"repeats":1},
+          \{"tube":"T6","variant":"V2","volume":20,"temperature":50,"repeats":1}]}]}
+        """,
+    )
+    write_file(
+      "lab/history/00000003.json",
+      """
+        \{"at":"2024-01-01T08:00:01Z","events":[\{"event":"launched","temperature":40,
+          "repeats":[\{"well":20,"variant":"WT","tube":"T0"}]}]}
+        """,
+    )
+    expect work("--max-wait 150000h") == "P00002: launched with 1 sample at 30 °C\n"
+    expect results() == [
+      "V2,50,testing,,,,1,0,0,1,0,1",
+      "WT,30,testing,,,,1,0,1,0,0,0",
+      "WT,40,testing,,,,1,0,1,0,0,0",
+    ]
   })
 }
 
