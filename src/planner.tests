@@ -229,8 +229,14 @@ data Stock { id: Text, volume: Microliters, left: Int, arrived: Moment }
 data Dose { well: Well, assay: AssayKey, tube: Text }
 data Turn { assay: AssayKey, tube: Text, since: Moment, is_overdue: Bool, repeats: Int }
 
-// A waiting repeat, and how often the clock had been put back when it was queued.
-data Waiter { temperature: Int, queued: Moment, put_backs: Int }
+data Waiter {
+  temperature: Int,
+  queued: Moment,
+  // How often the clock had been put back when it was queued.
+  put_backs: Int,
+  // Since when it has had a dose set aside, without a break.
+  has_dose_since: Moment? = none,
+}
 
 data Tally {
   wanted: Int = 0,
@@ -357,7 +363,29 @@ fn Model.book(edit self, layout: Str) {
   @out.push((@patterns.size, doses))
 }
 
+fn Model.note_doses(edit self) {
+  for variant in @waiters.keys() {
+    doses = @doses_left(variant)
+    for at, edit waiter in @waiters[variant] {
+      waiter.has_dose_since = if at < doses { waiter.has_dose_since else @now } else { none }
+    }
+  }
+}
+
+// This knows nothing of tubes, or of when a wait is said to start.
+fn Model.expect_none_kept_waiting(self, state: Lab) {
+  deadline = next_deadline(state, @now, wait)
+  for _, waiters in @waiters {
+    for waiter in waiters {
+      since = waiter.has_dose_since else continue
+      expect deadline is some(time) and @now < time <= since + wait
+    }
+  }
+}
+
 fn Model.launch(edit self, edit state: Lab) {
+  @note_doses()
+
   // If the clock was put back, a newer tube can seem to have waited longer. So using up an older
   // one can end a wait at another temperature, which the worker finds when it next looks.
   loop {
@@ -479,6 +507,7 @@ fn Model.check(self, state: Lab) {
   deadline = next_deadline(state, @now, wait)
   expect deadline == @tallies.keys().filter_map(key => @turn(key).map(it => it.since + wait)).min()
   if @put_backs == 0 and deadline is some(time) { expect @now < time <= @now + wait }
+  if @put_backs == 0 { @expect_none_kept_waiting(state) }
 }
 
 fn Model.report_row(self, key: AssayKey) -> Text {
@@ -625,4 +654,37 @@ test "it agrees throughout long campaigns" {
   }
 
   expect_as_modeled(steps)
+}
+
+// Small tubes of one variant keep coming, and it often rides along on another's overdue plate.
+test "no repeat waits longer than its time, whatever happens to its variant's tubes" {
+  var rng = random.new(each(0..200)), state = Lab.new(), model = Model {}
+  for turn in 0..40 {
+    temperature: Temperature = if rng.below(2) == 0 { 30 } else { 40 }
+    wanted = model.tallies.get(AssayKey { variant: "A", temperature })?.wanted else 0
+    repeats: RepeatCount = max(wanted + rng.below(2), 1)
+    asked = Request {
+      tube: "T{turn}",
+      variant: "A",
+      volume: 20 * rng.below(3),
+      temperature,
+      repeats,
+    }
+
+    match rng.below(10) {
+      0..=2 => model.submit(edit state, [asked])
+      3 => model.submit(edit state, [Request { ..request("B{turn}"), temperature, repeats: 1 }])
+      4 => model.finish(edit state, 0, :lost)
+      5 => model.recall(edit state, 0)
+      6 => {
+        tubes = model.tubes.get("A") else continue
+        fix = Request { ..asked, tube: tubes[rng.below(tubes.size)].id, is_correction: true }
+        model.correct(edit state, fix, Correction.all[rng.below(4)])
+      }
+      else => model.now += 1h + 30m * rng.below(3)
+    }
+
+    model.launch(edit state)
+    model.check(state)
+  }
 }
