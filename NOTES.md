@@ -21,6 +21,7 @@ The owner has left one thing as it is for now: limiting retries. It has its line
 13. A recall gives back no spent dose, and leaves no needed repeat forgotten.
 14. A tube's volume on record only changes by a correction, and its variant never does.
 15. Sending a correction twice in a row is the same as sending it once.
+16. A repeat that keeps its dose never waits longer because of another request. Once it has had one set aside for a whole `--max-wait`, it goes.
 
 ## Other rules
 Samples
@@ -35,7 +36,7 @@ Samples
 Corrections
 - A correction gives what the tube held when it was first listed, so the doses that were booked from it stay spent, even on plates that were lost or recalled. It can't go below those.
 - The tube has to be known from an earlier file, and not just from another row of the same one. Lists that are ready together are taken by name, whether or not they have corrections. Of two corrections of a tube, the one that's taken last stands, even if it was sent first and was blocked.
-- A correction starts no new wait, since the tube keeps its time of arrival. So repeats that get a dose by it may be launched at once. If it takes doses away, the repeats that were queued last go without.
+- A correction starts no new wait, since the tube keeps its time of arrival. So repeats that get a dose by it may be launched at once. If it takes doses away, the repeats that were queued last go without. That's judged by the whole file, so a repeat keeps its dose and its wait if one row empties its tube and another brings a new one.
 - A correction to the volume that's on record is logged as `nothing new`, unless the file has other news. An earlier correction that's sent again after a later one counts as a new one.
 - An older version of the program refuses a history that has a correction in it.
 
@@ -46,7 +47,7 @@ Plates
 - A plate never times out, and a spoiled repeat that's still needed is run again for as long as there's a dose for it.
 - The robot remembers the plates that it has made. Rule 7 relies on that, since a power cut can bring back a layout that it has just removed.
 - Overdue repeats get wells first, then variants with the most doses set aside at that temperature, then the oldest, and then by name. A partial plate also takes all the newer compatible samples that fit.
-- A wait starts when a repeat is asked for or requeued, or when its tube arrives if that's later. Its tube is the variant's oldest that has a dose, even if it took a newer one for a dose to be set aside. The wait goes on while the worker is down. If the clock is put back to more than `--max-wait` before any of a variant's waiting repeats at a temperature was queued, or any of its usable tubes arrived, the next repeat's wait ends. If it's put back by less, the wait is that much longer, and so at most doubled. A variant's repeats at a temperature go in the order they were queued, even if the clock was put back between them.
+- A wait starts when a repeat is asked for or requeued, or when its tube arrives if that's later. Its tube is the one that it would get if only the repeats ahead of it at its own temperature drew first, even if it took a newer one for a dose to be set aside. For as long as it keeps a dose, the start of its wait can only get earlier, whichever tubes are emptied by other plates or by corrections. The wait goes on while the worker is down. If the clock is put back to more than `--max-wait` before any of a variant's waiting repeats at a temperature was queued, or any of its usable tubes arrived, the next repeat's wait ends. If it's put back by less, a wait that has begun is that much longer, and so at most doubled. A variant's repeats at a temperature go in the order they were queued, even if the clock was put back between them.
 - A variant's repeats at a temperature are spread over wells first, then over rows and columns, and then kept from having more than one on the edge. With many repeats on full plates, a few may share a row, a column or even a well when they needn't.
 
 Readings

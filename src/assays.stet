@@ -15,6 +15,9 @@ pub type Assay {
   pub readonly wanted: Size = 0,
   // When each waiting repeat was queued, in the order that they were.
   pub readonly queue: List<Moment> = [],
+  // Since when each of those that have a dose set aside has had sample at hand. It's kept, and not
+  // worked out from the tubes, since another plate or a correction may have emptied them since.
+  pub readonly sample_since: List<Moment> = [],
   pub readonly running: Size = 0,
   pub readonly measurements: List<Measurement> = [],
   pub readonly spoiled: Size = 0,
@@ -41,11 +44,18 @@ pub fn Assay.want(edit self, repeats: RepeatCount, now: Moment) -> Size {
   lacking
 }
 
+// Sets a dose aside for each of the first `count` waiting repeats, and for no others. `arrivals` is
+// when those doses came. A repeat that keeps a dose keeps its time, unless this one came earlier.
+pub fn Assay.set_aside(edit self, count: Size, arrivals: [Moment], now: Moment) {
+  @sample_since = List.filled_by(count, at => min(@sample_since.get(at) else now, arrivals[at]))
+}
+
 pub fn Assay.start(edit self, well: Well) {
   require not @queue.is_empty()
   proved require not @queue.is_empty()
 
   _ = @queue.remove(0)
+  if not @sample_since.is_empty() { _ = @sample_since.remove(0) }
   @running += 1
   @used_wells.push(well)
 }
@@ -81,7 +91,9 @@ pub fn Assay.recall(edit self, plate: Int) -> Bool {
   }
 
   @spoiled -= 1
-  @queue.pop() is not none
+  is_called_off = @queue.pop() is not none
+  @sample_since.truncate(@queue.size)
+  is_called_off
 }
 
 pub data Summary { median: Percent, lowest: Percent, highest: Percent }

@@ -254,6 +254,30 @@ pub spec fn Lab.is_as_short(self, before: Lab) -> Bool {
   every key: AssayKey { @shortfall(key) == before.shortfall(key) }
 }
 
+// When each of the variant's first `count` doses arrived, in the order that they're drawn.
+fn Lab.dose_arrivals(self, variant: Str, count: Size) -> List<Moment> {
+  var arrivals = List<Moment>()
+  for id in @tubes_by_variant[variant] {
+    if arrivals.size >= count { break }
+    tube = @ledger.tubes[id]
+    arrivals.grow_by(min(tube.left / ledger.dose, count - arrivals.size), tube.arrived)
+  }
+
+  arrivals
+}
+
+// Tells the assays of these variants which of their waiting repeats now have a dose set aside.
+fn Lab.set_doses_aside(edit self, variants: [Text], now: Moment) {
+  for variant in variants {
+    for temperature in @waitlists.temperatures(variant) {
+      key = AssayKey { variant, temperature }
+      count = @assays[key].queue.size - @doses_short(key)
+      arrivals = @dose_arrivals(variant, count)
+      @assays[key].set_aside(count, arrivals, now)
+    }
+  }
+}
+
 spec fn Lab.has_taken(self, request: Request) -> Bool {
   is_recorded(@ledger.tubes, request)
     and @assays.get(request.assay()) is some(assay)
@@ -438,7 +462,7 @@ pub fn Lab.apply(edit self, event: Event, now: Moment) -> Bool {
     }
     :read(readout) => @read(readout.plate, readout.signals, now)
     :lost(loss) => @settle(loss.plate, :lost, now)
-    :recalled(recall) => @recall(recall.plate)
+    :recalled(recall) => @recall(recall.plate, now)
   }
 }
 
@@ -549,6 +573,11 @@ fn Lab.submit(edit self, requests: [Request], now: Moment) -> Bool {
     if @add_request(request, now) { is_new = true }
   }
 
+  // This comes last, so that a repeat keeps its dose if one row takes it and another gives it back.
+  if is_new {
+    @set_doses_aside(Set.of(requests.map(it => copy it.variant)).keys(), now)
+  }
+
   is_new
 }
 
@@ -595,9 +624,19 @@ fn Lab.launch(edit self, launch: Launch, now: Moment) {
   if not is_asked_for { fail Refusal.not_asked_for }
   if not @ledger.book(plate) { fail Refusal.not_enough_sample }
 
+  // A plate in an old history may take a dose that was set aside for another repeat.
+  out_of_turn = plate.repeats.filter_map(repeat => {
+    if @assays[assay_of(plate, repeat)].sample_since.is_empty() {
+      copy repeat.variant
+    } else {
+      none
+    }
+  })
+
   @runs.push(Run { launched: now, outcome: :running })
   start_repeats(edit @assays, edit @waitlists, plate)
   proof all_stay_as_short(old self, self, plate, launch)
+  if not out_of_turn.is_empty() { @set_doses_aside(out_of_turn, now) }
 }
 
 fn start_repeats(edit assays: Map<AssayKey, Assay>, edit listed: Waitlists, plate: Plate) {
@@ -656,10 +695,13 @@ fn Lab.settle(edit self, number: Int, outcome: Outcome, now: Moment) -> Bool {
 
   @runs[number - 1].outcome = outcome
   proof one_fewer_out(@ledger.plates, old @runs, @runs, number - 1)
-  end_repeats(edit @assays, edit @waitlists, @ledger.plates[number - 1], number, outcome, now)
+  requeued =
+    end_repeats(edit @assays, edit @waitlists, @ledger.plates[number - 1], number, outcome, now)
+  @set_doses_aside(requeued, now)
   true
 }
 
+// Returns the variants whose repeats were queued again.
 fn end_repeats(
   edit assays: Map<AssayKey, Assay>,
   edit listed: Waitlists,
@@ -667,7 +709,7 @@ fn end_repeats(
   number: Int,
   outcome: Outcome,
   now: Moment,
-) {
+) -> List<Text> {
   proved require lists_all(listed, assays)
   proved require every key, assay in assays { well_of(plate, key) is none or assay.running > 0 }
   claim every key: AssayKey { assays.has(key) == (old assays).has(key) }
@@ -677,6 +719,7 @@ fn end_repeats(
 
   claim lists_all(listed, assays)
 
+  var requeued = List<Text>()
   for at, repeat in plate.repeats {
     invariant lists_all(listed, assays)
     invariant every key: AssayKey { assays.has(key) == (old assays).has(key) }
@@ -690,8 +733,11 @@ fn end_repeats(
       assay.measure(Measurement { plate: number, well: repeat.well, activity })
     } else if assay.spoil(now) {
       listed.join(assay_of(plate, repeat), 1, now)
+      requeued.push(repeat.variant)
     }
   }
+
+  requeued
 }
 
 // What the end of a plate does to an assay, which had `its_well` on that plate.
@@ -721,7 +767,7 @@ spec fn has_ended(
 }
 
 // Takes back a plate's readings or its loss, so that it's out again.
-fn Lab.recall(edit self, number: Int) -> Bool {
+fn Lab.recall(edit self, number: Int, now: Moment) -> Bool {
   claim if fails { identical(self, old self) }
 
   @check_launched(number)
@@ -730,6 +776,7 @@ fn Lab.recall(edit self, number: Int) -> Bool {
   @runs[number - 1].outcome = :running
   proof one_fewer_out(@ledger.plates, @runs, old @runs, number - 1)
   recall_repeats(edit @assays, edit @waitlists, @ledger.plates[number - 1], number)
+  @set_doses_aside(@ledger.plates[number - 1].repeats.map(it => copy it.variant), now)
   true
 }
 

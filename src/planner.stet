@@ -15,7 +15,7 @@ import ./wells
 data Candidate {
   assay: AssayKey,
   tube: Text,
-  // When the repeat was queued or its tube arrived, whichever was later.
+  // When the repeat was queued or first had sample at hand, whichever was later.
   since: Moment,
   is_overdue: Bool,
   // How many of the assay's waiting repeats have a dose set aside.
@@ -69,7 +69,9 @@ fn candidate(state: Lab, assay: AssayKey, now: Moment, max_wait: Duration) -> Ca
   plates_needed = queue.size - state.doses_short(assay)
   if plates_needed == 0 { return none }
 
-  since = max(queued, state.ledger.tubes[tube].arrived)
+  // The tube only came earlier than the time on record if the clock has been put back.
+  on_record = state.assays[assay].sample_since.first() else panic("its dose was set aside")
+  since = max(queued, min(on_record, state.ledger.tubes[tube].arrived))
 
   // A later repeat or tube counts too, since it has to wait for the ones before it.
   was_put_back = queue.any(time => is_far_ahead(time, now, max_wait))

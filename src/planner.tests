@@ -166,6 +166,32 @@ test "an old history's plate stands, though it took an earlier repeat's dose" {
   expect temperatures(state) == [20, 40] and sheets.report(state).count("needs_sample") == 2
 }
 
+test "a repeat whose dose an old plate took waits from the arrival of its next one" {
+  var state = Lab.new()
+  _ = state.apply(at(40, 1, 20), start)
+  _ = state.apply(at(20, 1, 20), start + 1h)
+  repeat = Repeat { well: 1, variant: "A", tube: "T-A" }
+  launch = Launch { temperature: 20, pattern: patterns.original, repeats: [repeat] }
+  _ = state.apply(:launched(launch), start + 1h)
+  more = Request { ..request("A"), tube: "T2", temperature: 40, repeats: 1 }
+  _ = state.apply(submitted([more]), start + 2h)
+  expect next_deadline(state, start + 2h, wait) == start + 2h + wait
+}
+
+test "a list that empties a tube and brings another starts no new wait, in either order" {
+  var state = lab_with([request("A")])
+  rows: List<Request> = [correction("A", 0), Request { ..request("A"), tube: "T2" }]
+  _ = state.apply(submitted(each(copy rows, rows.reversed())), start + 3h)
+  expect launch_at(edit state, wait) == [1, 1, 1]
+}
+
+test "a repeat that only got its dose with a new tube waits from that tube's arrival" {
+  var state = lab_with([Request { ..request("A"), volume: 20 }])
+  _ = state.apply(submitted([Request { ..request("A"), tube: "T2" }]), start + 3h)
+  expect launch_at(edit state, wait) == [1] and launch_at(edit state, 3h + wait - 1ms).is_empty()
+  expect launch_at(edit state, 3h + wait) == [1, 1]
+}
+
 test "a failed full plate is run again at once" {
   var state = lab_with(many("V", 80))
   _ = launch_at(edit state, 0s)
@@ -236,6 +262,8 @@ data Waiter {
   put_backs: Int,
   // Since when it has had a dose set aside, without a break.
   has_dose_since: Moment? = none,
+  // The earliest that its tube has been said to arrive in that time.
+  sample_since: Moment? = none,
 }
 
 data Tally {
@@ -309,12 +337,11 @@ fn Model.dequeue(edit self, assay: AssayKey) {
 fn Model.turn(self, assay: AssayKey) -> Turn? {
   queue = @tallies[assay].queue
   tube = try @tubes[assay.variant].first_where(it => it.left >= 20)
-  since = max(try queue.first(), tube.arrived)
+  next = try @waiters[assay.variant].first_where(it => it.temperature == assay.temperature)
+  since = max(next.queued, min(try next.sample_since, tube.arrived))
   starts = queue + @tubes[assay.variant].filter(it => it.left >= 20).map(it => it.arrived)
   is_overdue = since + wait <= @now or starts.any(it => @now + wait < it)
-  repeats = @set_aside(assay)
-  if repeats == 0 { return none }
-  Turn { assay, tube: tube.id, since, is_overdue, repeats }
+  Turn { assay, tube: tube.id, since, is_overdue, repeats: @set_aside(assay) }
 }
 
 // Returns the repeats of the plate that's due at this temperature, or none at all if it's too soon.
@@ -363,11 +390,18 @@ fn Model.book(edit self, layout: Str) {
   @out.push((@patterns.size, doses))
 }
 
-fn Model.note_doses(edit self) {
-  for variant in @waiters.keys() {
-    doses = @doses_left(variant)
-    for at, edit waiter in @waiters[variant] {
-      waiter.has_dose_since = if at < doses { waiter.has_dose_since else @now } else { none }
+// A repeat's tube is the one that it would get if no other temperature drew on them.
+fn Model.note_doses(edit self, variant: Str) {
+  arrivals = @tubes[variant].flat_map(tube => List.filled(tube.left / 20, tube.arrived))
+  var ahead = Map<Int, Int>()  // by temperature
+  for at, edit waiter in @waiters[variant] {
+    if at < arrivals.size {
+      arrived = arrivals[ahead.get(waiter.temperature) else 0]
+      waiter.has_dose_since = waiter.has_dose_since else @now
+      waiter.sample_since = min(waiter.sample_since else @now, arrived)
+      ahead.increment(waiter.temperature)
+    } else {
+      waiter = Waiter { ..waiter, has_dose_since: none, sample_since: none }
     }
   }
 }
@@ -384,8 +418,6 @@ fn Model.expect_none_kept_waiting(self, state: Lab) {
 }
 
 fn Model.launch(edit self, edit state: Lab) {
-  @note_doses()
-
   // If the clock was put back, a newer tube can seem to have waited longer. So using up an older
   // one can end a wait at another temperature, which the worker finds when it next looks.
   loop {
@@ -406,6 +438,7 @@ fn Model.apply(edit self, edit state: Lab, event: Event) {
 }
 
 fn Model.submit(edit self, edit state: Lab, requests: [Request]) {
+  entries = @history.size
   @apply(edit state, submitted(requests))
   for asked in requests {
     edit tubes = @tubes.get_or_insert(asked.variant, [])
@@ -417,6 +450,9 @@ fn Model.submit(edit self, edit state: Lab, requests: [Request]) {
     tally.wanted = max(tally.wanted, asked.repeats)
     @balance(asked.assay())
   }
+
+  if @history.size == entries { return }
+  for asked in requests { @note_doses(asked.variant) }
 }
 
 fn Model.stock(self, variant: Str, id: Str) -> Stock? {
@@ -471,7 +507,9 @@ fn Model.finish(edit self, edit state: Lab, skip: Small, how: Return) {
       tally.spoiled.push(plate)
     }
 
+    waiting = tally.queue.size
     @balance(dose.assay)
+    if @tallies[dose.assay].queue.size > waiting { @note_doses(dose.assay.variant) }
   }
 
   @apply(edit state, if how is :lost { :lost(Loss { plate }) } else { readout(plate, signals) })
@@ -486,6 +524,7 @@ fn Model.recall(edit self, edit state: Lab, skip: Small) {
     @tallies[dose.assay].good.retain(it => it.plate != plate)
     @tallies[dose.assay].spoiled.retain(it => it != plate)
     @balance(dose.assay)
+    @note_doses(dose.assay.variant)
   }
 
   @apply(edit state, recalled(plate))
@@ -502,6 +541,8 @@ fn Model.check(self, state: Lab) {
     expect assay.measurements == tally.good and assay.queue == tally.queue
     expect assay.spoiled == tally.spoiled.size and assay.running == @running(key)
     expect state.doses_short(key) == tally.queue.size - @set_aside(key)
+    own = @waiters[key.variant].filter(it => it.temperature == key.temperature)
+    expect assay.sample_since == own.filter_map(it => it.sample_since)
   }
 
   deadline = next_deadline(state, @now, wait)
@@ -610,7 +651,7 @@ fn expect_as_modeled(steps: [Step]) {
 
   var replayed = Lab.new()
   for (time, event) in model.history { _ = replayed.apply(event, time) }
-  expect sheets.report(replayed) == report
+  expect sheets.report(replayed) == report and replayed.assays == state.assays
 }
 
 test "the lab agrees with plain bookkeeping, and leaves no repeat waiting" (steps: List<Step>) {

@@ -13,6 +13,13 @@ pub fn Waitlists.new() -> Waitlists { Waitlists { by_variant: Map() } }
 
 pub fn Waitlists.of(self, variant: Str) -> [Batch] { @by_variant.get(variant) else return [] }
 
+// The temperatures at which the variant has a repeat waiting.
+pub fn Waitlists.temperatures(self, variant: Str) -> List<Temperature> {
+  var found = List<Temperature>()
+  for batch in @of(variant) { found.push_unique(batch.temperature) }
+  found
+}
+
 pub spec fn waiting_at(batches: [Batch], temperature: Temperature) -> Int {
   batches.sum(batch => if batch.temperature == temperature { batch.repeats } else { 0 })
 }
