@@ -29,6 +29,9 @@ pub type Assay {
   // Just those that are lacking wait. A recall can leave more measured or running than are wanted.
   claim @queue.size == max(@wanted - @measurements.size - @running, 0)
 
+  // Only a repeat that's waiting has a dose set aside.
+  claim @sample_since.size <= @queue.size
+
 pub fn Assay.new() -> Assay { Assay {} }
 
 // Raises the number of good repeats that are wanted. Asking for the same again adds none.
@@ -44,9 +47,42 @@ pub fn Assay.want(edit self, repeats: RepeatCount, now: Moment) -> Size {
   lacking
 }
 
+pub spec fn Assay.is_same_but_for_times(self, other: Assay) -> Bool {
+  @wanted == other.wanted
+    and @queue == other.queue
+    and @running == other.running
+    and @measurements == other.measurements
+    and @spoiled == other.spoiled
+    and @used_wells == other.used_wells
+}
+
+// Whether no repeat's wait starts later than it did. The last `short` have no dose, and don't
+// count.
+pub spec fn Assay.keeps_waits(self, before: Assay, short: Int) -> Bool {
+  every at in 0..min(before.sample_since.size, @queue.size - max(short, 0)) {
+    @queue[at] == before.queue[at]
+      and at < @sample_since.size
+      and @sample_since[at] <= before.sample_since[at]
+  }
+}
+
+// Whether the first waiting repeat has gone, and the others have the times that they had.
+pub spec fn Assay.has_moved_up(self, before: Assay) -> Bool {
+  before.queue.size > 0
+    and @queue == before.queue[1..]
+    and @sample_since == before.sample_since[min(1, before.sample_since.size)..]
+}
+
 // Sets a dose aside for each of the first `count` waiting repeats, and for no others. `arrivals` is
 // when those doses came. A repeat that keeps a dose keeps its time, unless this one came earlier.
 pub fn Assay.set_aside(edit self, count: Size, arrivals: [Moment], now: Moment) {
+  proved require count <= @queue.size
+  claim @is_same_but_for_times(old self) and @keeps_waits(old self, @queue.size - count)
+
+  // No repeat that has a dose is said to get it later than now.
+  claim @sample_since.size == count
+    and every at in (old @sample_since).size..count { @sample_since[at] <= now }
+
   @sample_since = List.filled_by(count, at => min(@sample_since.get(at) else now, arrivals[at]))
 }
 

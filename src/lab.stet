@@ -191,7 +191,8 @@ pub spec fn Lab.has_waited_since(self, key: AssayKey, time: Moment) -> Bool {
   @assays.get(key) is some(assay)
     and assay.queue.first() is some(queued)
     and queued <= time
-    and @had_sample_by(key.variant, time)
+    and (@had_sample_by(key.variant, time)
+      or (assay.sample_since.first() is some(since) and since <= time))
     and @has_dose_set_aside(key)
 }
 
@@ -249,6 +250,17 @@ pub spec fn Lab.has_set_aside_for(self, launch: Launch) -> Bool {
   }
 }
 
+// Whether the assay's next repeat has its time on record, as each one with a dose set aside does.
+pub spec fn Lab.is_timed(self, key: AssayKey) -> Bool {
+  @assays.get(key) is some(assay) and assay.sample_since.size > 0
+}
+
+pub spec fn Lab.is_in_turn(self, launch: Launch) -> Bool {
+  every repeat in launch.repeats {
+    @is_timed(AssayKey { variant: repeat.variant, temperature: launch.temperature })
+  }
+}
+
 // Whether each assay has as many waiting repeats without a dose as it had.
 pub spec fn Lab.is_as_short(self, before: Lab) -> Bool {
   every key: AssayKey { @shortfall(key) == before.shortfall(key) }
@@ -268,13 +280,50 @@ fn Lab.dose_arrivals(self, variant: Str, count: Size) -> List<Moment> {
 
 // Tells the assays of these variants which of their waiting repeats now have a dose set aside.
 fn Lab.set_doses_aside(edit self, variants: [Text], now: Moment) {
+  claim @has_only_timed(old self, variants) and @is_as_short(old self) and @keeps_waits(old self)
+
   for variant in variants {
+    invariant @has_only_timed(old self, variants) and @is_as_short(old self)
+    invariant @keeps_waits(old self)
+
     for temperature in @waitlists.temperatures(variant) {
+      invariant @has_only_timed(old self, variants) and @is_as_short(old self)
+      invariant @keeps_waits(old self)
+
       key = AssayKey { variant, temperature }
       count = @assays[key].queue.size - @doses_short(key)
       arrivals = @dose_arrivals(variant, count)
       @assays[key].set_aside(count, arrivals, now)
     }
+  }
+}
+
+// Whether nothing has changed but these variants' times of having sample.
+spec fn Lab.has_only_timed(self, before: Lab, variants: [Text]) -> Bool {
+  identical(@ledger, before.ledger)
+    and identical(@runs, before.runs)
+    and identical(@tubes_by_variant, before.tubes_by_variant)
+    and identical(@waitlists, before.waitlists)
+    and (every key: AssayKey { @assays.has(key) == before.assays.has(key) })
+    and every key, assay in @assays {
+      assay.is_same_but_for_times(before.assays[key])
+        and (variants.has(key.variant) or assay == before.assays[key])
+    }
+}
+
+// Whether no waiting repeat that still has a dose set aside has a later start to its wait.
+spec fn Lab.keeps_waits(self, before: Lab) -> Bool {
+  every key, earlier in before.assays {
+    @assays.get(key) is some(later) and later.keeps_waits(earlier, @shortfall(key))
+  }
+}
+
+spec fn Lab.has_moved_up(self, before: Lab, launch: Launch) -> Bool {
+  every repeat in launch.repeats {
+    key = AssayKey { variant: repeat.variant, temperature: launch.temperature }
+    before.assays.get(key) is some(earlier)
+      and @assays.get(key) is some(later)
+      and later.has_moved_up(earlier)
   }
 }
 
@@ -403,13 +452,25 @@ pub fn Lab.apply(edit self, event: Event, now: Moment) -> Bool {
 
   // A launch leaves the variants that aren't on the plate as they were.
   claim if event is :launched(launch) { @has_only_used(old self, launch.repeats) }
-  claim if event is :launched(launch) { @only_drew_on(old self, launch.temperature) }
+
+  // Nor does it touch the repeats at other temperatures, unless it takes one's dose.
+  claim if event is :launched(launch) and (old self).is_in_turn(launch) {
+    @only_drew_on(old self, launch.temperature)
+  }
+
+  // The repeats behind those on the plate move up, each with its own wait.
+  claim if succeeds and event is :launched(launch) and (old self).is_in_turn(launch) {
+    @has_moved_up(old self, launch)
+  }
 
   // A plate whose doses were set aside for it takes no other repeat's. One whose doses weren't is
   // still booked, since an old history may have it.
   claim if event is :launched(launch) and (old self).has_set_aside_for(launch) {
     @is_as_short(old self)
   }
+
+  // A repeat that keeps its dose never starts its wait again, whatever is sent.
+  claim event is :launched(_) or @keeps_waits(old self)
 
   // A plate that's out always takes its loss, and any readings but those that fit elsewhere.
   claim if event is :read(readout) and (old self).is_running(readout.plate) {
@@ -556,7 +617,8 @@ fn Lab.submit(edit self, requests: [Request], now: Moment) -> Bool {
   claim if succeeds and not result { identical(self, old self) }
   claim keeps_tubes(old @ledger.tubes, @ledger.tubes, requests)
   claim keeps_order(old @tubes_by_variant, @tubes_by_variant)
-  claim @ledger.plates == old @ledger.plates
+  claim @ledger.plates == old @ledger.plates and identical(@runs, old @runs)
+  claim @keeps_waits(old self)
 
   @check_tubes(requests)
   var is_new = false
@@ -568,7 +630,7 @@ fn Lab.submit(edit self, requests: [Request], now: Moment) -> Bool {
     invariant keeps_tubes(old @ledger.tubes, @ledger.tubes, requests)
     invariant keeps_order(old @tubes_by_variant, @tubes_by_variant)
     invariant @ledger.plates == old @ledger.plates
-    invariant has_grown(old @assays, @assays, requests)
+    invariant has_grown(old @assays, @assays, requests) and only_queued(old @assays, @assays)
 
     if @add_request(request, now) { is_new = true }
   }
@@ -589,6 +651,15 @@ spec fn has_grown(
 ) -> Bool {
   (every key, assay in before { after.get(key) is some(now) and now.wanted >= assay.wanted })
     and (every key, _ in after { before.has(key) or requests.any(it => it.assay() == key) })
+}
+
+// Whether the repeats that were waiting are as they were, though others may have joined them.
+spec fn only_queued(before: Map<AssayKey, Assay>, after: Map<AssayKey, Assay>) -> Bool {
+  every key, earlier in before {
+    after.get(key) is some(later)
+      and later.sample_since == earlier.sample_since
+      and earlier.queue.is_prefix_of(later.queue)
+  }
 }
 
 // The request has been checked, so it only gives a tube another volume if that's being corrected.
@@ -612,7 +683,11 @@ fn Lab.launch(edit self, launch: Launch, now: Moment) {
   claim if fails { identical(self, old self) }
   claim succeeds == (old self).can_launch(launch)
   claim if succeeds { @has_booked(old self, launch) }
-  claim @has_only_used(old self, launch.repeats) and @only_drew_on(old self, launch.temperature)
+  claim @has_only_used(old self, launch.repeats)
+  claim if (old self).is_in_turn(launch) { @only_drew_on(old self, launch.temperature) }
+  claim if succeeds and (old self).is_in_turn(launch) { @has_moved_up(old self, launch) }
+  claim @has_only_run(old self) and (old @runs).is_prefix_of(@runs)
+  claim (old @ledger.plates).is_prefix_of(@ledger.plates)
   claim if (old self).has_set_aside_for(launch) { @is_as_short(old self) }
 
   plate =
@@ -625,18 +700,21 @@ fn Lab.launch(edit self, launch: Launch, now: Moment) {
   if not @ledger.book(plate) { fail Refusal.not_enough_sample }
 
   // A plate in an old history may take a dose that was set aside for another repeat.
-  out_of_turn = plate.repeats.filter_map(repeat => {
-    if @assays[assay_of(plate, repeat)].sample_since.is_empty() {
-      copy repeat.variant
-    } else {
-      none
-    }
-  })
+  is_in_turn = plate.repeats.all(repeat => @assays[assay_of(plate, repeat)].sample_since.size > 0)
 
   @runs.push(Run { launched: now, outcome: :running })
   start_repeats(edit @assays, edit @waitlists, plate)
   proof all_stay_as_short(old self, self, plate, launch)
-  if not out_of_turn.is_empty() { @set_doses_aside(out_of_turn, now) }
+  if not is_in_turn {
+    @set_doses_aside(plate.repeats.map(it => copy it.variant), now)
+  }
+}
+
+// Whether the lab has the tubes and the requests that it had.
+spec fn Lab.has_only_run(self, before: Lab) -> Bool {
+  keeps_tubes(before.ledger.tubes, @ledger.tubes, [])
+    and @tubes_by_variant == before.tubes_by_variant
+    and has_grown(before.assays, @assays, [])
 }
 
 fn start_repeats(edit assays: Map<AssayKey, Assay>, edit listed: Waitlists, plate: Plate) {
@@ -663,12 +741,20 @@ fn start_repeats(edit assays: Map<AssayKey, Assay>, edit listed: Waitlists, plat
 spec fn has_started(before: Assay, after: Assay, well: Well?) -> Bool {
   if well is none { return after == before }
   after.running == before.running + 1
+    and after.has_moved_up(before)
     and after.wanted == before.wanted
     and after.measurements == before.measurements
 }
 
 fn Lab.check_launched(self, number: Int) {
   if not 1 <= number <= @runs.size { fail Refusal.unknown_plate(number) }
+}
+
+// Whether the ledger, the requests and what became of all other plates are as they were.
+spec fn Lab.has_only_changed_run(self, before: Lab, number: Int) -> Bool {
+  @has_only_run(before)
+    and identical(@ledger, before.ledger)
+    and every index, run in before.runs { index + 1 == number or @runs.get(index) == run }
 }
 
 fn Lab.read(edit self, number: Int, signals: Signals, now: Moment) -> Bool {
@@ -687,7 +773,14 @@ fn Lab.settle(edit self, number: Int, outcome: Outcome, now: Moment) -> Bool {
     @ledger.plates.get(number - 1)?.pattern == reading.pattern
   }
 
-  claim if fails { identical(self, old self) }
+  claim if fails or not result { identical(self, old self) }
+  claim if (old self).is_running(number) { succeeds }
+  claim if succeeds {
+    1 <= number <= @runs.size and @runs[number - 1].outcome == outcome
+  }
+
+  claim if not (old self).is_running(number) { identical(self, old self) }
+  claim @has_only_changed_run(old self, number) and @keeps_waits(old self)
 
   @check_launched(number)
   if @runs[number - 1].outcome == outcome { return false }
@@ -751,6 +844,7 @@ spec fn has_ended(
 ) -> Bool {
   well = its_well else return after == before
   if after.running != before.running - 1 or after.wanted != before.wanted { return false }
+  if after.sample_since != before.sample_since { return false }
   if activity_in(outcome, well) is some(activity) {
     after.queue == before.queue
       and after.measurements.size == before.measurements.size + 1
@@ -768,7 +862,13 @@ spec fn has_ended(
 
 // Takes back a plate's readings or its loss, so that it's out again.
 fn Lab.recall(edit self, number: Int, now: Moment) -> Bool {
-  claim if fails { identical(self, old self) }
+  claim if fails or not result { identical(self, old self) }
+  claim succeeds == (1 <= number <= old @runs.size)
+  claim if succeeds {
+    @is_running(number) and result == not (old self).is_running(number)
+  }
+
+  claim @has_only_changed_run(old self, number) and @keeps_waits(old self)
 
   @check_launched(number)
   if @runs[number - 1].outcome is :running { return false }
@@ -810,7 +910,7 @@ fn recall_repeats(
 spec fn was_recalled(before: Assay, after: Assay, well: Well?, plate: Int) -> Bool {
   if well is none { return after == before }
   if after.running != before.running + 1 or after.wanted != before.wanted { return false }
-  if not after.queue.is_prefix_of(before.queue) { return false }
+  if not after.queue.is_prefix_of(before.queue) or not after.keeps_waits(before, 0) { return false }
   if before.measurements.find_where(each => each.plate == plate) is some(at) {
     after.measurements == before.measurements.without(at)
   } else {

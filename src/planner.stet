@@ -37,7 +37,8 @@ spec fn has_had_its_wait(
   assay = state.assays.get(key) else return false
   queued = assay.queue.first() else return false
   arrived = state.ledger.tubes.get(tube)?.arrived else return false
-  (now - queued >= max_wait and now - arrived >= max_wait)
+  on_record = assay.sample_since.first() else return false
+  (now - queued >= max_wait and (now - arrived >= max_wait or now - on_record >= max_wait))
     or (any time in assay.queue { time - now > max_wait })
     or any id, other in state.ledger.tubes {
       ledger.has_dose(state.ledger.tubes, id, key.variant) and other.arrived - now > max_wait
@@ -51,7 +52,7 @@ spec fn is_late(state: Lab, key: AssayKey, now: Moment, max_wait: Duration) -> B
 
 fn candidate(state: Lab, assay: AssayKey, now: Moment, max_wait: Duration) -> Candidate? {
   claim if result is some(next) { next.assay == assay and state.can_start(assay, next.tube) }
-  claim result is none or state.has_dose_set_aside(assay)
+  claim result is none or (state.has_dose_set_aside(assay) and state.is_timed(assay))
   claim if result is some(next) {
     next.is_overdue == has_had_its_wait(state, assay, next.tube, now, max_wait)
   }
@@ -116,7 +117,7 @@ fn take_plateful(edit line: Heap<Candidate>) -> List<Candidate> {
 
 fn lay_out(state: Lab, chosen: [Candidate], temperature: Temperature) -> Launch {
   proved require chosen.size <= wells.for_samples and are_ready(state, chosen, temperature)
-  claim state.can_launch(result) and state.has_set_aside_for(result)
+  claim state.can_launch(result) and state.has_set_aside_for(result) and state.is_in_turn(result)
   claim result.pattern == patterns.for_new_plate(state.runs.size + 1)
   claim result.temperature == temperature and result.repeats.size == chosen.size
   claim every i, repeat in result.repeats {
@@ -137,7 +138,7 @@ fn book(edit state: Lab, take launch: Launch, now: Moment, max_wait: ProofOnly<D
   proved require state.can_launch(launch)
 
   // No repeat goes on a plate unless a dose is set aside for it.
-  proved require state.has_set_aside_for(launch)
+  proved require state.has_set_aside_for(launch) and state.is_in_turn(launch)
 
   // Each plate has the pattern for its number.
   proved require launch.pattern == patterns.for_new_plate(state.runs.size + 1)
