@@ -94,7 +94,8 @@ Repeats
 - Each repeat that's wanted is waiting, is on a plate that's still out, or is measured. Just as many wait as are lacking, after a spoiled well or a recall too.
 - The planner, which decides what to launch, never proposes a plate that the worker would refuse to book.
 - The planner only launches a repeat that has a dose set aside, and no other repeat loses its dose by that. Repeats that join a variant's waiting list never go ahead of one that was queued at another moment.
-- Each time the planner runs, it leaves no repeat overdue, and it asks to run again by the time that the next one will be. A repeat is overdue if it's its variant's next at that temperature, has a dose set aside, and has waited for `--max-wait` with sample at hand. If the clock was put back, a tube counts here as arriving no earlier than the variant's older tubes.
+- Each time the planner runs, it leaves no repeat overdue, and it asks to run again by the time that the next one will be. A repeat is overdue if it's its variant's next at that temperature, was queued at least `--max-wait` ago, and has had a dose set aside for that long.
+- While a repeat keeps its dose, its wait never starts again, whatever is sent and whichever tubes the planner's other plates draw on.
 - A partial plate only goes if a repeat on it has waited for `--max-wait`, or if the clock has been put back by more than that.
 
 It's also proved that the worker adds to the history before it files a file with news as accepted, and before it releases a new plate's layout, and that it reads no more than 16 MB of a file that's sent to it. It's only tested that the history gets the right events, that a layout is hidden from the robot until it's released, and that the right layouts are released.
@@ -104,7 +105,7 @@ They begin after a file has been parsed, and end before the layouts and the repo
 
 ### Only tested
 - **Z′,** and which way half a tenth of an activity is rounded. Verdicts and activities are compared with a plain version in whole numbers, on uneven controls and right at the limit.
-- **How plates are filled:** the order in which repeats get wells, that each joins the waiting list when it's asked for or spoiled, which goes first of those queued at the same moment, which one a recall calls off, that the oldest tube is drawn on, that a full plate goes at once, and when a wait starts. Random campaigns compare each layout, each deadline and the report with a plain model. Every well has its own activity, and in some the clock is put back, plates are recalled or tubes are corrected.
+- **How plates are filled:** the order in which repeats get wells, that each joins the waiting list when it's asked for or spoiled, which goes first of those queued at the same moment, which one a recall calls off, that the oldest tube is drawn on, that a full plate goes at once, when a wait starts, that a variant with no sample left waits from its new tube's arrival, and that a repeat that isn't its variant's next goes in time too. Random campaigns compare each layout, each deadline and the report with a plain model. Every well has its own activity, and in some the clock is put back, plates are recalled or tubes are corrected.
 - **The report's status,** its count of spoiled wells and the order of its wells. In those campaigns, it has to warn of just the rows that are then left without sample.
 - **Reading and writing the files,** including that readings are refused wherever they're cut short, which rows are corrections, that a reason names the tube, that a .turned.csv is turned back, what a recall does to the files that come with it, that each plate gets its pattern back from the history, and that no space, nor any character that Unicode lists as not drawn, makes a second name.
 - **The spread of positions,** that the running worker wakes for a deadline, and that a history with any of its entries missing is refused.

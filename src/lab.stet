@@ -148,6 +148,8 @@ pub fn Refusal.message(self) -> Text {
 }
 
 pub fn Lab.new() -> Lab {
+  claim result.has_timed_all_but([])
+
   Lab {
     ledger: Ledger.new(),
     runs: [],
@@ -280,21 +282,51 @@ fn Lab.dose_arrivals(self, variant: Str, count: Size) -> List<Moment> {
 
 // Tells the assays of these variants which of their waiting repeats now have a dose set aside.
 fn Lab.set_doses_aside(edit self, variants: [Text], now: Moment) {
-  claim @has_only_timed(old self, variants) and @is_as_short(old self) and @keeps_waits(old self)
+  claim @has_only_timed(old self, variants) and @is_as_short(old self)
+  claim are_retimed(old @assays, self, now)
+  claim every key, _ in @assays { not variants.has(key.variant) or @has_timed(key) }
 
-  for variant in variants {
+  for at, variant in variants {
     invariant @has_only_timed(old self, variants) and @is_as_short(old self)
-    invariant @keeps_waits(old self)
+    invariant are_retimed(old @assays, self, now)
+    invariant every key, _ in @assays { not variants[..at].has(key.variant) or @has_timed(key) }
 
-    for temperature in @waitlists.temperatures(variant) {
+    temperatures = @waitlists.temperatures(variant)
+    for done, temperature in temperatures {
       invariant @has_only_timed(old self, variants) and @is_as_short(old self)
-      invariant @keeps_waits(old self)
+      invariant are_retimed(old @assays, self, now)
+      invariant every key, _ in @assays {
+        if variants[..at].has(key.variant)
+            or (key.variant == variant and temperatures[..done].has(key.temperature)) {
+          @has_timed(key)
+        }
+      }
 
-      key = AssayKey { variant, temperature }
-      count = @assays[key].queue.size - @doses_short(key)
-      arrivals = @dose_arrivals(variant, count)
-      @assays[key].set_aside(count, arrivals, now)
+      @set_aside_for(AssayKey { variant, temperature }, now)
     }
+  }
+}
+
+fn Lab.set_aside_for(edit self, key: AssayKey, now: Moment) {
+  claim @has_only_timed(old self, [key.variant]) and @is_as_short(old self) and @has_timed(key)
+  claim are_retimed(old @assays, self, now)
+  claim every other: AssayKey {
+    other == key or @assays.get(other) == (old @assays).get(other)
+  }
+
+  count = @assays[key].queue.size - @doses_short(key)
+  arrivals = @dose_arrivals(key.variant, count)
+  @assays[key].set_aside(count, arrivals, now)
+}
+
+// Whether each assay's times are as they were, or have been brought up to date.
+spec fn are_retimed(before: Map<AssayKey, Assay>, after: Lab, now: Moment) -> Bool {
+  every key, later in after.assays {
+    before.get(key) is some(earlier)
+      and (later == earlier
+        or (after.has_timed(key) and every at, since in later.sample_since {
+          since <= (earlier.sample_since.get(at) else now)
+        }))
   }
 }
 
@@ -309,6 +341,29 @@ spec fn Lab.has_only_timed(self, before: Lab, variants: [Text]) -> Bool {
       assay.is_same_but_for_times(before.assays[key])
         and (variants.has(key.variant) or assay == before.assays[key])
     }
+}
+
+// Whether each repeat with a dose set aside has a time on record, and no other, but for these
+// variants' repeats.
+spec fn Lab.has_timed_all_but(self, variants: [Text]) -> Bool {
+  every key, _ in @assays { variants.has(key.variant) or @has_timed(key) }
+}
+
+spec fn Lab.has_timed(self, key: AssayKey) -> Bool {
+  @assays.get(key) is some(assay) and assay.sample_since.size == assay.queue.size - @shortfall(key)
+}
+
+// Whether each time that has been added to the record is `now` or earlier.
+spec fn has_no_time_after(
+  before: Map<AssayKey, Assay>,
+  after: Map<AssayKey, Assay>,
+  now: Moment,
+) -> Bool {
+  every key, assay in after {
+    every at, since in assay.sample_since {
+      since <= now or at < (before.get(key)?.sample_since.size else 0)
+    }
+  }
 }
 
 // Whether no waiting repeat that still has a dose set aside has a later start to its wait.
@@ -469,6 +524,11 @@ pub fn Lab.apply(edit self, event: Event, now: Moment) -> Bool {
     @is_as_short(old self)
   }
 
+  // Just the repeats that have a dose set aside have a time on record, so each one's wait begins as
+  // soon as it gets a dose.
+  claim if (old self).has_timed_all_but([]) { @has_timed_all_but([]) }
+  claim has_no_time_after(old @assays, @assays, now)
+
   // A repeat that keeps its dose never starts its wait again, whatever is sent.
   claim event is :launched(_) or @keeps_waits(old self)
 
@@ -619,8 +679,11 @@ fn Lab.submit(edit self, requests: [Request], now: Moment) -> Bool {
   claim keeps_order(old @tubes_by_variant, @tubes_by_variant)
   claim @ledger.plates == old @ledger.plates and identical(@runs, old @runs)
   claim @keeps_waits(old self)
+  claim if (old self).has_timed_all_but([]) { @has_timed_all_but([]) }
+  claim has_no_time_after(old @assays, @assays, now)
 
   @check_tubes(requests)
+  variants = Set.of(requests.map(it => copy it.variant)).keys()
   var is_new = false
   for at, request in requests {
     invariant tubes_agree(@ledger.tubes, requests)
@@ -631,14 +694,17 @@ fn Lab.submit(edit self, requests: [Request], now: Moment) -> Bool {
     invariant keeps_order(old @tubes_by_variant, @tubes_by_variant)
     invariant @ledger.plates == old @ledger.plates
     invariant has_grown(old @assays, @assays, requests) and only_queued(old @assays, @assays)
+    invariant @has_only_touched(old self, variants)
+    invariant every key, assay in @assays {
+      (old @assays).has(key) or assay.sample_since.is_empty()
+    }
 
     if @add_request(request, now) { is_new = true }
   }
 
   // This comes last, so that a repeat keeps its dose if one row takes it and another gives it back.
-  if is_new {
-    @set_doses_aside(Set.of(requests.map(it => copy it.variant)).keys(), now)
-  }
+  proof others_stay_timed(old self, self, variants)
+  if is_new { @set_doses_aside(variants, now) }
 
   is_new
 }
@@ -687,6 +753,8 @@ fn Lab.launch(edit self, launch: Launch, now: Moment) {
   claim if (old self).is_in_turn(launch) { @only_drew_on(old self, launch.temperature) }
   claim if succeeds and (old self).is_in_turn(launch) { @has_moved_up(old self, launch) }
   claim @has_only_run(old self) and (old @runs).is_prefix_of(@runs)
+  claim if (old self).has_timed_all_but([]) { @has_timed_all_but([]) }
+  claim has_no_time_after(old @assays, @assays, now)
   claim (old @ledger.plates).is_prefix_of(@ledger.plates)
   claim if (old self).has_set_aside_for(launch) { @is_as_short(old self) }
 
@@ -705,9 +773,11 @@ fn Lab.launch(edit self, launch: Launch, now: Moment) {
   @runs.push(Run { launched: now, outcome: :running })
   start_repeats(edit @assays, edit @waitlists, plate)
   proof all_stay_as_short(old self, self, plate, launch)
-  if not is_in_turn {
-    @set_doses_aside(plate.repeats.map(it => copy it.variant), now)
-  }
+  if is_in_turn { return }
+
+  variants = plate.repeats.map(it => copy it.variant)
+  proof others_stay_timed(old self, self, variants)
+  @set_doses_aside(variants, now)
 }
 
 // Whether the lab has the tubes and the requests that it had.
@@ -781,6 +851,8 @@ fn Lab.settle(edit self, number: Int, outcome: Outcome, now: Moment) -> Bool {
 
   claim if not (old self).is_running(number) { identical(self, old self) }
   claim @has_only_changed_run(old self, number) and @keeps_waits(old self)
+  claim if (old self).has_timed_all_but([]) { @has_timed_all_but([]) }
+  claim has_no_time_after(old @assays, @assays, now)
 
   @check_launched(number)
   if @runs[number - 1].outcome == outcome { return false }
@@ -790,6 +862,8 @@ fn Lab.settle(edit self, number: Int, outcome: Outcome, now: Moment) -> Bool {
   proof one_fewer_out(@ledger.plates, old @runs, @runs, number - 1)
   requeued =
     end_repeats(edit @assays, edit @waitlists, @ledger.plates[number - 1], number, outcome, now)
+  prove only_queued(old @assays, @assays)
+  proof others_stay_timed(old self, self, requeued)
   @set_doses_aside(requeued, now)
   true
 }
@@ -810,11 +884,11 @@ fn end_repeats(
     has_ended((old assays)[key], assay, well_of(plate, key), number, outcome, now)
   }
 
-  claim lists_all(listed, assays)
+  claim lists_all(listed, assays) and are_same_but_for(old listed, listed, result)
 
   var requeued = List<Text>()
   for at, repeat in plate.repeats {
-    invariant lists_all(listed, assays)
+    invariant lists_all(listed, assays) and are_same_but_for(old listed, listed, requeued)
     invariant every key: AssayKey { assays.has(key) == (old assays).has(key) }
     invariant every key, assay in assays {
       has_ended((old assays)[key], assay, well_among(plate, at, key), number, outcome, now)
@@ -869,6 +943,8 @@ fn Lab.recall(edit self, number: Int, now: Moment) -> Bool {
   }
 
   claim @has_only_changed_run(old self, number) and @keeps_waits(old self)
+  claim if (old self).has_timed_all_but([]) { @has_timed_all_but([]) }
+  claim has_no_time_after(old @assays, @assays, now)
 
   @check_launched(number)
   if @runs[number - 1].outcome is :running { return false }
@@ -876,7 +952,9 @@ fn Lab.recall(edit self, number: Int, now: Moment) -> Bool {
   @runs[number - 1].outcome = :running
   proof one_fewer_out(@ledger.plates, @runs, old @runs, number - 1)
   recall_repeats(edit @assays, edit @waitlists, @ledger.plates[number - 1], number)
-  @set_doses_aside(@ledger.plates[number - 1].repeats.map(it => copy it.variant), now)
+  variants = @ledger.plates[number - 1].repeats.map(it => copy it.variant)
+  proof others_stay_timed(old self, self, variants)
+  @set_doses_aside(variants, now)
   true
 }
 
@@ -893,9 +971,11 @@ fn recall_repeats(
   }
 
   claim lists_all(listed, assays)
+  claim are_same_but_for(old listed, listed, plate.repeats.map(it => it.variant))
 
   for at, repeat in plate.repeats {
     invariant lists_all(listed, assays)
+    invariant are_same_but_for(old listed, listed, plate.repeats.map(it => it.variant))
     invariant every key: AssayKey { assays.has(key) == (old assays).has(key) }
     invariant every key, assay in assays {
       was_recalled((old assays)[key], assay, well_among(plate, at, key), number)
@@ -910,7 +990,11 @@ fn recall_repeats(
 spec fn was_recalled(before: Assay, after: Assay, well: Well?, plate: Int) -> Bool {
   if well is none { return after == before }
   if after.running != before.running + 1 or after.wanted != before.wanted { return false }
-  if not after.queue.is_prefix_of(before.queue) or not after.keeps_waits(before, 0) { return false }
+  if after.sample_since != before.sample_since[..min(before.sample_since.size, after.queue.size)] {
+    return false
+  }
+
+  if not after.queue.is_prefix_of(before.queue) { return false }
   if before.measurements.find_where(each => each.plate == plate) is some(at) {
     after.measurements == before.measurements.without(at)
   } else {

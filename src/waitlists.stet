@@ -15,8 +15,20 @@ pub fn Waitlists.of(self, variant: Str) -> [Batch] { @by_variant.get(variant) el
 
 // The temperatures at which the variant has a repeat waiting.
 pub fn Waitlists.temperatures(self, variant: Str) -> List<Temperature> {
+  claim every temperature: Temperature {
+    result.has(temperature) or waiting_at(@of(variant), temperature) == 0
+  }
+
+  batches = @of(variant)
   var found = List<Temperature>()
-  for batch in @of(variant) { found.push_unique(batch.temperature) }
+  for at, batch in batches {
+    invariant every temperature: Temperature {
+      found.has(temperature) or waiting_at(batches[..at], temperature) == 0
+    }
+
+    found.push_unique(batch.temperature)
+  }
+
   found
 }
 
@@ -61,6 +73,10 @@ pub fn Waitlists.join(edit self, key: AssayKey, repeats: RepeatCount, now: Momen
     @waiting(other) == (old self).waiting(other) + if other == key { repeats } else { 0 }
   }
 
+  claim every variant: Text {
+    variant == key.variant or @of(variant) == (old self).of(variant)
+  }
+
   // No repeat that was queued at another moment loses its place.
   claim every variant: Text {
     every at, batch in (old self).of(variant) {
@@ -97,6 +113,10 @@ pub fn Waitlists.call_off(edit self, key: AssayKey) {
   proved require @waiting(key) > 0
   claim every other: AssayKey {
     @waiting(other) == (old self).waiting(other) - Int(other == key)
+  }
+
+  claim every variant: Text {
+    variant == key.variant or @of(variant) == (old self).of(variant)
   }
 
   edit batches = @by_variant[key.variant]

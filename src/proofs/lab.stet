@@ -128,3 +128,38 @@ proof fn all_stay_as_short(before: Lab, after: Lab, plate: Plate, launch: Launch
     }
   }
 }
+
+spec fn are_same_but_for(before: Waitlists, after: Waitlists, variants: [Text]) -> Bool {
+  every variant: Text {
+    variants.has(variant) or after.of(variant) == before.of(variant)
+  }
+}
+
+// Whether all other variants have the tubes, the waiting repeats and the times that they had.
+spec fn Lab.has_only_touched(self, before: Lab, variants: [Text]) -> Bool {
+  are_same_but_for(before.waitlists, @waitlists, variants)
+    and (every variant: Text {
+      variants.has(variant)
+        or @tubes_by_variant.get(variant) == before.tubes_by_variant.get(variant)
+    })
+    and (every id, tube in before.ledger.tubes {
+      variants.has(tube.variant) or @ledger.tubes.get(id) == tube
+    })
+    and every key, assay in @assays {
+      variants.has(key.variant)
+        or (before.assays.get(key) is some(earlier) and assay.sample_since == earlier.sample_since)
+    }
+}
+
+proof fn others_stay_timed(before: Lab, after: Lab, variants: [Text]) {
+  require after.has_only_touched(before, variants)
+  claim if before.has_timed_all_but([]) { after.has_timed_all_but(variants) }
+
+  prove every key: AssayKey {
+    variants.has(key.variant) or after.shortfall(key) == before.shortfall(key)
+  } by {
+    if not variants.has(key.variant) and before.tubes_by_variant.get(key.variant) is some(ids) {
+      sum_same(ids, id => doses_in(before.ledger.tubes, id), id => doses_in(after.ledger.tubes, id))
+    }
+  }
+}
