@@ -748,6 +748,27 @@ test "a folder in the report's place doesn't stop the worker" with scenarios {
   })
 }
 
+test "a link in the report's place blocks the report, and the history stays whole" with scenarios {
+  with_lab(() => {
+    _ = work()
+    entry = read_file("lab/history/00000001.json")
+    io.remove("lab/report.csv")
+    file_details.make_symlink("history/00000001.json", "lab/report.csv")
+    ended = run_command("run lab --once")
+    expect read_file("lab/history/00000001.json") == entry
+    expect ended.exit_code == 1 and ended.stderr.starts_with("report.csv: can't be replaced: ")
+  })
+}
+
+test "a named pipe in the report's place doesn't keep a plate from going" with scenarios {
+  with_lab(() => {
+    file_details.make_pipe("lab/report.csv", 0o644)
+    process = start_command("run lab --max-wait 10s")
+    wait(15s)
+    expect process.exit_code() is none and has_plate(2)
+  })
+}
+
 // What may be in the worker's way. A denied file can't even be looked at, and no file can be moved
 // out of a folder that's read-only.
 type FileBlock = nothing | denied_file | read_only_folder
