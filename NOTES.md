@@ -22,6 +22,7 @@ The owner has left one thing as it is for now: limiting retries. It has its line
 14. A tube's volume on record only changes by a correction, and its variant never does.
 15. Sending a correction twice in a row is the same as sending it once.
 16. A repeat that keeps its dose never waits longer because of another request. Once it has had one set aside for a whole `--max-wait`, it goes.
+17. Writing the report never changes another file.
 
 ## Other rules
 Samples
@@ -71,5 +72,6 @@ Files
 - Folders, links, and names that begin with `.` or `~$` or end in `~`, `.tmp`, `.part` or `.reason.txt` are left alone. So is a file that's known to be open for writing. If a copy from another machine may stall, give it such a name until it's complete.
 - A file that's locked, or that the worker may not even look up, is blocked like one that it may not move. It's tried again after each `--settle`, and its repeats are queued when it's taken in. A file that it may move but not read is rejected.
 - A blocked file is logged again if it's changed or replaced, and the report if it's blocked again after it was written. A new run logs both again. Stet's runtime may add a line of its own, such as `Fs.rename failed: denied`, at most once an hour.
+- A link or a pipe in the place of a staged layout or of .work/history_size stops the worker. If one is in a reason's place, the rejected file gets a number in front.
 - Only one worker runs on a folder. It refuses to start if the history has a gap or can't be replayed.
 - It also refuses if the history has fewer entries than .work/history_size says, as after an older backup is restored. Removing that file lets it go on. It then gives out the forgotten plates' numbers and their sample again, so first throw away those plates, their layouts and their readings. A restore of the whole folder, .work/ included, isn't detected.

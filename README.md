@@ -12,7 +12,7 @@ A worker that packs arriving enzyme samples into 96-well plates with controls an
 
 Without `--once`, `run` keeps going until it gets SIGTERM, SIGINT or SIGHUP. A full plate is launched at once, and a partial one when a sample has waited for `--max-wait` (4h). A file is read when it has stayed unchanged for `--settle` (2s). `plates` and `report` can be run at any time. The exit code is 1 for a failure, such as a full disk, and 2 for a wrong option. After a failure or a crash, just start it again.
 
-A file that the worker is denied moving stays where it is, and counts for nothing until it can be moved. If report.csv is locked, denied or a folder, the worker tries again every 20 seconds. Either way it logs the name and the reason once, and goes on with all other files and plates. `--once` does all the rest, and then exits with 1.
+A file that the worker is denied moving stays where it is, and counts for nothing until it can be moved. If report.csv is locked or denied, or is anything but an ordinary file, such as a folder, a symbolic link or a pipe, the worker leaves it as it is and tries again every 20 seconds. Either way it logs the name and the reason once, and goes on with all other files and plates. `--once` does all the rest, and then exits with 1.
 
 ## The folder
 | Path | What's there |
@@ -109,7 +109,7 @@ They begin after a file has been parsed, and end before the layouts and the repo
 - **The report's status,** its count of spoiled wells and the order of its wells. In those campaigns, it has to warn of just the rows that are then left without sample.
 - **Reading and writing the files,** including that readings are refused wherever they're cut short, which rows are corrections, that a reason names the tube, that a .turned.csv is turned back, what a recall does to the files that come with it, that each plate gets its pattern back from the history, and that no space, nor any character that Unicode lists as not drawn, makes a second name.
 - **The spread of positions,** that the running worker wakes for a deadline, and that a history with any of its entries missing is refused.
-- **Blocked files and a blocked report,** in every mix, on a single pass and on a running worker.
+- **Blocked files and a blocked report,** in every mix, on a single pass and on a running worker, and that no file is written through a link that's in its place.
 - **Crashes:** that one loses no file, counts no tube twice, releases no plate twice, undoes no correction, and doesn't change what a recall does to the readings that came with it. Simulated kills, power cuts and disk errors are tried on a single pass, and on a worker that keeps running while files arrive and the robot takes its plates. `stet test --thorough` tries every single fault that it can make in those runs.
 
 test/large.sh checks the rules on the layouts and the report of 10,000 variants. With 200,000 variants on 8,100 plates, loading the history and printing the report took about a second and 270 MB.

@@ -17,7 +17,7 @@ pub type History { top: Path, size: Size }
 
 pub fn folder(top: Path) -> Path { "{top}/history" }
 
-fn size_note(top: Path) -> Path { "{top}/.work/history_size" }
+const size_note = "history_size"  // in .work/
 
 const extension = ".json"
 
@@ -29,7 +29,7 @@ fn is_entry(name: Str) -> Bool { name.strip_suffix(extension)?.parse_digits(10) 
 
 // The note is written after the entry, so it may be behind, or not there yet.
 fn noted_size(top: Path) -> Size {
-  note = io.read(size_note(top)) catch io.Error { reason: :missing, .. } { return 0 }
+  note = io.read("{top}/.work/{size_note}") catch io.Error { reason: :missing, .. } { return 0 }
   if note.trim().to_int() is some(number) and Size.of(number) is some(size) { return size }
   fail Damaged { file: ".work/history_size", problem: "it isn't a number of entries" }
 }
@@ -66,6 +66,5 @@ pub fn History.append(edit self, at: Moment, events: [Event]) {
 
 // Every entry has to be on disk by now.
 pub fn History.note_size(self) {
-  io.make_folders("{@top}/.work")
-  io.save(size_note(@top), "{@size}\n")
+  io.Folder.open_or_create("{@top}/.work").save(size_note, "{@size}\n")
 }

@@ -134,19 +134,25 @@ pub fn Inbox.accept(self, name: Str) {
 pub fn Inbox.reject(self, name: Str, reason: Str) {
   folder = @rejected_folder()
   kept = free_name(folder, name)
-  io.save("{folder}/{kept}{reason_suffix}", "{reason}\n")
+  io.Folder.open_to_edit(folder).save("{kept}{reason_suffix}", "{reason}\n")
   io.rename("{@held_folder()}/{name}", "{folder}/{kept}")
 }
 
 // This leaves room for a number and for ".reason.txt" in the 255 bytes that a name can have.
 const max_kept_name_bytes = 200
 
+// A reason that a crash left behind can be replaced, but not a link or a pipe in its place.
+fn is_taken(folder: Path, name: Str) -> Bool {
+  io.stat_no_follow("{folder}/{name}") is not none
+    or (io.stat_no_follow("{folder}/{name}{reason_suffix}") is some(other) and other.kind != :file)
+}
+
 // A name that's taken gets a number in front, so that no earlier file is replaced.
 fn free_name(folder: Path, name: Str) -> Text {
   io.make_folders(folder)  // Someone may have tidied it away.
   shortened = name.last_bytes(max_kept_name_bytes)
   var free = copy shortened, number = 1
-  while io.stat_no_follow("{folder}/{free}") is not none {
+  while is_taken(folder, free) {
     number += 1
     free = "{number}-{shortened}"
   }

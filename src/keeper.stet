@@ -205,8 +205,8 @@ pub fn Keeper.launch_due(edit self) {
 // A report that's blocked stays stale, so the next call tries again.
 pub fn Keeper.update_report(edit self) {
   if not @is_report_stale { return }
-  io.save("{@top}/report.csv", sheets.report(@state)) catch e {
-    if e.reason is not (:busy | :denied | :is_folder) { fail e }
+  io.Folder.open_to_edit(@top).save("report.csv", sheets.report(@state)) catch e {
+    if e.reason is not (:busy | :denied | :is_folder | :link | :not_file) { fail e }
     if not @is_report_blocked { Log.line("report.csv: can't be replaced: {e.reason}") }
     @is_report_blocked = true
     return

@@ -19,7 +19,7 @@ pub fn Outbox.create(top: Path) -> Outbox {
 }
 
 pub fn Outbox.stage(self, number: Int, plate: Plate) {
-  io.save("{@folder}/{staged_prefix}{plates.name(number)}", sheets.layout(plate))
+  io.Folder.open_to_edit(@folder).save("{staged_prefix}{plates.name(number)}", sheets.layout(plate))
 }
 
 // Releases the layouts of the plates that have been saved. Any others were left by a crash.

@@ -67,3 +67,17 @@ wait_until has_launched_late
 kill -TERM "$worker"
 wait "$worker"
 worker=
+
+# A link or a pipe there blocks the report too, and is left as it is.
+cp lab/history/00000001.json entry
+rmdir lab/report.csv
+for plant in 'ln -s history/00000001.json' 'ln -s /dev/null' mkfifo; do
+  $plant lab/report.csv
+  before=$(ls -li lab/report.csv)
+  if "$PROGRAM" run lab --once --settle 10ms 2> log; then exit 1; fi
+  grep -q "^report.csv: can't be replaced: " log
+  grep -q "all is done except for what's blocked" log
+  [ "$(ls -li lab/report.csv)" = "$before" ]
+  cmp entry lab/history/00000001.json
+  rm lab/report.csv
+done
