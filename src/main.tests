@@ -376,6 +376,31 @@ test "whatever comes with the recalls of a plate that has ended, it replaces wha
   })
 }
 
+test "40 plates' new readings are all taken, though each one's recall comes 0.1 s later"
+    with scenarios {
+  set_time_limit(120s)
+  scenarios.run(main, autostart: false, () => {
+    write_file("lab/samples/a.csv", header + "T1,A,800,30,40\n")
+    _ = work()
+    for plate in 1..=40 {
+      write_file("lab/readings/{plates.name(plate)}.csv", good_readings(plate))
+    }
+
+    process = start_command("run lab")
+    wait(5s)
+
+    for plate in 1..=40 {
+      write_file("lab/readings/{plates.name(plate)}.csv", readings_with(plate, 0.9))
+      wait(100ms)
+      write_file("lab/readings/{plates.name(plate)}.recall", "")
+    }
+
+    wait(10s)
+    expect process.stderr().count("rejected") == 0
+    expect results() == ["A,30,done,80.0,80.0,80.0,40,40,0,0,0,0"]
+  })
+}
+
 // Writes a history as the version before patterns did. It begins with a request for A at 30 °C.
 fn write_old_history(volume: Int, repeats: Int, entries: [Text]) {
   request = `{"tube":"T1","variant":"A","volume":`
