@@ -1,4 +1,5 @@
 import system { FakeDisk, FakeLog }
+import tasks
 
 with Fs, Disk, FileInfo, FileControl = FakeDisk.new(), Log = FakeLog.new()
 
@@ -84,4 +85,21 @@ test "other failures to move a file or to replace the report aren't passed over"
   expect keeper.look() fails io.Error { .. }
   Disk.publish.answer_next(:failed(reason))
   expect keeper.update_report() fails io.Error { .. }
+}
+
+test "a recall that changes after it was seen keeps its plate's other files waiting with it" {
+  var keeper = new_keeper()
+  send("a.csv", "A")
+  keeper.look()
+  _ = tasks.sleep(4h)
+  keeper.launch_due()
+
+  for name in ["P00001.lost", "P00001.recall", "P00002.lost"] { io.save("lab/readings/{name}", "") }
+  seen = Inbox("lab", :readings).watch_for(1s)
+  io.save("lab/readings/P00001.recall", "It wasn't lost after all.")
+  keeper.receive(seen)
+  expect io.list_names("lab/readings") == ["P00001.lost", "P00001.recall"]
+
+  keeper.receive(Inbox("lab", :readings).watch_for(1s))
+  expect keeper.state.runs.map(run => copy run.outcome) == [:running, :lost, :running]
 }

@@ -376,6 +376,49 @@ test "whatever comes with the recalls of a plate that has ended, it replaces wha
   })
 }
 
+test "a recall within --settle of its plate's file is in time, whenever the worker looks"
+    with scenarios {
+  set_time_limit(120s)
+  with_lab(() => {
+    _ = work()
+    is_out = each(false, true)
+    if not is_out { Ending.failed.send() }
+    _ = start_command("run lab --settle 2s")
+    wait(3s + 500ms * each(0..4))
+
+    ending = each(Ending.passed, Ending.lost)
+    ending.send()
+    wait(each(100ms, 1s, 1990ms))
+
+    // A slow copy takes longer to settle.
+    for size in 0..each(1, 4) {
+      write_file("lab/readings/P00001.recall", "x".repeat(size))
+      wait(1s)
+      expect not is_out or first_status() == "running"
+    }
+
+    wait(6s)
+    expect first_status() == if is_out { "running" } else { ending.status }
+    expect io.list_names("lab/rejected").is_empty() and io.list_names("lab/readings").is_empty()
+  })
+}
+
+test "a single pass leaves a plate's files for the next, if its recall comes while it looks"
+    with scenarios {
+  with_lab(() => {
+    _ = work()
+    Ending.failed.send()
+    _ = work("")
+    Ending.passed.send()
+    write_file("lab/readings/P00002.lost", "")
+    process = start_command("run lab --once")
+    wait(1s)
+    write_file("lab/readings/P00001.recall", "")
+    expect process.wait_for_exit(5s) == 0 and process.stderr() == "readings/P00002.lost: lost\n"
+    expect work("") == "readings/P00001.recall: recalled\nreadings/P00001.csv: passed\n"
+  })
+}
+
 test "40 plates' new readings are all taken, though each one's recall comes 0.1 s later"
     with scenarios {
   set_time_limit(120s)
