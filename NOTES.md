@@ -63,6 +63,7 @@ Recalls
 - A repeat that's called off loses its place. If the recalled well is spoiled again, the repeat joins at the back and starts a new wait.
 - Of the files that are ready together in readings/, recalls are taken first, and then the rest by name. The recall of a plate that's out is logged last, once the readings and the loss that it takes back have been filed. Those go to accepted/, and not into the history. Malformed ones are still rejected.
 - If the worker is stopped part way through such a recall, it also takes back what's ready for that plate at the next start.
+- While a recall that has come is still changing or open for writing, its plate's other files wait for it, however long that takes. `--once` leaves them all for the next pass.
 - A blocked recall doesn't hold up its plate's other files. They're treated as if the recall hadn't come yet, and may have to be sent again once it has been taken.
 - A recall's file is never read, so it can be of any size. Recalling a plate that's out is logged as `nothing new`, unless that takes back a file. The robot doesn't get the layout again.
 

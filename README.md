@@ -57,7 +57,7 @@ Readings that fit no plate fail the one that they're named for, even if they're 
 ## Recalling a plate
 A file named P00001.recall in readings/ makes that plate `running` again. Its wells no longer count as good or spoiled, and its doses stay spent. It then takes readings or a .lost file, as any plate that's out does. So to throw out a bad batch of reference, recall its plates and declare them lost.
 
-If a plate's recall is ready together with its readings or its loss, what happens goes by the plate, since the files can't show what was meant:
+A recall that comes within `--settle` of its plate's readings or its loss is in time, and that file waits until they're ready together. What happens then goes by the plate, since the files can't show what was meant:
 - **If it's already read or lost,** the recall goes first, and the other file replaces what it took back.
 - **If it's out,** the recall takes the other file back. The plate stays `running`, no retry is launched, the log says `recalled`, and the file can be sent again.
 

@@ -13,6 +13,14 @@ pub type Inbox { top: Path, pub readonly source: Source, held_in: Text }
 // A file as it was when it was seen to be complete. It has no `stat` if even a look was denied.
 pub data Arrival { source: Source, name: Text, stat: io.Stat? }
 
+pub fn Arrival.recalled_plate(self) -> Int? {
+  if @source == :readings { intake.recalled_plate(@name) } else { none }
+}
+
+pub fn Arrival.is_for_any(self, plates: Set<Int>) -> Bool {
+  @source == :readings and intake.named_plate(@name) is some(plate) and plates.has(plate)
+}
+
 // The file couldn't be moved, and is still where it was.
 pub data Blocked { reason: system.FsError }
 
@@ -95,7 +103,17 @@ fn Inbox.is_being_written(self, name: Str) -> Bool {
 pub fn Inbox.watch_for(self, settle: Duration) -> List<Arrival> {
   before = Map.of(@list(), file => (copy file.name, file))
   if tasks.sleep(settle) is not :woke { fail NoAnswer {} }
-  @list().filter(file => before.get(file.name) == file and not @is_being_written(file.name))
+  var ready = List<Arrival>(), awaited = Set<Int>()
+  for file in @list() {
+    if before.get(file.name) == file and not @is_being_written(file.name) {
+      ready.push(file)
+    } else if file.recalled_plate() is some(plate) {
+      awaited.add(plate)
+    }
+  }
+
+  // A plate's files wait for a recall that has come, so that they're all ready together.
+  ready.filter(file => not file.is_for_any(awaited))
 }
 
 // Moves a file aside. Returns false if it has changed or gone since it was seen.

@@ -130,11 +130,12 @@ fn parse_signal(digits: Str) -> Signal? {
   Signal.of(try readings.Millionths.from_float(try digits.to_float(), :half_even))
 }
 
+pub fn named_plate(file_name: Str) -> Int? { plates.parse_name(file_name.cut('.').0) }
+
 // A file named P00001.recall takes back that plate's readings or its loss, whatever it holds.
 pub fn recalled_plate(file_name: Str) -> Int? {
-  (stem, extension) = file_name.cut('.')
-  if not (try extension).equals_no_case_ascii("recall") { return none }
-  plates.parse_name(stem)
+  if not (try file_name.cut('.').1).equals_no_case_ascii("recall") { return none }
+  named_plate(file_name)
 }
 
 pub fn recall_event(file_name: Str) -> Event? {

@@ -65,11 +65,28 @@ pub fn Keeper.receive(edit self, arrivals: [Arrival]) {
 
   // This is settled before any recall is taken, since that puts its plate out.
   plates_out = arrivals.map(arrival => @recalled_while_out(arrival))
+  var awaited = Set<Int>()
   for at, arrival in arrivals {
-    from = Inbox(@top, arrival.source)
-    if plates_out[at] is some(plate) and not @open_recalls.has(plate) {
-      if @hold(recalls, arrival) { @open_recalls[plate] = OpenRecall { name: arrival.name } }
-    } else if @hold(from, arrival) {
+    if arrival.is_for_any(awaited) { continue }
+    opens_recall = plates_out[at] is some(plate) and not @open_recalls.has(plate)
+    from = if opens_recall { copy recalls } else { Inbox(@top, arrival.source) }
+    key = (arrival.source, copy arrival.name)
+    is_held = from.hold(arrival) catch Blocked(e) {
+      is_logged = @blocked_files.put(key, arrival) == arrival
+      if not is_logged { log(from, arrival.name, "can't be moved: {e.reason}") }
+      continue
+    }
+
+    // If a recall has changed since it was seen, its plate's files wait for the next look with it.
+    if not is_held {
+      if arrival.recalled_plate() is some(plate) { awaited.add(plate) }
+      continue
+    }
+
+    _ = @blocked_files.swap_remove(key)
+    if opens_recall and plates_out[at] is some(plate) {
+      @open_recalls[plate] = OpenRecall { name: arrival.name }
+    } else {
       @take_in(from, arrival.name)
       @is_report_stale = true
     }
@@ -83,22 +100,8 @@ pub fn Keeper.receive(edit self, arrivals: [Arrival]) {
 
 // Returns the plate's number, if the file is the recall of a plate that's out.
 fn Keeper.recalled_while_out(self, file: Arrival) -> Int? {
-  if file.source != :readings { return none }
-  plate = try intake.recalled_plate(file.name)
+  plate = try file.recalled_plate()
   if @state.runs.get(plate - 1)?.outcome == :running { plate } else { none }
-}
-
-// Moves a file aside. Returns false if it's blocked, or has changed or gone.
-fn Keeper.hold(edit self, from: Inbox, file: Arrival) -> Bool {
-  key = (file.source, copy file.name)
-  is_held = from.hold(file) catch Blocked(e) {
-    is_logged = @blocked_files.put(key, file) == file
-    if not is_logged { log(from, file.name, "can't be moved: {e.reason}") }
-    return false
-  }
-
-  if is_held { _ = @blocked_files.swap_remove(key) }
-  is_held
 }
 
 pub fn Keeper.has_blocked_work(self) -> Bool { @is_report_blocked or not @blocked_files.is_empty() }
