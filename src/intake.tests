@@ -21,6 +21,20 @@ test "samples are read from English and Danish spreadsheets" {
   expect samples_event(file) == submitted([request("A")])
 }
 
+test "a Danish file is read, though an ignored column's heading has many commas" {
+  list = "tube;variant;volume_ul;temperature_c;note (who, when, why, batch, buffer, pH)\n"
+  expect samples_problem("{list}T1;V1;200;30;Mette, 8 Jan\n") == "accepted"
+
+  rows = wells.all().map(well => "{wells.name(well)};0,1;0,1\n").join("")
+  expect readings_problem("P1.csv", "well;signal;raw (OD, 405 nm, 30 C, 5 min)\n{rows}")
+    == "accepted"
+}
+
+test "the column that's said to be missing from such a file really is" {
+  list = "tube;variant;volume_ul;note (who, when, why, batch, buffer, pH)\nT5;V2;200;Mette, 8 Jan\n"
+  expect samples_problem(list) == "there's no column temperature_c"
+}
+
 test "a name is the same however it's typed" {
   variant = each("BLÅ", "blå", "bla\u{30a}", "\u{a0}Blå ")
   expect samples_event("{header}T-BLÅ,{variant},200,30,3") == submitted([request("BLÅ")])
