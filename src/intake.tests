@@ -225,3 +225,83 @@ test "no damage to a file makes the parser panic" (position: u16, new_byte: u8?,
     return
   }
 }
+
+const heading_parts: List<Text> = [
+  ",", ";", "\t", "|", "\"", "\n", " ", "note", "1,5", ",,,,,,", ";;;;;;",
+  ",tube,variant,volume_ul,temperature_c,", ";well;signal;", ",well,signal",
+]
+
+type HeadingPart = Int where 0 <= it < 14
+type Place = Int where 0 <= it <= 4
+type Dialect = Int where 0 <= it < 4
+
+// A column that the worker doesn't know. Its cells say what its heading does.
+data Extra { place: Place, heading: List<HeadingPart> }
+
+// Writes the rows as a spreadsheet does, with quotes only where they're needed.
+fn with_extras(take rows: List<List<Text>>, extras: [Extra], separator: Str) -> Text {
+  for extra in extras {
+    text = extra.heading.map(part => copy heading_parts[part]).join("")
+    for edit row in rows { row.insert(min(extra.place, row.size), text) }
+  }
+
+  rows
+    .map(row => {
+      cells = row.map(cell => {
+        needs_quotes = cell.contains(separator) or cell.contains("\"") or cell.contains("\n")
+        if needs_quotes { "\"" + cell.replace("\"", "\"\"") + "\"" } else { copy cell }
+      })
+
+      cells.join(separator) + "\n"
+    })
+    .join("")
+}
+
+const dialects: List<Text> = [";", ",", "\t", "|"]
+
+const sample_rows: List<List<Text>> = [
+  ["tube", "variant", "volume_ul", "temperature_c"],
+  ["T-A", "A", "200", "30"],
+]
+
+test "whatever other columns a file has, it says the same" (extras: List<Extra>, dialect: Dialect) {
+  separator = dialects[dialect]
+  expect samples_event(with_extras(copy sample_rows, extras, separator))
+    == submitted([request("A")])
+
+  rows = readings_file(good_signals()).lines().map(line => {
+    line.split(',').map(cell => if separator == ";" { cell.replace(".", ",") } else { copy cell })
+  })
+
+  expect readings_event("P1.csv", with_extras(rows, extras, separator))
+    == readout(1, good_signals())
+}
+
+test "a reason names the column that's missing" (extras: List<Extra>, dialect: Dialect) {
+  // A heading that lists all the columns makes it a matter of opinion which is the separator.
+  plain = extras.filter(extra => not extra.heading.has(11))
+  for gone, column in sample_rows[0] {
+    rows = sample_rows.map(row => row[..gone] + row[gone + 1..])
+    expect samples_problem(with_extras(rows, plain, dialects[dialect]))
+      == "there's no column {column}"
+  }
+}
+
+test "an ignored heading may have a stray quote, or be another's too" {
+  headings = each(`5" plate;b`, `"OD" raw, 1, 2, 3, 4, 5, 6;b`, "note;note", "Note;note ", ";")
+  expect samples_event("tube;variant;volume_ul;temperature_c;{headings}\r\nT-A;A;200;30;x;y\r\n")
+    == submitted([request("A")])
+}
+
+test "a file that isn't valid CSV is refused for that, and not for a column that it has" {
+  (rest, line, kind) = each(
+    (";Tube\nT;A;20;30;T\n", 1, csv.ErrorKind.duplicate_column),
+    (";\"note, a, b, c, d, e\nT;A;20;30;x\n", 1, csv.ErrorKind.unclosed_quote),
+    (";".repeat(max_columns), 1, csv.ErrorKind.too_many_cells),
+    ("\nT;A;20;30;x\n", 2, csv.ErrorKind.wrong_cell_count),
+    ("\nT;A;20\n", 2, csv.ErrorKind.wrong_cell_count),
+    (";note\nT;A;20;30;5\" plate\n", 2, csv.ErrorKind.bare_quote),
+  )
+  expect samples_problem("tube;variant;volume_ul;temperature_c{rest}")
+    == "line {line}: {kind.message()}"
+}
