@@ -68,7 +68,8 @@ Recalls
 - A recall's file is never read, so it can be of any size. Recalling a plate that's out is logged as `nothing new`, unless that takes back a file. The robot doesn't get the layout again.
 
 Files
-- A file is accepted or rejected whole. It has to be UTF-8, and at most 16 MB and 16,384 columns. Columns can be in any order and any case, and unknown ones are ignored. A list of samples needn't end with a line ending.
+- A file is accepted or rejected whole. It has to be UTF-8, and at most 16 MB and 16,384 columns. Columns can be in any order and any case, and unknown ones are ignored, even if their headings are the same or have a stray quote. A list of samples needn't end with a line ending.
+- A file's separator is the one that finds the most of the required columns in its header. If several find as many, the first of comma, semicolon, tab and bar that gives a valid file is used, and otherwise the first one's reason is given.
 - A file with semicolons has to use decimal commas, as a Danish spreadsheet does. One with commas, tabs or bars has decimal points, so there 1.050 is never a thousand and fifty. What the worker writes has commas and decimal points.
 - Folders, links, and names that begin with `.` or `~$` or end in `~`, `.tmp`, `.part` or `.reason.txt` are left alone. So is a file that's known to be open for writing. If a copy from another machine may stall, give it such a name until it's complete.
 - A file that's locked, or that the worker may not even look up, is blocked like one that it may not move. It's tried again after each `--settle`, and its repeats are queued when it's taken in. A file that it may move but not read is rejected.

@@ -23,22 +23,82 @@ fn is_unseen(character: Char) -> Bool {
   character.is_space() or unicode.is_default_ignorable(character)
 }
 
-// Reads CSV as it comes from an instrument, or from an English or a Danish spreadsheet.
-fn each_row(contents: [u8], required: [Str], optional: [Str], handle: fn(Row) fails Invalid) {
+fn column_name(heading: Str) -> Text { unicode.trim_where(heading, is_unseen).lower_ascii() }
+
+// A file's text, to be split at this separator.
+data Sheet { text: Text, separator: csv.Separator }
+
+// A stray quote in a heading is taken as it's written. In a row, it may be all that shows that a
+// cell was split.
+fn Sheet.new(text: Str, separator: csv.Separator) -> Sheet {
+  end = text.find_or_end('\n')
+  header = csv.repair(text[..end], separator, csv.Leniency { quotes: :allow_stray })
+  Sheet { text: header + text[end..], separator }
+}
+
+// Returns a reader whose row is the header.
+fn Sheet.open(self) -> csv.Reader {
+  var reader = csv.reader(@text, @separator)
+  reader.max_cells = max_columns
+  _ = reader.next()
+  reader
+}
+
+fn Sheet.count_columns(self, columns: [Str]) -> Int {
+  reader = @open() catch _ {
+    // The header will be refused for what's wrong with it, if this is its separator.
+    header = @text.cut('\n').0
+    return columns.count(column => header.split(@separator).any(it => column_name(it) == column))
+  }
+
+  columns.count(column => reader.row.any(heading => column_name(heading) == column))
+}
+
+const separators: [csv.Separator; 4] = [',', ';', '\t', '|']
+
+// Reads CSV as it comes from an instrument, or from an English or a Danish spreadsheet. Its
+// separator is the one that finds the most of the required columns, since the other headings may
+// hold anything. If there's a tie, each is tried.
+fn read_sheet(contents: [u8], required: [Str], parse: fn(Sheet) -> Event fails Invalid) -> Event {
   text = contents.utf8() else fail Invalid { reason: "the file isn't CSV in UTF-8" }
-  separator = csv.guess_separator(text)
+  counts = separators.map(separator => Sheet(text, separator).count_columns(required))
+  var first_problem: Invalid? = none
+  for at, separator in separators {
+    if counts[at] != counts.max() { continue }
+    return parse(Sheet(text, separator)) catch e {
+      if first_problem is none { first_problem = e }
+      continue
+    }
+  }
+
+  fail first_problem else panic("one of them finds the most")
+}
+
+fn Sheet.each_row(self, required: [Str], optional: [Str], handle: fn(Row) fails Invalid) {
   {
-    var reader = csv.named_reader(text, separator, max_cells: max_columns)
-    reader.rename_columns(name => unicode.trim_where(name, is_unseen).lower_ascii())
-    for column in required {
-      if not reader.names.has(column) { fail Invalid { reason: "there's no column {column}" } }
+    var reader = @open()
+    names = reader.row.map(heading => column_name(heading))
+    if (required + optional).any(column => names.count(name => name == column) > 1) {
+      fail csv.ParseError { line: reader.line, kind: :duplicate_column }
     }
 
+    for column in required {
+      if not names.has(column) { fail Invalid { reason: "there's no column {column}" } }
+    }
+
+    places = (required + optional).map(column => (column, names.find(column)))
     while reader.next() {
+      if reader.row.size != names.size {
+        fail csv.ParseError { line: reader.line, kind: :wrong_cell_count }
+      }
+
       if reader.row.all(cell => cell.is_blank()) { continue }
       var cells = Map<Text, Text>()
-      for column in required + optional { cells[column] = unicode.trim(reader.get(column) else "") }
-      handle(Row { line: reader.line, cells, has_decimal_comma: separator == ';' })
+      for (column, place) in places {
+        cells[column] = if place is some(at) { unicode.trim(reader.row[at]) } else { "" }
+      }
+
+      handle(Row { line: reader.line, cells, has_decimal_comma: @separator == ';' })
     }
   } catch csv.ParseError(e) {
     fail Invalid { reason: "line {e.line}: {e.kind.message()}" }
@@ -93,11 +153,13 @@ fn Row.request(self) -> Request {
 }
 
 pub fn samples_event(contents: [u8]) -> Event {
-  var requests = List<Request>()
   columns: List<Str> = ["tube", "variant", "volume_ul", "temperature_c"]
-  each_row(contents, columns, ["repeats", "correction"], row => requests.push(row.request()))
-  if requests.is_empty() { fail Invalid { reason: "the file has no samples" } }
-  :submitted(Submission { requests })
+  read_sheet(contents, columns, sheet => {
+    var requests = List<Request>()
+    sheet.each_row(columns, ["repeats", "correction"], row => requests.push(row.request()))
+    if requests.is_empty() { fail Invalid { reason: "the file has no samples" } }
+    :submitted(Submission { requests })
+  })
 }
 
 // Whether a reader wrote this in place of a number, as it does OVER, >4.0, Err 5 or an empty cell.
@@ -155,8 +217,17 @@ pub fn readings_event(file_name: Str, contents: [u8]) -> Event {
   is_turned = extension.equals_no_case_ascii("turned.csv")
   if not is_turned and not extension.equals_no_case_ascii("csv") { fail misnamed }
 
+  read_sheet(contents, reading_columns, sheet => {
+    as_read = sheet.signals()
+    :read(Readout { plate, signals: if is_turned { readings.turned(as_read) } else { as_read } })
+  })
+}
+
+const reading_columns: [Str; 2] = ["well", "signal"]
+
+fn Sheet.signals(self) -> readings.Signals {
   var signals = Map<Well, Signal?>()
-  each_row(contents, ["well", "signal"], [], row => {
+  @each_row(reading_columns, [], row => {
     well = wells.parse(row.cells["well"]) else fail row.invalid("well has to be from A1 to H12")
     if signals.has(well) { fail row.invalid("{wells.name(well)} is listed twice") }
     signals[well] = row.signal()
@@ -167,10 +238,9 @@ pub fn readings_event(file_name: Str, contents: [u8]) -> Event {
     fail Invalid { reason: "there's no row for {wells.name(missing)}" }
   }
 
-  if not contents.ends_with("\n") {
+  if not @text.ends_with("\n") {
     fail Invalid { reason: "the last row has no line ending, so the file may have been cut short" }
   }
 
-  as_read = wells.all().map(well => signals[well])
-  :read(Readout { plate, signals: if is_turned { readings.turned(as_read) } else { as_read } })
+  wells.all().map(well => signals[well])
 }

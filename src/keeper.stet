@@ -144,7 +144,7 @@ fn Keeper.take_in(edit self, from: Inbox, name: Str) {
 
   // No file can take much memory. A held one is read at each start, so it would stop the lab.
   claim before io.read(_, max_bytes) { 0 <= max_bytes <= 16_000_000 }
-  claim before csv.named_reader(_, _, max_cells) { 0 <= max_cells <= 16_384 }
+  claim before csv.Reader.next(reader) { 0 <= reader.max_cells <= 16_384 }
 
   now = Clock.now()
   event = read_event(from, name) catch Invalid(e) { return reject(from, name, e.reason) }
