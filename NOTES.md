@@ -1,9 +1,7 @@
 # Notes
 
 ## Open questions
-- What should happen if a tube really held less than has already been booked from it? A correction replaces the volume up or down, but this one would leave repeats booked without enough sample, and rule 4 is kept. So the file is rejected, and the reason says how much was booked. Correcting the tube to that figure leaves it empty. Until someone does, the mistyped volume stands and can still be drawn on. Nothing marks the wells that may have been short of sample.
-
-The owner has left one thing as it is for now: limiting retries. It has its line below.
+None. The owner has left one thing as it is for now: limiting retries. It has its line below.
 
 ## Rules that must always hold
 1. Every plate carries its full set of controls.
@@ -35,7 +33,7 @@ Samples
 - Names of tubes and variants are put in capitals and trimmed, and have to begin with a letter or a digit. One with an invisible character, an unusual space or two spaces in a row is refused. Names that only look alike, such as T-1 and T–1 or 007 and 7, are different.
 
 Corrections
-- A correction gives what the tube held when it was first listed, so the doses that were booked from it stay spent, even on plates that were lost or recalled. It can't go below those.
+- A correction gives what the tube held when it was first listed, so the doses that were booked from it stay spent, even on plates that were lost or recalled. It can't go below those, even if the tube really held less, and the mistyped volume stands until a correction is accepted. Nothing marks the wells that may have been short of sample. To withdraw them, recall their plates and declare them lost.
 - The tube has to be known from an earlier file, and not just from another row of the same one. Lists that are ready together are taken by name, whether or not they have corrections. Of two corrections of a tube, the one that's taken last stands, even if it was sent first and was blocked.
 - A correction starts no new wait, since the tube keeps its time of arrival. So repeats that get a dose by it may be launched at once. If it takes doses away, the repeats that were queued last go without. That's judged by the whole file, so a repeat keeps its dose and its wait if one row empties its tube and another brings a new one.
 - A correction to the volume that's on record is logged as `nothing new`, unless the file has other news. An earlier correction that's sent again after a later one counts as a new one.

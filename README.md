@@ -40,7 +40,7 @@ Give what the tube held when it was first listed, and not what's in it now. That
 
 A cell of `correction` is `yes`, `no` or empty, in any case, and the last two mean an ordinary row. All of a file's rows for one tube have to agree, and one `yes` among them is enough. The row's temperature and repeats count as any row's do, so if you asked for fewer than 3 repeats, give `repeats` again.
 
-The whole file is rejected if a cell says anything else, or if a `yes` is for an unknown tube or gives another variant. It's also rejected if the volume is less than has already been booked from the tube. The reason then says how much that is, and a correction to that figure leaves the tube empty. Send it soon, since the mistyped volume stands until then.
+The whole file is rejected if a cell says anything else, or if a `yes` is for an unknown tube or gives another variant. It's also rejected if the volume is less than has already been booked from the tube. The reason then says how much that is, and a correction to that figure leaves the tube empty. Send it soon, since the mistyped volume stands until then. To withdraw wells that may have been short of sample, recall their plates and declare them lost.
 
 ## Mixed-up readings
 Each row has a blank and a reference. Which is which is the plate's pattern, and its layout shows it. New plates take 83 patterns in turn, and none of those is any plate's turned round. Plates from before there were patterns all have the same one.
@@ -55,7 +55,7 @@ These mix-ups can still pass:
 Readings that fit no plate fail the one that they're named for, even if they're another's. Nothing checks that a .lost or a .recall names the right plate.
 
 ## Recalling a plate
-A file named P00001.recall in readings/ makes that plate `running` again. Its wells no longer count as good or spoiled, and its doses stay spent. It then takes readings or a .lost file, as any plate that's out does. So to throw out a bad batch of reference, recall its plates and declare them lost.
+A file named P00001.recall in readings/ makes that plate `running` again. Its wells no longer count as good or spoiled, and its doses stay spent. It then takes readings or a .lost file, as any plate that's out does. So to throw out a bad batch of reference, recall its plates and declare them lost. A plate that's still out only needs its .lost file.
 
 A recall that comes within `--settle` of its plate's readings or its loss is in time, and that file waits until they're ready together. What happens then goes by the plate, since the files can't show what was meant:
 - **If it's already read or lost,** the recall goes first, and the other file replaces what it took back.
