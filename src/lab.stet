@@ -253,13 +253,14 @@ pub spec fn Lab.has_set_aside_for(self, launch: Launch) -> Bool {
 }
 
 // Whether the assay's next repeat has its time on record, as each one with a dose set aside does.
-pub spec fn Lab.is_timed(self, key: AssayKey) -> Bool {
+pub spec fn Lab.is_on_record(self, key: AssayKey) -> Bool {
   @assays.get(key) is some(assay) and assay.sample_since.size > 0
 }
 
+// Whether the record shows a dose for each of the plate's repeats.
 pub spec fn Lab.is_in_turn(self, launch: Launch) -> Bool {
   every repeat in launch.repeats {
-    @is_timed(AssayKey { variant: repeat.variant, temperature: launch.temperature })
+    @is_on_record(AssayKey { variant: repeat.variant, temperature: launch.temperature })
   }
 }
 
@@ -317,30 +318,6 @@ fn Lab.set_aside_for(edit self, key: AssayKey, now: Moment) {
   count = @assays[key].queue.size - @doses_short(key)
   arrivals = @dose_arrivals(key.variant, count)
   @assays[key].set_aside(count, arrivals, now)
-}
-
-// Whether each assay's times are as they were, or have been brought up to date.
-spec fn are_retimed(before: Map<AssayKey, Assay>, after: Lab, now: Moment) -> Bool {
-  every key, later in after.assays {
-    before.get(key) is some(earlier)
-      and (later == earlier
-        or (after.has_timed(key) and every at, since in later.sample_since {
-          since <= (earlier.sample_since.get(at) else now)
-        }))
-  }
-}
-
-// Whether nothing has changed but these variants' times of having sample.
-spec fn Lab.has_only_timed(self, before: Lab, variants: [Text]) -> Bool {
-  identical(@ledger, before.ledger)
-    and identical(@runs, before.runs)
-    and identical(@tubes_by_variant, before.tubes_by_variant)
-    and identical(@waitlists, before.waitlists)
-    and (every key: AssayKey { @assays.has(key) == before.assays.has(key) })
-    and every key, assay in @assays {
-      assay.is_same_but_for_times(before.assays[key])
-        and (variants.has(key.variant) or assay == before.assays[key])
-    }
 }
 
 // Whether each repeat with a dose set aside has a time on record, and no other, but for these
@@ -719,15 +696,6 @@ spec fn has_grown(
     and (every key, _ in after { before.has(key) or requests.any(it => it.assay() == key) })
 }
 
-// Whether the repeats that were waiting are as they were, though others may have joined them.
-spec fn only_queued(before: Map<AssayKey, Assay>, after: Map<AssayKey, Assay>) -> Bool {
-  every key, earlier in before {
-    after.get(key) is some(later)
-      and later.sample_since == earlier.sample_since
-      and earlier.queue.is_prefix_of(later.queue)
-  }
-}
-
 // The request has been checked, so it only gives a tube another volume if that's being corrected.
 fn Lab.add_request(edit self, request: Request, now: Moment) -> Bool {
   proved require not @ledger.tubes.has(request.tube) or can_correct(@ledger.tubes, request)
@@ -780,13 +748,6 @@ fn Lab.launch(edit self, launch: Launch, now: Moment) {
   @set_doses_aside(variants, now)
 }
 
-// Whether the lab has the tubes and the requests that it had.
-spec fn Lab.has_only_run(self, before: Lab) -> Bool {
-  keeps_tubes(before.ledger.tubes, @ledger.tubes, [])
-    and @tubes_by_variant == before.tubes_by_variant
-    and has_grown(before.assays, @assays, [])
-}
-
 fn start_repeats(edit assays: Map<AssayKey, Assay>, edit listed: Waitlists, plate: Plate) {
   proved require lists_all(listed, assays)
   proved require every key, assay in assays { well_of(plate, key) is none or assay.queue.size > 0 }
@@ -818,13 +779,6 @@ spec fn has_started(before: Assay, after: Assay, well: Well?) -> Bool {
 
 fn Lab.check_launched(self, number: Int) {
   if not 1 <= number <= @runs.size { fail Refusal.unknown_plate(number) }
-}
-
-// Whether the ledger, the requests and what became of all other plates are as they were.
-spec fn Lab.has_only_changed_run(self, before: Lab, number: Int) -> Bool {
-  @has_only_run(before)
-    and identical(@ledger, before.ledger)
-    and every index, run in before.runs { index + 1 == number or @runs.get(index) == run }
 }
 
 fn Lab.read(edit self, number: Int, signals: Signals, now: Moment) -> Bool {

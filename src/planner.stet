@@ -52,7 +52,7 @@ spec fn is_late(state: Lab, key: AssayKey, now: Moment, max_wait: Duration) -> B
 
 fn candidate(state: Lab, assay: AssayKey, now: Moment, max_wait: Duration) -> Candidate? {
   claim if result is some(next) { next.assay == assay and state.can_start(assay, next.tube) }
-  claim result is none or (state.has_dose_set_aside(assay) and state.is_timed(assay))
+  claim result is none or (state.has_dose_set_aside(assay) and state.is_on_record(assay))
   claim if result is some(next) {
     next.is_overdue == has_had_its_wait(state, assay, next.tube, now, max_wait)
   }

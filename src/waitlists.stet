@@ -19,16 +19,8 @@ pub fn Waitlists.temperatures(self, variant: Str) -> List<Temperature> {
     result.has(temperature) or waiting_at(@of(variant), temperature) == 0
   }
 
-  batches = @of(variant)
   var found = List<Temperature>()
-  for at, batch in batches {
-    invariant every temperature: Temperature {
-      found.has(temperature) or waiting_at(batches[..at], temperature) == 0
-    }
-
-    found.push_unique(batch.temperature)
-  }
-
+  for batch in @of(variant) { found.push_unique(batch.temperature) }
   found
 }
 

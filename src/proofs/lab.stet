@@ -163,3 +163,50 @@ proof fn others_stay_timed(before: Lab, after: Lab, variants: [Text]) {
     }
   }
 }
+
+// Whether each assay's times are as they were, or have been brought up to date.
+spec fn are_retimed(before: Map<AssayKey, Assay>, after: Lab, now: Moment) -> Bool {
+  every key, later in after.assays {
+    before.get(key) is some(earlier)
+      and (later == earlier
+        or (after.has_timed(key) and every at, since in later.sample_since {
+          since <= (earlier.sample_since.get(at) else now)
+        }))
+  }
+}
+
+// Whether nothing has changed but these variants' times of having sample.
+spec fn Lab.has_only_timed(self, before: Lab, variants: [Text]) -> Bool {
+  identical(@ledger, before.ledger)
+    and identical(@runs, before.runs)
+    and identical(@tubes_by_variant, before.tubes_by_variant)
+    and identical(@waitlists, before.waitlists)
+    and (every key: AssayKey { @assays.has(key) == before.assays.has(key) })
+    and every key, assay in @assays {
+      assay.is_same_but_for_times(before.assays[key])
+        and (variants.has(key.variant) or assay == before.assays[key])
+    }
+}
+
+// Whether the repeats that were waiting are as they were, though others may have joined them.
+spec fn only_queued(before: Map<AssayKey, Assay>, after: Map<AssayKey, Assay>) -> Bool {
+  every key, earlier in before {
+    after.get(key) is some(later)
+      and later.sample_since == earlier.sample_since
+      and earlier.queue.is_prefix_of(later.queue)
+  }
+}
+
+// Whether the lab has the tubes and the requests that it had.
+spec fn Lab.has_only_run(self, before: Lab) -> Bool {
+  keeps_tubes(before.ledger.tubes, @ledger.tubes, [])
+    and @tubes_by_variant == before.tubes_by_variant
+    and has_grown(before.assays, @assays, [])
+}
+
+// Whether the ledger, the requests and what became of all other plates are as they were.
+spec fn Lab.has_only_changed_run(self, before: Lab, number: Int) -> Bool {
+  @has_only_run(before)
+    and identical(@ledger, before.ledger)
+    and every index, run in before.runs { index + 1 == number or @runs.get(index) == run }
+}

@@ -7,7 +7,7 @@ spec fn are_ready(state: Lab, candidates: [Candidate], temperature: Temperature)
     each.assay.temperature == temperature
       and state.can_start(each.assay, each.tube)
       and state.has_dose_set_aside(each.assay)
-      and state.is_timed(each.assay)
+      and state.is_on_record(each.assay)
   }
 }
 
