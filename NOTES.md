@@ -1,7 +1,9 @@
 # Notes
 
 ## Open questions
-None. The owner has left one thing as it is for now: limiting retries. It has its line below.
+- Should a recall wait for readings that are blocked, or still being written? It doesn't, as rule 10 says that a blocked file holds up no other. So the recall of a plate that's out is logged as `nothing new`, and those readings count once they can be taken in.
+
+The owner has left one thing as it is for now: limiting retries. It has its line below.
 
 ## Rules that must always hold
 1. Every plate carries its full set of controls.
@@ -19,7 +21,7 @@ None. The owner has left one thing as it is for now: limiting retries. It has it
 13. A recall gives back no spent dose, and leaves no needed repeat forgotten.
 14. A tube's volume on record only changes by a correction, and its variant never does.
 15. Sending a correction twice in a row is the same as sending it once.
-16. A repeat that keeps its dose never waits longer because of another request. Once it has had one set aside for a whole `--max-wait`, it goes.
+16. A repeat that keeps its dose never waits longer because of another request. Once it has had one set aside for a whole `--max-wait`, by the worker's clock, it goes.
 17. Writing the report never changes another file.
 
 ## Other rules

@@ -57,11 +57,11 @@ Readings that fit no plate fail the one that they're named for, even if they're 
 ## Recalling a plate
 A file named P00001.recall in readings/ makes that plate `running` again. Its wells no longer count as good or spoiled, and its doses stay spent. It then takes readings or a .lost file, as any plate that's out does. So to throw out a bad batch of reference, recall its plates and declare them lost. A plate that's still out only needs its .lost file.
 
-A recall that comes within `--settle` of its plate's readings or its loss is in time, and that file waits until they're ready together. What happens then goes by the plate, since the files can't show what was meant:
+A recall that comes up to `--settle` after its plate's readings or its loss is in time, and that file waits until they're ready together. What happens then goes by the plate, since the files can't show what was meant:
 - **If it's already read or lost,** the recall goes first, and the other file replaces what it took back.
 - **If it's out,** the recall takes the other file back. The plate stays `running`, no retry is launched, the log says `recalled`, and the file can be sent again.
 
-That rule can't tell wrong readings from their replacement. If you send wrong readings, a recall and then the right ones while the worker is down, they're all taken back, so send the right ones again once the log says `recalled`. And a recall only takes back what's ready with it. Readings that are blocked or still being written count when they're taken in, and need a recall of their own.
+That rule can't tell wrong readings from their replacement. If a plate is out, and you send wrong readings, a recall and then the right ones before the worker has taken them in, the right ones are taken back too. So send them once the recall has been logged. If the plate has ended, wrong readings that come with its recall count. So do readings that are blocked or still being written when their recall is taken. Both need another recall.
 
 A row's `waiting` is always `wanted` less `good` and `running`, or 0. So a recall calls off repeats that are no longer needed, the last queued first. Retries that were already launched stay and count, so `good` can exceed `wanted`. The result uses all good wells, and `wells` lists them in the order that their readings were accepted.
 
