@@ -305,3 +305,18 @@ test "a file that isn't valid CSV is refused for that, and not for a column that
   expect samples_problem("tube;variant;volume_ul;temperature_c{rest}")
     == "line {line}: {kind.message()}"
 }
+
+test "a list's last heading is read, though it's quoted and its line ends in CR LF" {
+  columns = `"tube","variant","volume_ul","temperature_c"`
+  (heading, cell, asked) = each(
+    (`,"repeats"`, ",6", Request { ..request("A"), repeats: 6 }),
+    (`,"correction"`, `,"yes"`, correction("A", 200)),
+    ("", "", request("A")),
+  )
+  expect samples_event("{columns}{heading}\r\n\"T-A\",\"A\",200,30{cell}\r\n") == submitted([asked])
+}
+
+test "so is the last heading of readings" {
+  file = readings_file(good_signals()).replace("well,signal", `"well","signal"`)
+  expect readings_event("P1.csv", file.replace("\n", "\r\n")) == readout(1, good_signals())
+}

@@ -652,6 +652,56 @@ test "a bad file is rejected whole, and doesn't hold up the others" with scenari
   })
 }
 
+test "lists with quoted headings and Windows line endings are taken, and can correct a tube"
+    with scenarios {
+  scenarios.run(main, autostart: false, () => {
+    columns = `"tube","variant","volume_ul","temperature_c"`
+    lists = [
+      ("a", columns, `"T1","V1","20","30"`),
+      ("b", "\u{feff}" + columns.replace(",", ";") + `;"repeats"`, `"T2";"V2";200;30;6`),
+      ("c", "tube\tvariant\tvolume_ul\ttemperature_c\t\"Repeats\"", "T3\tV3\t100\t40\t1"),
+      ("d", `"note (a, b; c)"|variant|volume_ul|temperature_c|"tube"`, "x|V4|60|20|T4"),
+    ]
+    for (name, headings, row) in lists {
+      write_file("lab/samples/{name}.csv", "{headings}\r\n{row}\r\n")
+    }
+
+    _ = work("--max-wait 1000h")
+    expect results() == [
+      "V1,30,needs_sample,,,,3,0,0,3,0,1",
+      "V2,30,testing,,,,6,0,0,6,0,10",
+      "V3,40,testing,,,,1,0,0,1,0,5",
+      "V4,20,testing,,,,3,0,0,3,0,3",
+    ]
+
+    fix = `"T1","V1",200,30,"yes"`
+    write_file("lab/samples/fix.csv", "{columns},\"correction\"\r\n{fix}\r\n")
+    expect work("--max-wait 1000h") == "samples/fix.csv: accepted\n"
+    expect results()[0] == "V1,30,testing,,,,3,0,0,3,0,10"
+  })
+}
+
+test "so are readings, with their columns in either order" with scenarios {
+  scenarios.run(main, autostart: false, () => {
+    write_old_history(100, 2, [old_launches([20, 10])])
+    var english = "\"well\",\"signal\"\r\n", danish = "\u{feff}\"signal\";\"well\"\r\n"
+    for line in readings_file(old_signals(20, 0.6)).lines()[1..] {
+      english.add("\"{line.replace(",", "\",")}\r\n")
+    }
+
+    for line in readings_file(old_signals(10, 0.8)).lines()[1..] {
+      (well, some(signal)) = line.cut(',') else panic("it has two cells")
+      danish.add("\"{signal.replace(".", ",")}\";\"{well}\"\r\n")
+    }
+
+    write_file("lab/readings/P00001.csv", english)
+    write_file("lab/readings/P00002.csv", danish)
+    _ = work("--max-wait 1000h")
+    expect run_command("report lab").stdout
+      .ends_with("wells\nA,30,done,60.0,50.0,70.0,2,2,0,0,0,3,P00001:B9 P00002:A11\n")
+  })
+}
+
 test "a huge file is rejected unread, and doesn't hold up the others" with scenarios {
   with_lab(() => {
     path = "lab/{each("samples/big.csv", "readings/P00001.csv")}"
