@@ -238,22 +238,24 @@ type Dialect = Int where 0 <= it < 4
 // A column that the worker doesn't know. Its cells say what its heading does.
 data Extra { place: Place, heading: List<HeadingPart> }
 
-// Writes the rows as a spreadsheet does, with quotes only where they're needed.
-fn with_extras(take rows: List<List<Text>>, extras: [Extra], separator: Str) -> Text {
+fn add_extras(take rows: List<List<Text>>, extras: [Extra]) -> List<List<Text>> {
   for extra in extras {
     text = extra.heading.map(part => copy heading_parts[part]).join("")
     for edit row in rows { row.insert(min(extra.place, row.size), text) }
   }
 
   rows
-    .map(row => {
-      cells = row.map(cell => {
-        needs_quotes = cell.contains(separator) or cell.contains("\"") or cell.contains("\n")
-        if needs_quotes { "\"" + cell.replace("\"", "\"\"") + "\"" } else { copy cell }
-      })
+}
 
-      cells.join(separator) + "\n"
-    })
+fn write_cell(cell: Str, separator: Str, is_quoted: Bool = false) -> Text {
+  needs_quotes = cell.contains(separator) or cell.contains("\"") or cell.contains("\n")
+  if is_quoted or needs_quotes { "\"" + cell.replace("\"", "\"\"") + "\"" } else { copy cell }
+}
+
+// Writes the rows as a spreadsheet does, with quotes only where they're needed.
+fn with_extras(take rows: List<List<Text>>, extras: [Extra], separator: Str) -> Text {
+  add_extras(rows, extras)
+    .map(row => row.map(cell => write_cell(cell, separator)).join(separator) + "\n")
     .join("")
 }
 
@@ -264,16 +266,18 @@ const sample_rows: List<List<Text>> = [
   ["T-A", "A", "200", "30"],
 ]
 
+fn reading_rows(separator: Str) -> List<List<Text>> {
+  readings_file(good_signals()).lines().map(line => {
+    line.split(',').map(cell => if separator == ";" { cell.replace(".", ",") } else { copy cell })
+  })
+}
+
 test "whatever other columns a file has, it says the same" (extras: List<Extra>, dialect: Dialect) {
   separator = dialects[dialect]
   expect samples_event(with_extras(copy sample_rows, extras, separator))
     == submitted([request("A")])
 
-  rows = readings_file(good_signals()).lines().map(line => {
-    line.split(',').map(cell => if separator == ";" { cell.replace(".", ",") } else { copy cell })
-  })
-
-  expect readings_event("P1.csv", with_extras(rows, extras, separator))
+  expect readings_event("P1.csv", with_extras(reading_rows(separator), extras, separator))
     == readout(1, good_signals())
 }
 
@@ -319,4 +323,85 @@ test "a list's last heading is read, though it's quoted and its line ends in CR 
 test "so is the last heading of readings" {
   file = readings_file(good_signals()).replace("well,signal", `"well","signal"`)
   expect readings_event("P1.csv", file.replace("\n", "\r\n")) == readout(1, good_signals())
+}
+
+// Every column that a list can have, with values that differ from the defaults.
+const full_rows: List<List<Text>> = [
+  ["tube", "variant", "volume_ul", "temperature_c", "repeats", "correction"],
+  ["T-A", "A", "200", "30", "6", "yes"],
+]
+
+fn full_list() -> Event { submitted([Request { ..correction("A", 200), repeats: 6 }]) }
+
+type BlankLines = Int where 0 <= it <= 2
+
+// The choices that a writer of valid CSV has.
+data Style {
+  dialect: Dialect,
+  is_crlf: Bool,
+  has_byte_order_mark: Bool,
+  blank_lines: BlankLines = 0,  // These come before the header.
+  is_quoted: [Bool; 13],        // The cells take these in turn.
+  moved_last: List<u8> = [],    // These columns are moved to the end, one after another.
+  extras: List<Extra> = [],
+}
+
+fn Style.separator(self) -> Str { dialects[@dialect] }
+
+fn Style.write(self, plain_rows: List<List<Text>>) -> Text {
+  var file = "\n".repeat(@blank_lines), written = 0
+  var rows = add_extras(plain_rows, @extras)
+  for edit row in rows {
+    for column in @moved_last { row.push(row.remove(Int(column) % row.size)) }
+    for edit cell in row {
+      cell = write_cell(cell, @separator(), @is_quoted[written % @is_quoted.size])
+      written += 1
+    }
+
+    file.add(row.join(@separator()) + "\n")
+  }
+
+  if @is_crlf { file = file.replace("\n", "\r\n") }
+  if @has_byte_order_mark { "\u{feff}{file}" } else { file }
+}
+
+test "however a valid file is written, it says the same" (style: Style) {
+  list = style.write(full_rows)
+  expect samples_event(list) == full_list()
+  expect samples_event(list.trim_suffix("\n").trim_suffix("\r")) == full_list()
+  expect readings_event("P1.csv", style.write(reading_rows(style.separator())))
+    == readout(1, good_signals())
+}
+
+// Each separator and line ending, with and without a byte-order mark, and with each of the six
+// columns last.
+fn plain_styles() -> List<Style> {
+  var styles = List<Style>()
+  for dialect in 0..4 {
+    for is_crlf in [false, true] {
+      for has_byte_order_mark in [false, true] {
+        for turns in 0..6 {
+          styles.push(Style {
+            dialect,
+            is_crlf,
+            has_byte_order_mark,
+            is_quoted: [false; 13],
+            moved_last: List.filled(turns, u8(0)),
+          })
+        }
+      }
+    }
+  }
+
+  styles
+}
+
+test "whichever of a list's headings are quoted, it says the same" {
+  var styles = plain_styles()
+  for edit style in styles {
+    for choice in 0..64 {
+      for at in 0..13 { style.is_quoted[at] = (choice >> (at % 6)) % 2 == 1 }
+      expect samples_event(style.write(full_rows)) == full_list()
+    }
+  }
 }
