@@ -23,6 +23,7 @@ The owner has left one thing as it is for now: limiting retries. It has its line
 15. Sending a correction twice in a row is the same as sending it once.
 16. A repeat that keeps its dose never waits longer because of another request. Once it has had one set aside for a whole `--max-wait`, by the worker's clock, it goes.
 17. Writing the report never changes another file.
+18. Valid quoting and line endings never change what a file says.
 
 ## Other rules
 Samples

@@ -31,7 +31,7 @@ data Sheet { text: Text, separator: csv.Separator }
 // A stray quote in a heading is taken as it's written. In a row, it may be all that shows that a
 // cell was split.
 fn Sheet.new(text: Str, separator: csv.Separator) -> Sheet {
-  end = text.find_or_end('\n')
+  end = text.find('\n').map(at => at + 1) else text.size  // A CR has to keep its LF.
   header = csv.repair(text[..end], separator, csv.Leniency { quotes: :allow_stray })
   Sheet { text: header + text[end..], separator }
 }
