@@ -405,3 +405,13 @@ test "whichever of a list's headings are quoted, it says the same" {
     }
   }
 }
+
+fn quote_problem(line: Int, column: Str) -> Text {
+  "line {line}: the heading {column} has a stray quote"
+}
+
+test "a stray quote doesn't hide the column of repeats" {
+  heading = each(`repeats"`, `"repeats" `)
+  expect samples_problem("tube,variant,volume_ul,temperature_c,{heading}\nT1,V1,200,30,6\n")
+    == quote_problem(1, "repeats")
+}

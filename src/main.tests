@@ -702,6 +702,27 @@ test "so are readings, with their columns in either order" with scenarios {
   })
 }
 
+test "a stray quote rejects a list if it's in a heading that's read, and not in another"
+    with scenarios {
+  scenarios.run(main, autostart: false, () => {
+    lists = [
+      ("a", "tube,variant,volume_ul,temperature_c,repeats\"\nT1,V1,200,30,6\n"),
+      ("b", "tube,variant,volume_ul,\"repeats\" ,temperature_c\r\nT2,V2,200,6,30\r\n"),
+      ("c", "tube;variant;volume_ul;temperature_c;Correction\"\nT3;V3;200;30;yes\n"),
+      ("d", "tube;variant;5\" plate;volume_ul;temperature_c;\"repeats\"\r\nT4;V4;x;200;30;2\r\n"),
+    ]
+    for (name, list) in lists { write_file("lab/samples/{name}.csv", list) }
+    expect work("--max-wait 1000h") == """
+      samples/a.csv: rejected: line 1: the heading repeats has a stray quote
+      samples/b.csv: rejected: line 1: the heading repeats has a stray quote
+      samples/c.csv: rejected: line 1: the heading correction has a stray quote
+      samples/d.csv: accepted
+
+      """
+    expect results() == ["V4,30,testing,,,,2,0,0,2,0,10"]
+  })
+}
+
 test "a huge file is rejected unread, and doesn't hold up the others" with scenarios {
   with_lab(() => {
     path = "lab/{each("samples/big.csv", "readings/P00001.csv")}"
