@@ -1,6 +1,7 @@
 # Notes
 
 ## Open questions
+- Should a heading be rejected if its quotes are valid CSV, but leave a quote in the name? `"repeats"""` is the name `repeats"`, and a spreadsheet may write that when it saves a list with that slip. The rule for headings only rejects invalid quotes, so it's ignored as an unknown column, and the list gets 3 repeats. So are `“repeats”` and `'repeats'`. Rule 19 is taken not to cover these.
 - Should a recall wait for readings that are blocked, or still being written? It doesn't, as rule 10 says that a blocked file holds up no other. So the recall of a plate that's out is logged as `nothing new`, and those readings count once they can be taken in.
 
 The owner has left one thing as it is for now: limiting retries. It has its line below.
@@ -24,6 +25,7 @@ The owner has left one thing as it is for now: limiting retries. It has its line
 16. A repeat that keeps its dose never waits longer because of another request. Once it has had one set aside for a whole `--max-wait`, by the worker's clock, it goes.
 17. Writing the report never changes another file.
 18. Valid quoting and line endings never change what a file says.
+19. A list is never accepted with its `repeats` or its `correction` passed over because of a quote in that heading.
 
 ## Other rules
 Samples
@@ -69,8 +71,10 @@ Recalls
 - A recall's file is never read, so it can be of any size. Recalling a plate that's out is logged as `nothing new`, unless that takes back a file. The robot doesn't get the layout again.
 
 Files
-- A file is accepted or rejected whole. It has to be UTF-8, and at most 16 MB and 16,384 columns. Columns can be in any order and any case, and unknown ones are ignored, even if their headings are the same or have a stray quote. A list of samples needn't end with a line ending.
-- A file's separator is the one that finds the most of the required columns in its header. If several find as many, the first of comma, semicolon, tab and bar that gives a valid file is used, and otherwise the first one's reason is given.
+- A file is accepted or rejected whole. It has to be UTF-8, and at most 16 MB and 16,384 columns. Columns can be in any order and any case, and unknown ones are ignored, even if their headings are the same. A list of samples needn't end with a line ending.
+- If a heading's quotes aren't valid CSV, and without its quotes and outer spaces it would name a column that's read from that kind of file, required or optional, the file is rejected. The reason gives that heading's line, and says that it has a stray quote. Any other heading with a stray quote, such as `5" plate`, is ignored.
+- A file is also rejected, by line and for the quote, if any heading opens a quote and leaves it open, since that can swallow other columns or rows. A quote with text after it doesn't close one if it's on a later line or follows a separator. `"a,b" c` is one heading, unless the first row then has too many cells. A stray quote in a row always rejects the file.
+- A file's separator is the one that finds the most of the required columns in its header, with or without stray quotes. If several find as many, the first of comma, semicolon, tab and bar that gives a valid file, but for its headings' quotes, is used. Otherwise the first reason that doesn't blame a heading's quote is given, or else the first.
 - A file with semicolons has to use decimal commas, as a Danish spreadsheet does. One with commas, tabs or bars has decimal points, so there 1.050 is never a thousand and fifty. What the worker writes has commas and decimal points.
 - Folders, links, and names that begin with `.` or `~$` or end in `~`, `.tmp`, `.part` or `.reason.txt` are left alone. So is a file that's known to be open for writing. If a copy from another machine may stall, give it such a name until it's complete.
 - A file that's locked, or that the worker may not even look up, is blocked like one that it may not move. It's tried again after each `--settle`, and its repeats are queued when it's taken in. A file that it may move but not read is rejected.

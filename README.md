@@ -107,7 +107,7 @@ They begin after a file has been parsed, and end before the layouts and the repo
 - **Z′,** and which way half a tenth of an activity is rounded. Verdicts and activities are compared with a plain version in whole numbers, on uneven controls and right at the limit.
 - **How plates are filled:** the order in which repeats get wells, that each joins the waiting list when it's asked for or spoiled, which goes first of those queued at the same moment, which one a recall calls off, that the oldest tube is drawn on, that a full plate goes at once, when a wait starts, that a variant with no sample left waits from its new tube's arrival, and that a repeat that isn't its variant's next goes in time too. Random campaigns compare each layout, each deadline and the report with a plain model. Every well has its own activity, and in some the clock is put back, plates are recalled or tubes are corrected.
 - **The report's status,** its count of spoiled wells and the order of its wells. In those campaigns, it has to warn of just the rows that are then left without sample.
-- **Reading and writing the files,** including that readings are refused wherever they're cut short, that ignored columns change nothing, nor do valid quoting, line endings, a byte-order mark or the order of the columns, which rows are corrections, that a reason names the tube, that a .turned.csv is turned back, what a recall does to the files that come with it, that each plate gets its pattern back from the history, and that no space, nor any character that Unicode lists as not drawn, makes a second name.
+- **Reading and writing the files,** including that readings are refused wherever they're cut short, that ignored columns change nothing, nor do valid quoting, line endings, a byte-order mark or the order of the columns, that a stray quote in the heading of a column that's read rejects the file, which rows are corrections, that a reason names the tube, that a .turned.csv is turned back, what a recall does to the files that come with it, that each plate gets its pattern back from the history, and that no space, nor any character that Unicode lists as not drawn, makes a second name.
 - **The spread of positions,** that the running worker wakes for a deadline, and that a history with any of its entries missing is refused.
 - **Blocked files and a blocked report,** in every mix, on a single pass and on a running worker, and that no file is written through a link that's in its place.
 - **Crashes:** that one loses no file, counts no tube twice, releases no plate twice, undoes no correction, and doesn't change what a recall does to the readings that came with it. Simulated kills, power cuts and disk errors are tried on a single pass, and on a worker that keeps running while files arrive and the robot takes its plates. `stet test --thorough` tries every single fault that it can make in those runs.

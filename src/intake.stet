@@ -3,6 +3,7 @@ import csv
 import unicode
 import ./assays { RepeatCount }
 import ./events { Event, Loss, Readout, Recall, Request, Submission }
+import ./headers
 import ./ledger
 import ./plates
 import ./readings { Signal }
@@ -25,15 +26,47 @@ fn is_unseen(character: Char) -> Bool {
 
 fn column_name(heading: Str) -> Text { unicode.trim_where(heading, is_unseen).lower_ascii() }
 
-// A file's text, to be split at this separator.
-data Sheet { text: Text, separator: csv.Separator }
+// The columns that are read from one kind of file.
+data Columns { required: List<Text>, optional: List<Text> = [] }
 
-// A stray quote in a heading is taken as it's written. In a row, it may be all that shows that a
-// cell was split.
-fn Sheet.new(text: Str, separator: csv.Separator) -> Sheet {
-  end = text.find('\n').map(at => at + 1) else text.size  // A CR has to keep its LF.
-  header = csv.repair(text[..end], separator, csv.Leniency { quotes: :allow_stray })
-  Sheet { text: header + text[end..], separator }
+fn Columns.all(self) -> List<Text> { @required + @optional }
+
+// A file's text, to be split at this separator. Its headings have lost their stray quotes. If the
+// file has to be refused for one of those, `slip` has the reason.
+data Sheet { text: Text, separator: csv.Separator, columns: Columns, slip: Invalid? }
+
+fn Sheet.new(text: Str, separator: csv.Separator, columns: Columns) -> Sheet {
+  // Only the rows can show whether `"repeats,5" plate` is one heading or two.
+  joined = Sheet.mended(text, separator, columns, may_join: true)
+  if joined.lacks_headings() {
+    Sheet.mended(text, separator, columns, may_join: false)
+  } else {
+    joined
+  }
+}
+
+fn Sheet.mended(text: Str, separator: csv.Separator, columns: Columns, may_join: Bool) -> Sheet {
+  mended = headers.mend(text, separator, max_columns, may_join)
+  slip = first_slip(text, mended.strays, columns.all())
+  Sheet { text: take mended.text, separator, columns, slip }
+}
+
+// A stray quote is harmless in a heading that's ignored, so long as it's clear where that ends.
+fn first_slip(text: Str, strays: [headers.Stray], columns: [Text]) -> Invalid? {
+  for stray in strays {
+    name = column_name(stray.without_quotes)
+    problem = if columns.has(name) {
+      "the heading {name} has a stray quote"
+    } else if stray.left_open is some(kind) {
+      "{kind.message()}"
+    } else {
+      continue
+    }
+
+    return Invalid { reason: "line {text[..stray.offset].count("\n") + 1}: {problem}" }
+  }
+
+  none
 }
 
 // Returns a reader whose row is the header.
@@ -44,7 +77,19 @@ fn Sheet.open(self) -> csv.Reader {
   reader
 }
 
-fn Sheet.count_columns(self, columns: [Str]) -> Int {
+// Whether the first row has more cells than the header.
+fn Sheet.lacks_headings(self) -> Bool {
+  {
+    var reader = @open()
+    headings = reader.row.size
+    reader.next() and reader.row.size > headings
+  } catch _ {
+    false  // It's reported when the rows are read.
+  }
+}
+
+fn Sheet.count_required(self) -> Int {
+  columns = @columns.required
   reader = @open() catch _ {
     // The header will be refused for what's wrong with it, if this is its separator.
     header = @text.cut('\n').0
@@ -59,34 +104,40 @@ const separators: [csv.Separator; 4] = [',', ';', '\t', '|']
 // Reads CSV as it comes from an instrument, or from an English or a Danish spreadsheet. Its
 // separator is the one that finds the most of the required columns, since the other headings may
 // hold anything. If there's a tie, each is tried.
-fn read_sheet(contents: [u8], required: [Str], parse: fn(Sheet) -> Event fails Invalid) -> Event {
+fn read_sheet(contents: [u8], columns: Columns, parse: fn(Sheet) -> Event fails Invalid) -> Event {
   text = contents.utf8() else fail Invalid { reason: "the file isn't CSV in UTF-8" }
-  counts = separators.map(separator => Sheet(text, separator).count_columns(required))
-  var first_problem: Invalid? = none
+  counts = separators.map(separator => Sheet(text, separator, columns).count_required())
+  var problems = List<Invalid>(), slips = List<Invalid>()
   for at, separator in separators {
     if counts[at] != counts.max() { continue }
-    return parse(Sheet(text, separator)) catch e {
-      if first_problem is none { first_problem = e }
+    sheet = Sheet(text, separator, columns)
+    event = parse(sheet) catch e {
+      if sheet.slip is some(slip) { slips.push(slip) } else { problems.push(e) }
       continue
     }
+
+    // A slip doesn't hand the file on to another separator, which might not find that column.
+    if sheet.slip is some(slip) { fail slip }
+    return event
   }
 
-  fail first_problem else panic("one of them finds the most")
+  // Valid quotes can look like slips under the wrong separator, so those are blamed last.
+  fail (problems + slips)[0]
 }
 
-fn Sheet.each_row(self, required: [Str], optional: [Str], handle: fn(Row) fails Invalid) {
+fn Sheet.each_row(self, handle: fn(Row) fails Invalid) {
   {
     var reader = @open()
     names = reader.row.map(heading => column_name(heading))
-    if (required + optional).any(column => names.count(name => name == column) > 1) {
+    if @columns.all().any(column => names.count(name => name == column) > 1) {
       fail csv.ParseError { line: reader.line, kind: :duplicate_column }
     }
 
-    for column in required {
+    for column in @columns.required {
       if not names.has(column) { fail Invalid { reason: "there's no column {column}" } }
     }
 
-    places = (required + optional).map(column => (column, names.find(column)))
+    places = @columns.all().map(column => (column, names.find(column)))
     while reader.next() {
       if reader.row.size != names.size {
         fail csv.ParseError { line: reader.line, kind: :wrong_cell_count }
@@ -152,11 +203,15 @@ fn Row.request(self) -> Request {
   }
 }
 
+const sample_columns = Columns {
+  required: ["tube", "variant", "volume_ul", "temperature_c"],
+  optional: ["repeats", "correction"],
+}
+
 pub fn samples_event(contents: [u8]) -> Event {
-  columns: List<Str> = ["tube", "variant", "volume_ul", "temperature_c"]
-  read_sheet(contents, columns, sheet => {
+  read_sheet(contents, sample_columns, sheet => {
     var requests = List<Request>()
-    sheet.each_row(columns, ["repeats", "correction"], row => requests.push(row.request()))
+    sheet.each_row(row => requests.push(row.request()))
     if requests.is_empty() { fail Invalid { reason: "the file has no samples" } }
     :submitted(Submission { requests })
   })
@@ -223,11 +278,11 @@ pub fn readings_event(file_name: Str, contents: [u8]) -> Event {
   })
 }
 
-const reading_columns: [Str; 2] = ["well", "signal"]
+const reading_columns = Columns { required: ["well", "signal"] }
 
 fn Sheet.signals(self) -> readings.Signals {
   var signals = Map<Well, Signal?>()
-  @each_row(reading_columns, [], row => {
+  @each_row(row => {
     well = wells.parse(row.cells["well"]) else fail row.invalid("well has to be from A1 to H12")
     if signals.has(well) { fail row.invalid("{wells.name(well)} is listed twice") }
     signals[well] = row.signal()

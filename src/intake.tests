@@ -481,12 +481,14 @@ test "the likeliest slips are refused in every dialect, and in any case" {
   }
 }
 
+const filler: List<Text> = ["x"]
+
 test "the same in another heading are ignored, unless a quote is left open" (
   slip: Slip,
   style: Style,
 ) {
   typed = slip.apply("note")
-  rows = full_rows.map(row => ["x"][..].map(cell => copy cell) + row)
+  rows = full_rows.map(row => filler + row)
   (file, line) = style.with_worded_extras().write_typed(rows, 0, typed)
   if strict_fault(typed) == :unclosed_quote {
     problem = samples_problem(file)
@@ -517,4 +519,25 @@ test "a heading that only resembles one that's read is ignored, even beside a st
   )
   file = "tube,variant,volume_ul,temperature_c,{heading},5\" plate\nT-A,A,200,30,6,x\n"
   expect samples_event(file) == submitted([request("A")])
+}
+
+type Kept = Int where 0 <= it < 4
+
+test "a valid file that lacks columns is told so, and its quotes aren't blamed" (
+  style: Style,
+  kept: Kept,
+) {
+  plain = Style { ..style, extras: style.extras.filter(extra => not extra.heading.has(11)) }
+  rows = sample_rows.map(row => row[..kept] + filler)
+  expect samples_problem(plain.write(rows)) == "there's no column {sample_rows[0][kept]}"
+}
+
+test "a file with no known column is refused for that, though a quoted heading has a comma" {
+  expect samples_problem("\",\";x\n\",\";x\n") == "there's no column tube"
+}
+
+test "a slip is refused even if another separator would read the file without that column" {
+  headings = `tube,variant,volume_ul,temperature_c,repeats",;tube;variant;volume_ul;temperature_c`
+  expect samples_problem("{headings}\nT-A,A,200,30,6,;T-A;A;200;30\n")
+    == quote_problem(1, "repeats")
 }
