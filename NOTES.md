@@ -2,7 +2,6 @@
 
 ## Open questions
 - Should a heading be rejected if its quotes are valid CSV, but leave a quote in the name? `"repeats"""` is the name `repeats"`, and a spreadsheet may write that when it saves a list with that slip. The rule for headings only rejects invalid quotes, so it's ignored as an unknown column, and the list gets 3 repeats. So are `“repeats”` and `'repeats'`. Rule 19 is taken not to cover these.
-- Should a recall wait for readings that are blocked, or still being written? It doesn't, as rule 10 says that a blocked file holds up no other. So the recall of a plate that's out is logged as `nothing new`, and those readings count once they can be taken in.
 
 The owner has left one thing as it is for now: limiting retries. It has its line below.
 
@@ -67,6 +66,7 @@ Recalls
 - Of the files that are ready together in readings/, recalls are taken first, and then the rest by name. The recall of a plate that's out is logged last, once the readings and the loss that it takes back have been filed. Those go to accepted/, and not into the history. Malformed ones are still rejected.
 - If the worker is stopped part way through such a recall, it also takes back what's ready for that plate at the next start.
 - While a recall that has come is still changing or open for writing, its plate's other files wait for it, however long that takes. `--once` leaves them all for the next pass.
+- A recall doesn't wait for readings that are blocked or still being written. So the recall of a plate that's out is then logged as `nothing new`, and those readings count once they can be taken in.
 - A blocked recall doesn't hold up its plate's other files. They're treated as if the recall hadn't come yet, and may have to be sent again once it has been taken.
 - A recall's file is never read, so it can be of any size. Recalling a plate that's out is logged as `nothing new`, unless that takes back a file. The robot doesn't get the layout again.
 

@@ -871,6 +871,24 @@ test "blocked readings don't hold up their recall, which doesn't claim to have t
     set_denied("lab/readings/P00001.csv", true)
     ended = run_command("run lab --once")
     expect ended.exit_code == 1 and ended.stderr.contains("readings/P00001.recall: nothing new\n")
+
+    set_denied("lab/readings/P00001.csv", false)
+    expect work("") == "readings/P00001.csv: passed\n"
+  })
+}
+
+test "nor do readings that are still being written, and they count once they're whole"
+    with scenarios {
+  with_lab(() => {
+    _ = work()
+    write_file("lab/readings/P00001.csv", "well,signal\n")
+    write_file("lab/readings/P00001.recall", "")
+    process = start_command("run lab --once")
+    wait(1s)
+    write_file("lab/readings/P00001.csv", good_readings(1))
+    expect process.wait_for_exit(5s) == 0
+    expect process.stderr() == "readings/P00001.recall: nothing new\n"
+    expect work("") == "readings/P00001.csv: passed\n"
   })
 }
 
