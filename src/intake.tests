@@ -541,3 +541,12 @@ test "a slip is refused even if another separator would read the file without th
   expect samples_problem("{headings}\nT-A,A,200,30,6,;T-A;A;200;30\n")
     == quote_problem(1, "repeats")
 }
+
+test "a header that's too wide or ends in a lone CR is refused for that, if it's quoted too" {
+  (rest, kind) = each(
+    (";".repeat(max_columns), csv.ErrorKind.too_many_cells),
+    (";\"note\"\rT;A;20;30;x\r", csv.ErrorKind.bare_cr),
+  )
+  expect samples_problem(`"tube";"variant";"volume_ul";"temperature_c"` + rest)
+    == "line 1: {kind.message()}"
+}
