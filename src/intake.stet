@@ -92,7 +92,7 @@ fn Sheet.count_required(self) -> Int {
   columns = @columns.required
   reader = @open() catch _ {
     // The header will be refused for what's wrong with it, if this is its separator.
-    header = @text.cut('\n').0
+    header = @text.cut('\n').0.replace("\"", "")
     return columns.count(column => header.split(@separator).any(it => column_name(it) == column))
   }
 
