@@ -12,7 +12,7 @@ A worker that packs arriving enzyme samples into 96-well plates with controls an
 
 Without `--once`, `run` keeps going until it gets SIGTERM, SIGINT or SIGHUP. A full plate is launched at once, and a partial one when a sample has waited for `--max-wait` (4h). A file is read when it has stayed unchanged for `--settle` (2s). `plates` and `report` can be run at any time. The exit code is 1 for a failure, such as a full disk, and 2 for a wrong option. After a failure or a crash, just start it again.
 
-A file that the worker is denied moving stays where it is, and counts for nothing until it can be moved. If report.csv is locked or denied, or is anything but an ordinary file, such as a folder, a symbolic link or a pipe, the worker leaves it as it is and tries again every 20 seconds. Either way it logs the name and the reason once, and goes on with all other files and plates. `--once` does all the rest, and then exits with 1.
+A file that the worker is denied moving stays where it is, and counts for nothing until it can be moved. If the system says that report.csv is locked or denied, or if it's anything but an ordinary file, such as a folder, a symbolic link or a pipe, the worker leaves it as it is and tries again every 20 seconds. Either way it logs the name and the reason once, and goes on with all other files and plates. `--once` does all the rest, and then exits with 1.
 
 ## The folder
 | Path | What's there |
@@ -24,7 +24,7 @@ A file that the worker is denied moving stays where it is, and counts for nothin
 | accepted/, rejected/ | Files that have been read. A rejected one has its reason beside it, and can be mended and sent again |
 | history/, .work/ | The worker's own. history/ is the record of everything, so back it up. An older backup is refused, as NOTES.md explains |
 
-A plate fails if a control has no reading, if its Z′ is below 0.5, or if its references are too weak. They all have to be above the blanks, and their mean has to be at least twice the blanks', not negative, and at least 0.01 above the blanks'. Exactly 0.01 is enough. So signals have to be absorbances, or larger numbers.
+A plate has 8 blanks and 8 references, and a dose is 20 µl. A plate fails if a control has no reading, if its Z′ is below 0.5, or if its references are too weak. They all have to be above the blanks, and their mean has to be at least twice the blanks', not negative, and at least 0.01 above the blanks'. Exactly 0.01 is enough, and so is a Z′ of exactly 0.5. So signals have to be absorbances, or larger numbers.
 
 An activity is a percentage of the reference, after the blank is subtracted, on the repeat's own plate. The report gives the median of the good repeats, their range and their wells. Its status is `done` once `good` is at least `wanted`. Until then it's `testing`, or `needs_sample` if one of the row's own waiting repeats has no dose set aside. `doses_left` counts all the variant's doses.
 
@@ -64,6 +64,15 @@ A recall that comes up to `--settle` after its plate's readings or its loss is i
 That rule can't tell wrong readings from their replacement. If a plate is out, and you send wrong readings, a recall and then the right ones before the worker has taken them in, the right ones are taken back too. So send them once the recall has been logged. If the plate has ended, wrong readings that come with its recall count. So do readings that are blocked or still being written when their recall is taken. Both need another recall.
 
 A row's `waiting` is always `wanted` less `good` and `running`, or 0. So a recall calls off repeats that are no longer needed, the last queued first. Retries that were already launched stay and count, so `good` can exceed `wanted`. The result uses all good wells, and `wells` lists them in the order that their readings were accepted.
+
+## Known limits
+- A misspelled optional heading is ignored without a warning, and so are `"repeats"""`, `“repeats”` and `'repeats'`. So check `wanted` in the report.
+- If a process holds a write lease on a file and doesn't answer, the whole worker is held up. When that was tried, it took 45 seconds.
+- The characters U+2800, U+FFFC and U+1D159 look blank, but get into names.
+- Another user's list may be taken half written, if its writer pauses for longer than `--settle`. Its later rows are then lost. If a copy may stall, as one from another machine can, end its name in `.part` until it's complete.
+- Lone `"` ditto marks on two rows make one long cell, and hide a row.
+- Names are put in capitals, which makes `5µM` look like `5MM`, and makes `S99aA` and `S99AA` one variant.
+- A name such as `V1;=1+1;` may become a formula in a spreadsheet that splits at semicolons.
 
 ## What's proved, and what's tested
 ### Proved
