@@ -15,8 +15,8 @@ pub type Assay {
   pub readonly wanted: Size = 0,
   // When each waiting repeat was queued, in the order that they were.
   pub readonly queue: List<Moment> = [],
-  // Since when each of those that have a dose set aside has had sample at hand. It's kept, and not
-  // worked out from the tubes, since another plate or a correction may have emptied them since.
+  // The sample times, which `Lab` explains along with the queue. They're kept, and not worked out
+  // from the tubes, since another plate or a correction may have emptied those since.
   pub readonly sample_since: List<Moment> = [],
   pub readonly running: Size = 0,
   pub readonly measurements: List<Measurement> = [],

@@ -14,6 +14,19 @@ pub type Outcome = running | read(Reading) | lost
 
 pub data Run { launched: Moment, outcome: Outcome }
 
+// A variant's doses are set aside for its waiting repeats. Three records follow those repeats, and
+// the lab keeps them in step:
+// - `Assay.queue` has when each of one assay's waiting repeats was queued, in that order.
+// - `waitlists` has the same repeats by variant, with all of its temperatures in one line, which
+//   the queues alone can't give. If the variant has n doses left, the first n in that line each
+//   have one set aside. `lists_all` says that it has as many of an assay's repeats as its queue.
+// - `Assay.sample_since` has the sample times: for each repeat with a dose set aside, since when it
+//   has had sample at hand. Those repeats are the front of the queue, so the two lists match by
+//   position. `sample_times_match_doses` says that it's as long as it should be.
+//
+// A repeat joins and leaves its queue and its waitlist together. When an event may have changed
+// which repeats have doses, `set_doses_aside` brings the sample times up to date. A repeat's wait
+// starts at the later of its time in the queue and its sample time.
 pub type Lab {
   pub readonly ledger: Ledger,
   // How each of the ledger's plates has gone.
@@ -148,7 +161,7 @@ pub fn Refusal.message(self) -> Text {
 }
 
 pub fn Lab.new() -> Lab {
-  claim result.has_timed_all_but([])
+  claim result.all_sample_times_match_doses()
 
   Lab {
     ledger: Ledger.new(),
@@ -252,15 +265,15 @@ pub spec fn Lab.has_set_aside_for(self, launch: Launch) -> Bool {
   }
 }
 
-// Whether the assay's next repeat has its time on record, as each one with a dose set aside does.
-pub spec fn Lab.is_on_record(self, key: AssayKey) -> Bool {
+// Whether the assay's next repeat has a sample time, as each one with a dose set aside does.
+pub spec fn Lab.next_has_sample_time(self, key: AssayKey) -> Bool {
   @assays.get(key) is some(assay) and assay.sample_since.size > 0
 }
 
-// Whether the record shows a dose for each of the plate's repeats.
-pub spec fn Lab.is_in_turn(self, launch: Launch) -> Bool {
+// Whether each of the plate's repeats has a sample time, which shows that it has a dose set aside.
+pub spec fn Lab.has_sample_times_for(self, launch: Launch) -> Bool {
   every repeat in launch.repeats {
-    @is_on_record(AssayKey { variant: repeat.variant, temperature: launch.temperature })
+    @next_has_sample_time(AssayKey { variant: repeat.variant, temperature: launch.temperature })
   }
 }
 
@@ -283,23 +296,27 @@ fn Lab.dose_arrivals(self, variant: Str, count: Size) -> List<Moment> {
 
 // Tells the assays of these variants which of their waiting repeats now have a dose set aside.
 fn Lab.set_doses_aside(edit self, variants: [Text], now: Moment) {
-  claim @has_only_timed(old self, variants) and @is_as_short(old self)
-  claim are_retimed(old @assays, self, now)
-  claim every key, _ in @assays { not variants.has(key.variant) or @has_timed(key) }
+  claim @only_sample_times_changed(old self, variants) and @is_as_short(old self)
+  claim sample_times_kept_or_updated(old @assays, self, now)
+  claim every key, _ in @assays {
+    not variants.has(key.variant) or @sample_times_match_doses(key)
+  }
 
   for at, variant in variants {
-    invariant @has_only_timed(old self, variants) and @is_as_short(old self)
-    invariant are_retimed(old @assays, self, now)
-    invariant every key, _ in @assays { not variants[..at].has(key.variant) or @has_timed(key) }
+    invariant @only_sample_times_changed(old self, variants) and @is_as_short(old self)
+    invariant sample_times_kept_or_updated(old @assays, self, now)
+    invariant every key, _ in @assays {
+      not variants[..at].has(key.variant) or @sample_times_match_doses(key)
+    }
 
     temperatures = @waitlists.temperatures(variant)
     for done, temperature in temperatures {
-      invariant @has_only_timed(old self, variants) and @is_as_short(old self)
-      invariant are_retimed(old @assays, self, now)
+      invariant @only_sample_times_changed(old self, variants) and @is_as_short(old self)
+      invariant sample_times_kept_or_updated(old @assays, self, now)
       invariant every key, _ in @assays {
         if variants[..at].has(key.variant)
             or (key.variant == variant and temperatures[..done].has(key.temperature)) {
-          @has_timed(key)
+          @sample_times_match_doses(key)
         }
       }
 
@@ -309,8 +326,10 @@ fn Lab.set_doses_aside(edit self, variants: [Text], now: Moment) {
 }
 
 fn Lab.set_aside_for(edit self, key: AssayKey, now: Moment) {
-  claim @has_only_timed(old self, [key.variant]) and @is_as_short(old self) and @has_timed(key)
-  claim are_retimed(old @assays, self, now)
+  claim @only_sample_times_changed(old self, [key.variant])
+    and @is_as_short(old self)
+    and @sample_times_match_doses(key)
+  claim sample_times_kept_or_updated(old @assays, self, now)
   claim every other: AssayKey {
     other == key or @assays.get(other) == (old @assays).get(other)
   }
@@ -320,18 +339,22 @@ fn Lab.set_aside_for(edit self, key: AssayKey, now: Moment) {
   @assays[key].set_aside(count, arrivals, now)
 }
 
-// Whether each repeat with a dose set aside has a time on record, and no other, but for these
-// variants' repeats.
-spec fn Lab.has_timed_all_but(self, variants: [Text]) -> Bool {
-  every key, _ in @assays { variants.has(key.variant) or @has_timed(key) }
+spec fn Lab.all_sample_times_match_doses(self) -> Bool {
+  every key, _ in @assays { @sample_times_match_doses(key) }
 }
 
-spec fn Lab.has_timed(self, key: AssayKey) -> Bool {
+// As `all_sample_times_match_doses`, for all variants other than these.
+spec fn Lab.other_sample_times_match_doses(self, variants: [Text]) -> Bool {
+  every key, _ in @assays { variants.has(key.variant) or @sample_times_match_doses(key) }
+}
+
+// Whether the assay has a sample time for each repeat with a dose set aside, and for no other.
+spec fn Lab.sample_times_match_doses(self, key: AssayKey) -> Bool {
   @assays.get(key) is some(assay) and assay.sample_since.size == assay.queue.size - @shortfall(key)
 }
 
-// Whether each time that has been added to the record is `now` or earlier.
-spec fn has_no_time_after(
+// Whether each sample time that has been added is `now` or earlier.
+spec fn adds_no_sample_time_after(
   before: Map<AssayKey, Assay>,
   after: Map<AssayKey, Assay>,
   now: Moment,
@@ -486,12 +509,12 @@ pub fn Lab.apply(edit self, event: Event, now: Moment) -> Bool {
   claim if event is :launched(launch) { @has_only_used(old self, launch.repeats) }
 
   // Nor does it touch the repeats at other temperatures, unless it takes one's dose.
-  claim if event is :launched(launch) and (old self).is_in_turn(launch) {
+  claim if event is :launched(launch) and (old self).has_sample_times_for(launch) {
     @only_drew_on(old self, launch.temperature)
   }
 
   // The repeats behind those on the plate move up, each with its own wait.
-  claim if succeeds and event is :launched(launch) and (old self).is_in_turn(launch) {
+  claim if succeeds and event is :launched(launch) and (old self).has_sample_times_for(launch) {
     @has_moved_up(old self, launch)
   }
 
@@ -501,10 +524,10 @@ pub fn Lab.apply(edit self, event: Event, now: Moment) -> Bool {
     @is_as_short(old self)
   }
 
-  // Just the repeats that have a dose set aside have a time on record, so each one's wait begins as
+  // Just the repeats that have a dose set aside have a sample time, so each one's wait begins as
   // soon as it gets a dose.
-  claim if (old self).has_timed_all_but([]) { @has_timed_all_but([]) }
-  claim has_no_time_after(old @assays, @assays, now)
+  claim if (old self).all_sample_times_match_doses() { @all_sample_times_match_doses() }
+  claim adds_no_sample_time_after(old @assays, @assays, now)
 
   // A repeat that keeps its dose never starts its wait again, whatever is sent.
   claim event is :launched(_) or @keeps_waits(old self)
@@ -656,8 +679,8 @@ fn Lab.submit(edit self, requests: [Request], now: Moment) -> Bool {
   claim keeps_order(old @tubes_by_variant, @tubes_by_variant)
   claim @ledger.plates == old @ledger.plates and identical(@runs, old @runs)
   claim @keeps_waits(old self)
-  claim if (old self).has_timed_all_but([]) { @has_timed_all_but([]) }
-  claim has_no_time_after(old @assays, @assays, now)
+  claim if (old self).all_sample_times_match_doses() { @all_sample_times_match_doses() }
+  claim adds_no_sample_time_after(old @assays, @assays, now)
 
   @check_tubes(requests)
   variants = Set.of(requests.map(it => copy it.variant)).keys()
@@ -680,7 +703,7 @@ fn Lab.submit(edit self, requests: [Request], now: Moment) -> Bool {
   }
 
   // This comes last, so that a repeat keeps its dose if one row takes it and another gives it back.
-  proof others_stay_timed(old self, self, variants)
+  proof other_sample_times_still_match(old self, self, variants)
   if is_new { @set_doses_aside(variants, now) }
 
   is_new
@@ -718,11 +741,11 @@ fn Lab.launch(edit self, launch: Launch, now: Moment) {
   claim succeeds == (old self).can_launch(launch)
   claim if succeeds { @has_booked(old self, launch) }
   claim @has_only_used(old self, launch.repeats)
-  claim if (old self).is_in_turn(launch) { @only_drew_on(old self, launch.temperature) }
-  claim if succeeds and (old self).is_in_turn(launch) { @has_moved_up(old self, launch) }
-  claim @has_only_run(old self) and (old @runs).is_prefix_of(@runs)
-  claim if (old self).has_timed_all_but([]) { @has_timed_all_but([]) }
-  claim has_no_time_after(old @assays, @assays, now)
+  claim if (old self).has_sample_times_for(launch) { @only_drew_on(old self, launch.temperature) }
+  claim if succeeds and (old self).has_sample_times_for(launch) { @has_moved_up(old self, launch) }
+  claim @keeps_tubes_and_requests(old self) and (old @runs).is_prefix_of(@runs)
+  claim if (old self).all_sample_times_match_doses() { @all_sample_times_match_doses() }
+  claim adds_no_sample_time_after(old @assays, @assays, now)
   claim (old @ledger.plates).is_prefix_of(@ledger.plates)
   claim if (old self).has_set_aside_for(launch) { @is_as_short(old self) }
 
@@ -736,15 +759,16 @@ fn Lab.launch(edit self, launch: Launch, now: Moment) {
   if not @ledger.book(plate) { fail Refusal.not_enough_sample }
 
   // A plate in an old history may take a dose that was set aside for another repeat.
-  is_in_turn = plate.repeats.all(repeat => @assays[assay_of(plate, repeat)].sample_since.size > 0)
+  had_doses_set_aside =
+    plate.repeats.all(repeat => @assays[assay_of(plate, repeat)].sample_since.size > 0)
 
   @runs.push(Run { launched: now, outcome: :running })
   start_repeats(edit @assays, edit @waitlists, plate)
   proof all_stay_as_short(old self, self, plate, launch)
-  if is_in_turn { return }
+  if had_doses_set_aside { return }
 
   variants = plate.repeats.map(it => copy it.variant)
-  proof others_stay_timed(old self, self, variants)
+  proof other_sample_times_still_match(old self, self, variants)
   @set_doses_aside(variants, now)
 }
 
@@ -805,8 +829,8 @@ fn Lab.settle(edit self, number: Int, outcome: Outcome, now: Moment) -> Bool {
 
   claim if not (old self).is_running(number) { identical(self, old self) }
   claim @has_only_changed_run(old self, number) and @keeps_waits(old self)
-  claim if (old self).has_timed_all_but([]) { @has_timed_all_but([]) }
-  claim has_no_time_after(old @assays, @assays, now)
+  claim if (old self).all_sample_times_match_doses() { @all_sample_times_match_doses() }
+  claim adds_no_sample_time_after(old @assays, @assays, now)
 
   @check_launched(number)
   if @runs[number - 1].outcome == outcome { return false }
@@ -817,7 +841,7 @@ fn Lab.settle(edit self, number: Int, outcome: Outcome, now: Moment) -> Bool {
   requeued =
     end_repeats(edit @assays, edit @waitlists, @ledger.plates[number - 1], number, outcome, now)
   prove only_queued(old @assays, @assays)
-  proof others_stay_timed(old self, self, requeued)
+  proof other_sample_times_still_match(old self, self, requeued)
   @set_doses_aside(requeued, now)
   true
 }
@@ -897,8 +921,8 @@ fn Lab.recall(edit self, number: Int, now: Moment) -> Bool {
   }
 
   claim @has_only_changed_run(old self, number) and @keeps_waits(old self)
-  claim if (old self).has_timed_all_but([]) { @has_timed_all_but([]) }
-  claim has_no_time_after(old @assays, @assays, now)
+  claim if (old self).all_sample_times_match_doses() { @all_sample_times_match_doses() }
+  claim adds_no_sample_time_after(old @assays, @assays, now)
 
   @check_launched(number)
   if @runs[number - 1].outcome is :running { return false }
@@ -907,7 +931,7 @@ fn Lab.recall(edit self, number: Int, now: Moment) -> Bool {
   proof one_fewer_out(@ledger.plates, @runs, old @runs, number - 1)
   recall_repeats(edit @assays, edit @waitlists, @ledger.plates[number - 1], number)
   variants = @ledger.plates[number - 1].repeats.map(it => copy it.variant)
-  proof others_stay_timed(old self, self, variants)
+  proof other_sample_times_still_match(old self, self, variants)
   @set_doses_aside(variants, now)
   true
 }

@@ -37,8 +37,8 @@ spec fn has_had_its_wait(
   assay = state.assays.get(key) else return false
   queued = assay.queue.first() else return false
   arrived = state.ledger.tubes.get(tube)?.arrived else return false
-  on_record = assay.sample_since.first() else return false
-  (now - queued >= max_wait and (now - arrived >= max_wait or now - on_record >= max_wait))
+  sample_time = assay.sample_since.first() else return false
+  (now - queued >= max_wait and (now - arrived >= max_wait or now - sample_time >= max_wait))
     or (any time in assay.queue { time - now > max_wait })
     or any id, other in state.ledger.tubes {
       ledger.has_dose(state.ledger.tubes, id, key.variant) and other.arrived - now > max_wait
@@ -52,7 +52,7 @@ spec fn is_late(state: Lab, key: AssayKey, now: Moment, max_wait: Duration) -> B
 
 fn candidate(state: Lab, assay: AssayKey, now: Moment, max_wait: Duration) -> Candidate? {
   claim if result is some(next) { next.assay == assay and state.can_start(assay, next.tube) }
-  claim result is none or (state.has_dose_set_aside(assay) and state.is_on_record(assay))
+  claim result is none or (state.has_dose_set_aside(assay) and state.next_has_sample_time(assay))
   claim if result is some(next) {
     next.is_overdue == has_had_its_wait(state, assay, next.tube, now, max_wait)
   }
@@ -70,9 +70,9 @@ fn candidate(state: Lab, assay: AssayKey, now: Moment, max_wait: Duration) -> Ca
   plates_needed = queue.size - state.doses_short(assay)
   if plates_needed == 0 { return none }
 
-  // The tube only came earlier than the time on record if the clock has been put back.
-  on_record = state.assays[assay].sample_since.first() else panic("its dose was set aside")
-  since = max(queued, min(on_record, state.ledger.tubes[tube].arrived))
+  // The tube only came earlier than the sample time if the clock has been put back.
+  sample_time = state.assays[assay].sample_since.first() else panic("its dose was set aside")
+  since = max(queued, min(sample_time, state.ledger.tubes[tube].arrived))
 
   // A later repeat or tube counts too, since it has to wait for the ones before it.
   was_put_back = queue.any(time => is_far_ahead(time, now, max_wait))
@@ -117,7 +117,9 @@ fn take_plateful(edit line: Heap<Candidate>) -> List<Candidate> {
 
 fn lay_out(state: Lab, chosen: [Candidate], temperature: Temperature) -> Launch {
   proved require chosen.size <= wells.for_samples and are_ready(state, chosen, temperature)
-  claim state.can_launch(result) and state.has_set_aside_for(result) and state.is_in_turn(result)
+  claim state.can_launch(result)
+    and state.has_set_aside_for(result)
+    and state.has_sample_times_for(result)
   claim result.pattern == patterns.for_new_plate(state.runs.size + 1)
   claim result.temperature == temperature and result.repeats.size == chosen.size
   claim every i, repeat in result.repeats {
@@ -138,7 +140,7 @@ fn book(edit state: Lab, take launch: Launch, now: Moment, max_wait: ProofOnly<D
   proved require state.can_launch(launch)
 
   // No repeat goes on a plate unless a dose is set aside for it.
-  proved require state.has_set_aside_for(launch) and state.is_in_turn(launch)
+  proved require state.has_set_aside_for(launch) and state.has_sample_times_for(launch)
 
   // Each plate has the pattern for its number.
   proved require launch.pattern == patterns.for_new_plate(state.runs.size + 1)

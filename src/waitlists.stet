@@ -1,6 +1,6 @@
 // Each variant's waiting repeats, at all temperatures, in the order that they were queued. Its
 // doses are set aside for those at the front. The order is kept, and not worked out from the times,
-// since the clock may have been put back.
+// since the clock may have been put back. `Lab` explains how this goes with each assay's queue.
 import ./assays { AssayKey, RepeatCount }
 import ./plates { Temperature }
 

@@ -151,9 +151,9 @@ spec fn Lab.has_only_touched(self, before: Lab, variants: [Text]) -> Bool {
     }
 }
 
-proof fn others_stay_timed(before: Lab, after: Lab, variants: [Text]) {
+proof fn other_sample_times_still_match(before: Lab, after: Lab, variants: [Text]) {
   require after.has_only_touched(before, variants)
-  claim if before.has_timed_all_but([]) { after.has_timed_all_but(variants) }
+  claim if before.all_sample_times_match_doses() { after.other_sample_times_match_doses(variants) }
 
   prove every key: AssayKey {
     variants.has(key.variant) or after.shortfall(key) == before.shortfall(key)
@@ -164,19 +164,23 @@ proof fn others_stay_timed(before: Lab, after: Lab, variants: [Text]) {
   }
 }
 
-// Whether each assay's times are as they were, or have been brought up to date.
-spec fn are_retimed(before: Map<AssayKey, Assay>, after: Lab, now: Moment) -> Bool {
+// Whether each assay's sample times are as they were, or have been brought up to date.
+spec fn sample_times_kept_or_updated(
+  before: Map<AssayKey, Assay>,
+  after: Lab,
+  now: Moment,
+) -> Bool {
   every key, later in after.assays {
     before.get(key) is some(earlier)
       and (later == earlier
-        or (after.has_timed(key) and every at, since in later.sample_since {
+        or (after.sample_times_match_doses(key) and every at, since in later.sample_since {
           since <= (earlier.sample_since.get(at) else now)
         }))
   }
 }
 
-// Whether nothing has changed but these variants' times of having sample.
-spec fn Lab.has_only_timed(self, before: Lab, variants: [Text]) -> Bool {
+// Whether nothing has changed but these variants' sample times.
+spec fn Lab.only_sample_times_changed(self, before: Lab, variants: [Text]) -> Bool {
   identical(@ledger, before.ledger)
     and identical(@runs, before.runs)
     and identical(@tubes_by_variant, before.tubes_by_variant)
@@ -198,7 +202,7 @@ spec fn only_queued(before: Map<AssayKey, Assay>, after: Map<AssayKey, Assay>) -
 }
 
 // Whether the lab has the tubes and the requests that it had.
-spec fn Lab.has_only_run(self, before: Lab) -> Bool {
+spec fn Lab.keeps_tubes_and_requests(self, before: Lab) -> Bool {
   keeps_tubes(before.ledger.tubes, @ledger.tubes, [])
     and @tubes_by_variant == before.tubes_by_variant
     and has_grown(before.assays, @assays, [])
@@ -206,7 +210,7 @@ spec fn Lab.has_only_run(self, before: Lab) -> Bool {
 
 // Whether the ledger, the requests and what became of all other plates are as they were.
 spec fn Lab.has_only_changed_run(self, before: Lab, number: Int) -> Bool {
-  @has_only_run(before)
+  @keeps_tubes_and_requests(before)
     and identical(@ledger, before.ledger)
     and every index, run in before.runs { index + 1 == number or @runs.get(index) == run }
 }

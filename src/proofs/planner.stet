@@ -7,12 +7,17 @@ spec fn are_ready(state: Lab, candidates: [Candidate], temperature: Temperature)
     each.assay.temperature == temperature
       and state.can_start(each.assay, each.tube)
       and state.has_dose_set_aside(each.assay)
-      and state.is_on_record(each.assay)
+      and state.next_has_sample_time(each.assay)
   }
 }
 
 // Whether each candidate's `is_overdue` is up to date.
-spec fn are_timed(state: Lab, candidates: [Candidate], now: Moment, max_wait: Duration) -> Bool {
+spec fn know_if_overdue(
+  state: Lab,
+  candidates: [Candidate],
+  now: Moment,
+  max_wait: Duration,
+) -> Bool {
   every each in candidates {
     each.is_overdue == has_had_its_wait(state, each.assay, each.tube, now, max_wait)
   }
@@ -27,7 +32,7 @@ spec fn is_line(
 ) -> Bool {
   is_heap(line, goes_before)
     and are_ready(state, line, temperature)
-    and are_timed(state, line, now, max_wait)
+    and know_if_overdue(state, line, now, max_wait)
 }
 
 spec fn has_overdue(candidates: [Candidate], key: AssayKey) -> Bool {
@@ -90,8 +95,8 @@ proof fn others_stay_ready(
     every repeat in repeats { repeat.variant != each.assay.variant }
   }
 
-  require are_ready(before, others, temperature), are_timed(before, others, now, max_wait)
-  claim are_ready(after, others, temperature) and are_timed(after, others, now, max_wait)
+  require are_ready(before, others, temperature), know_if_overdue(before, others, now, max_wait)
+  claim are_ready(after, others, temperature) and know_if_overdue(after, others, now, max_wait)
 
   prove every each in others {
     every id: Text {
