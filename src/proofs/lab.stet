@@ -1,5 +1,117 @@
-// Lemmas for the lab's claims.
+// Lemmas for the lab's claims, and the spec functions that only its private functions, its loops
+// and these lemmas use.
 part of lab
+
+// ## What a step leaves as it was
+
+// Whether no assay wants less than before, and each new one is among the requests.
+spec fn has_grown(
+  before: Map<AssayKey, Assay>,
+  after: Map<AssayKey, Assay>,
+  requests: [Request],
+) -> Bool {
+  (every key, assay in before { after.get(key) is some(now) and now.wanted >= assay.wanted })
+    and (every key, _ in after { before.has(key) or requests.any(it => it.assay() == key) })
+}
+
+// Whether the repeats that were waiting are as they were, though others may have joined them.
+spec fn only_queued(before: Map<AssayKey, Assay>, after: Map<AssayKey, Assay>) -> Bool {
+  every key, earlier in before {
+    after.get(key) is some(later)
+      and later.sample_since == earlier.sample_since
+      and earlier.queue.is_prefix_of(later.queue)
+  }
+}
+
+spec fn are_same_but_for(before: Waitlists, after: Waitlists, variants: [Text]) -> Bool {
+  every variant: Text {
+    variants.has(variant) or after.of(variant) == before.of(variant)
+  }
+}
+
+// Whether the lab has the tubes and the requests that it had.
+spec fn Lab.keeps_tubes_and_requests(self, before: Lab) -> Bool {
+  keeps_tubes(before.ledger.tubes, @ledger.tubes, [])
+    and @tubes_by_variant == before.tubes_by_variant
+    and has_grown(before.assays, @assays, [])
+}
+
+// Whether the ledger, the requests and what became of all other plates are as they were.
+spec fn Lab.has_only_changed_run(self, before: Lab, number: Int) -> Bool {
+  @keeps_tubes_and_requests(before)
+    and identical(@ledger, before.ledger)
+    and every index, run in before.runs { index + 1 == number or @runs.get(index) == run }
+}
+
+// Whether all other variants have the tubes, the waiting repeats and the times that they had.
+spec fn Lab.has_only_touched(self, before: Lab, variants: [Text]) -> Bool {
+  are_same_but_for(before.waitlists, @waitlists, variants)
+    and (every variant: Text {
+      variants.has(variant)
+        or @tubes_by_variant.get(variant) == before.tubes_by_variant.get(variant)
+    })
+    and (every id, tube in before.ledger.tubes {
+      variants.has(tube.variant) or @ledger.tubes.get(id) == tube
+    })
+    and every key, assay in @assays {
+      variants.has(key.variant)
+        or (before.assays.get(key) is some(earlier) and assay.sample_since == earlier.sample_since)
+    }
+}
+
+// ## What a plate does to its repeats' assays
+
+// What the launch of a plate does to an assay, which has `well` on that plate.
+spec fn has_started(before: Assay, after: Assay, well: Well?) -> Bool {
+  if well is none { return after == before }
+  after.running == before.running + 1
+    and after.has_moved_up(before)
+    and after.wanted == before.wanted
+    and after.measurements == before.measurements
+}
+
+// What the end of a plate does to an assay, which had `its_well` on that plate.
+spec fn has_ended(
+  before: Assay,
+  after: Assay,
+  its_well: Well?,
+  plate: Int,
+  outcome: Outcome,
+  now: Moment,
+) -> Bool {
+  well = its_well else return after == before
+  if after.running != before.running - 1 or after.wanted != before.wanted { return false }
+  if after.sample_since != before.sample_since { return false }
+  if activity_in(outcome, well) is some(activity) {
+    after.queue == before.queue
+      and after.measurements.size == before.measurements.size + 1
+      and before.measurements.is_prefix_of(after.measurements)
+      and after.measurements.last() is some(newest)
+      and newest.plate == plate
+      and newest.well == well
+      and newest.activity == activity
+  } else {
+    is_needed = after.measurements.size + after.running < after.wanted
+    after.measurements == before.measurements
+      and after.queue == if is_needed { before.queue + [now] } else { before.queue }
+  }
+}
+
+// What the recall of a plate does to an assay, which has `well` on that plate.
+spec fn was_recalled(before: Assay, after: Assay, well: Well?, plate: Int) -> Bool {
+  if well is none { return after == before }
+  if after.running != before.running + 1 or after.wanted != before.wanted { return false }
+  if after.sample_since != before.sample_since[..min(before.sample_since.size, after.queue.size)] {
+    return false
+  }
+
+  if not after.queue.is_prefix_of(before.queue) { return false }
+  if before.measurements.find_where(each => each.plate == plate) is some(at) {
+    after.measurements == before.measurements.without(at)
+  } else {
+    after.measurements == before.measurements
+  }
+}
 
 // As `well_of`, for just the plate's first `count` repeats.
 spec fn well_among(plate: Plate, count: Int, key: AssayKey) -> Well? {
@@ -40,6 +152,8 @@ proof fn one_fewer_out(booked: [Plate], before: [Run], after: [Run], at: Int) {
     )
   }
 }
+
+// ## A launch takes no dose but its own
 
 // Whether the plate's first `count` repeats have left their waitlists, and no others have.
 spec fn have_left(before: Waitlists, after: Waitlists, plate: Plate, count: Int) -> Bool {
@@ -129,26 +243,11 @@ proof fn all_stay_as_short(before: Lab, after: Lab, plate: Plate, launch: Launch
   }
 }
 
-spec fn are_same_but_for(before: Waitlists, after: Waitlists, variants: [Text]) -> Bool {
-  every variant: Text {
-    variants.has(variant) or after.of(variant) == before.of(variant)
-  }
-}
+// ## Sample times
 
-// Whether all other variants have the tubes, the waiting repeats and the times that they had.
-spec fn Lab.has_only_touched(self, before: Lab, variants: [Text]) -> Bool {
-  are_same_but_for(before.waitlists, @waitlists, variants)
-    and (every variant: Text {
-      variants.has(variant)
-        or @tubes_by_variant.get(variant) == before.tubes_by_variant.get(variant)
-    })
-    and (every id, tube in before.ledger.tubes {
-      variants.has(tube.variant) or @ledger.tubes.get(id) == tube
-    })
-    and every key, assay in @assays {
-      variants.has(key.variant)
-        or (before.assays.get(key) is some(earlier) and assay.sample_since == earlier.sample_since)
-    }
+// As `all_sample_times_match_doses`, for all variants other than these.
+spec fn Lab.other_sample_times_match_doses(self, variants: [Text]) -> Bool {
+  every key, _ in @assays { variants.has(key.variant) or @sample_times_match_doses(key) }
 }
 
 proof fn other_sample_times_still_match(before: Lab, after: Lab, variants: [Text]) {
@@ -190,27 +289,4 @@ spec fn Lab.only_sample_times_changed(self, before: Lab, variants: [Text]) -> Bo
       assay.is_same_but_for_times(before.assays[key])
         and (variants.has(key.variant) or assay == before.assays[key])
     }
-}
-
-// Whether the repeats that were waiting are as they were, though others may have joined them.
-spec fn only_queued(before: Map<AssayKey, Assay>, after: Map<AssayKey, Assay>) -> Bool {
-  every key, earlier in before {
-    after.get(key) is some(later)
-      and later.sample_since == earlier.sample_since
-      and earlier.queue.is_prefix_of(later.queue)
-  }
-}
-
-// Whether the lab has the tubes and the requests that it had.
-spec fn Lab.keeps_tubes_and_requests(self, before: Lab) -> Bool {
-  keeps_tubes(before.ledger.tubes, @ledger.tubes, [])
-    and @tubes_by_variant == before.tubes_by_variant
-    and has_grown(before.assays, @assays, [])
-}
-
-// Whether the ledger, the requests and what became of all other plates are as they were.
-spec fn Lab.has_only_changed_run(self, before: Lab, number: Int) -> Bool {
-  @keeps_tubes_and_requests(before)
-    and identical(@ledger, before.ledger)
-    and every index, run in before.runs { index + 1 == number or @runs.get(index) == run }
 }
