@@ -3,7 +3,7 @@
 import io
 import system
 import tasks
-import ./intake
+import ./intake/file_names
 
 pub type Source = samples | readings
 
@@ -14,11 +14,11 @@ pub type Inbox { top: Path, pub readonly source: Source, held_in: Text }
 pub data Arrival { source: Source, name: Text, stat: io.Stat? }
 
 pub fn Arrival.recalled_plate(self) -> Int? {
-  if @source == :readings { intake.recalled_plate(@name) } else { none }
+  if @source == :readings { file_names.recalled_plate(@name) } else { none }
 }
 
 pub fn Arrival.is_for_any(self, plates: Set<Int>) -> Bool {
-  @source == :readings and intake.named_plate(@name) is some(plate) and plates.has(plate)
+  @source == :readings and file_names.parse(@name) is some(file) and plates.has(file.plate)
 }
 
 // The file couldn't be moved, and is still where it was.
@@ -75,7 +75,7 @@ const reason_suffix = ".reason.txt"
 fn Inbox.names_in(self, folder: Path) -> List<Text> {
   names = io.list_names(folder)
   if @source != :readings { return names }
-  names.sorted_by(name => intake.recall_event(name) is none)
+  names.sorted_by(name => file_names.recalled_plate(name) is none)
 }
 
 // Each file is looked up by itself, since `io.list` fails if any one of them is denied.

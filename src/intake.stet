@@ -4,6 +4,7 @@ import unicode
 import ./assays { RepeatCount }
 import ./events { Event, Loss, Readout, Recall, Request, Submission }
 import ./headers
+import ./intake/file_names { PlateFile }
 import ./ledger
 import ./plates
 import ./readings { Signal }
@@ -247,35 +248,25 @@ fn parse_signal(digits: Str) -> Signal? {
   Signal.of(try readings.Millionths.from_float(try digits.to_float(), :half_even))
 }
 
-pub fn named_plate(file_name: Str) -> Int? { plates.parse_name(file_name.cut('.').0) }
-
-// A file named P00001.recall takes back that plate's readings or its loss, whatever it holds.
-pub fn recalled_plate(file_name: Str) -> Int? {
-  if not (try file_name.cut('.').1).equals_no_case_ascii("recall") { return none }
-  named_plate(file_name)
-}
-
-pub fn recall_event(file_name: Str) -> Event? {
-  :recalled(Recall { plate: try recalled_plate(file_name) })
-}
-
-// The name says which plate the file is about: P00001.csv has its readings, P00001.turned.csv
-// has them turned round, and P00001.lost says that none will come.
+// A loss and a recall say all in their names, so their contents don't matter.
 pub fn readings_event(file_name: Str, contents: [u8]) -> Event {
   misnamed = Invalid {
     reason: "the name has to be like P00001.csv, P00001.turned.csv, P00001.lost or P00001.recall",
   }
 
-  (stem, some(extension)) = file_name.cut('.') else fail misnamed
-  plate = plates.parse_name(stem) else fail misnamed
-  if extension.equals_no_case_ascii("lost") { return :lost(Loss { plate }) }
-  is_turned = extension.equals_no_case_ascii("turned.csv")
-  if not is_turned and not extension.equals_no_case_ascii("csv") { fail misnamed }
-
-  read_sheet(contents, reading_columns, sheet => {
-    as_read = sheet.signals()
-    :read(Readout { plate, signals: if is_turned { readings.turned(as_read) } else { as_read } })
-  })
+  PlateFile { plate, kind } = file_names.parse(file_name) else fail misnamed
+  match kind {
+    :readings | :turned_readings => read_sheet(contents, reading_columns, sheet => {
+      as_read = sheet.signals()
+      :read(Readout {
+        plate,
+        signals: if kind == :readings { as_read } else { readings.turned(as_read) },
+      })
+    })
+    :loss => :lost(Loss { plate })
+    :recall => :recalled(Recall { plate })
+    :unknown => fail misnamed
+  }
 }
 
 const reading_columns = Columns { required: ["well", "signal"] }

@@ -207,9 +207,7 @@ test "a plate is declared lost by a file's name" {
 }
 
 test "a plate is recalled by a file's name" {
-  expect recall_event(each("P00002.recall", "p2.RECALL")) == recalled(2)
-  name = each("P2", "P2.csv", "plate.recall", "P2.recall.txt", "P2.turned.recall")
-  expect recall_event(name) is none
+  expect readings_event(each("P00002.recall", "p2.RECALL"), "") == recalled(2)
 }
 
 test "no damage to a file makes the parser panic" (position: u16, new_byte: u8?, is_samples: Bool) {

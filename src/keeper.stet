@@ -8,6 +8,7 @@ import ./events { Event }
 import ./history { History }
 import ./inbox { Arrival, Blocked, Inbox, Source }
 import ./intake { Invalid }
+import ./intake/file_names
 import ./lab { Lab }
 import ./outbox { Outbox }
 import ./planner
@@ -45,7 +46,7 @@ pub fn Keeper.open(top: Path, max_wait: Duration) -> Keeper {
   recalls = Inbox.for_open_recalls(top)
   recalls.create()
   for name in recalls.held() {
-    if intake.recalled_plate(name) is some(plate) {
+    if file_names.recalled_plate(name) is some(plate) {
       keeper.open_recalls[plate] = OpenRecall { name }
     }
   }
@@ -106,20 +107,22 @@ fn Keeper.recalled_while_out(self, file: Arrival) -> Int? {
 
 pub fn Keeper.has_blocked_work(self) -> Bool { @is_report_blocked or not @blocked_files.is_empty() }
 
-fn read_event(from: Inbox, name: Str) -> Event {
-  if from.source == :readings and intake.recall_event(name) is some(recall) { return recall }
-
-  contents = from.read(name) catch e {
+fn read_contents(from: Inbox, name: Str) -> List<u8> {
+  from.read(name) catch e {
     match e.reason {
       :denied => fail Invalid { reason: "the worker isn't allowed to read the file" }
       :too_large => fail Invalid { reason: "the file is larger than {inbox.max_file_megabytes} MB" }
       else => fail e
     }
   }
+}
 
+fn read_event(from: Inbox, name: Str) -> Event {
   match from.source {
-    :samples => intake.samples_event(contents)
-    :readings => intake.readings_event(name, contents)
+    :samples => intake.samples_event(read_contents(from, name))
+    // A recall is never read, so it can be of any size.
+    :readings if file_names.recalled_plate(name) is not none => intake.readings_event(name, [])
+    :readings => intake.readings_event(name, read_contents(from, name))
   }
 }
 
