@@ -1,4 +1,5 @@
 import ./fixtures { correction, good_signals, readings_file, readout, recalled, request, submitted }
+import ./intake/styles { Dialect, Extra, HeadingPart, Style, common_styles }
 
 const header = "tube,variant,volume_ul,temperature_c,repeats\n"
 
@@ -224,68 +225,35 @@ test "no damage to a file makes the parser panic" (position: u16, new_byte: u8?,
   }
 }
 
-const heading_parts: List<Text> = [
-  ",", ";", "\t", "|", "\"", "\n", " ", "note", "1,5", ",,,,,,", ";;;;;;",
-  ",tube,variant,volume_ul,temperature_c,", ";well;signal;", ",well,signal",
-]
-
-type HeadingPart = Int where 0 <= it < 14
-type Place = Int where 0 <= it <= 4
-type Dialect = Int where 0 <= it < 4
-
-// A column that the worker doesn't know. Its cells say what its heading does.
-data Extra { place: Place, heading: List<HeadingPart> }
-
-fn add_extras(take rows: List<List<Text>>, extras: [Extra]) -> List<List<Text>> {
-  for extra in extras {
-    text = extra.heading.map(part => copy heading_parts[part]).join("")
-    for edit row in rows { row.insert(min(extra.place, row.size), text) }
-  }
-
-  rows
-}
-
-fn write_cell(cell: Str, separator: Str, is_quoted: Bool = false) -> Text {
-  needs_quotes = cell.contains(separator) or cell.contains("\"") or cell.contains("\n")
-  if is_quoted or needs_quotes { "\"" + cell.replace("\"", "\"\"") + "\"" } else { copy cell }
-}
-
-// Writes the rows as a spreadsheet does, with quotes only where they're needed.
-fn with_extras(take rows: List<List<Text>>, extras: [Extra], separator: Str) -> Text {
-  add_extras(rows, extras)
-    .map(row => row.map(cell => write_cell(cell, separator)).join(separator) + "\n")
-    .join("")
-}
-
-const dialects: List<Text> = [";", ",", "\t", "|"]
-
 const sample_rows: List<List<Text>> = [
   ["tube", "variant", "volume_ul", "temperature_c"],
   ["T-A", "A", "200", "30"],
 ]
 
-fn reading_rows(separator: Str) -> List<List<Text>> {
+fn reading_rows(dialect: Dialect) -> List<List<Text>> {
   readings_file(good_signals()).lines().map(line => {
-    line.split(',').map(cell => if separator == ";" { cell.replace(".", ",") } else { copy cell })
+    line.split(',')
+      .map(cell => if dialect == :semicolons { cell.replace(".", ",") } else { copy cell })
   })
 }
 
 test "whatever other columns a file has, it says the same" (extras: List<Extra>, dialect: Dialect) {
-  separator = dialects[dialect]
-  expect samples_event(with_extras(copy sample_rows, extras, separator))
-    == submitted([request("A")])
+  style = Style.plain(dialect, extras)
+  expect samples_event(style.write(sample_rows)) == submitted([request("A")])
 
-  expect readings_event("P1.csv", with_extras(reading_rows(separator), extras, separator))
-    == readout(1, good_signals())
+  expect readings_event("P1.csv", style.write(reading_rows(dialect))) == readout(1, good_signals())
+}
+
+// A heading that lists all the columns makes it a matter of opinion which is the separator.
+fn without_sample_headers(extras: [Extra]) -> List<Extra> {
+  extras.filter(extra => not extra.heading.has(:sample_header))
 }
 
 test "a reason names the column that's missing" (extras: List<Extra>, dialect: Dialect) {
-  // A heading that lists all the columns makes it a matter of opinion which is the separator.
-  plain = extras.filter(extra => not extra.heading.has(11))
+  style = Style.plain(dialect, without_sample_headers(extras))
   for gone, column in sample_rows[0] {
     rows = sample_rows.map(row => row[..gone] + row[gone + 1..])
-    expect samples_problem(with_extras(rows, plain, dialects[dialect]))
-      == "there's no column {column}"
+    expect samples_problem(style.write(rows)) == "there's no column {column}"
   }
 }
 
@@ -331,71 +299,16 @@ const full_rows: List<List<Text>> = [
 
 fn full_list() -> Event { submitted([Request { ..correction("A", 200), repeats: 6 }]) }
 
-type BlankLines = Int where 0 <= it <= 2
-
-// The choices that a writer of valid CSV has.
-data Style {
-  dialect: Dialect,
-  is_crlf: Bool,
-  has_byte_order_mark: Bool,
-  blank_lines: BlankLines = 0,  // These come before the header.
-  is_quoted: [Bool; 13],        // The cells take these in turn.
-  moved_last: List<u8> = [],    // These columns are moved to the end, one after another.
-  extras: List<Extra> = [],
-}
-
-fn Style.separator(self) -> Str { dialects[@dialect] }
-
-fn Style.write(self, plain_rows: List<List<Text>>) -> Text {
-  var file = "\n".repeat(@blank_lines), written = 0
-  var rows = add_extras(plain_rows, @extras)
-  for edit row in rows {
-    for column in @moved_last { row.push(row.remove(Int(column) % row.size)) }
-    for edit cell in row {
-      cell = write_cell(cell, @separator(), @is_quoted[written % @is_quoted.size])
-      written += 1
-    }
-
-    file.add(row.join(@separator()) + "\n")
-  }
-
-  if @is_crlf { file = file.replace("\n", "\r\n") }
-  if @has_byte_order_mark { "\u{feff}{file}" } else { file }
-}
-
 test "however a valid file is written, it says the same" (style: Style) {
   list = style.write(full_rows)
   expect samples_event(list) == full_list()
   expect samples_event(list.trim_suffix("\n").trim_suffix("\r")) == full_list()
-  expect readings_event("P1.csv", style.write(reading_rows(style.separator())))
+  expect readings_event("P1.csv", style.write(reading_rows(style.dialect)))
     == readout(1, good_signals())
 }
 
-// Each separator and line ending, with and without a byte-order mark, and with each of the six
-// columns last.
-fn plain_styles() -> List<Style> {
-  var styles = List<Style>()
-  for dialect in 0..4 {
-    for is_crlf in [false, true] {
-      for has_byte_order_mark in [false, true] {
-        for turns in 0..6 {
-          styles.push(Style {
-            dialect,
-            is_crlf,
-            has_byte_order_mark,
-            is_quoted: [false; 13],
-            moved_last: List.filled(turns, u8(0)),
-          })
-        }
-      }
-    }
-  }
-
-  styles
-}
-
 test "whichever of a list's headings are quoted, it says the same" {
-  var styles = plain_styles()
+  var styles = common_styles()
   for edit style in styles {
     for choice in 0..64 {
       for at in 0..13 { style.is_quoted[at] = (choice >> (at % 6)) % 2 == 1 }
@@ -447,7 +360,7 @@ fn Style.write_typed(self, take rows: List<List<Text>>, column: Int, typed: Str)
 // Begins each other heading with a word. A quote that's left open would be validly closed by the
 // opening quote of ",x", and no reader could tell that from what was meant.
 fn Style.with_worded_extras(self) -> Style {
-  word: List<HeadingPart> = [7]
+  word: List<HeadingPart> = [:word]
   Style { ..self, extras: @extras.map(extra => Extra { ..extra, heading: word + extra.heading }) }
 }
 
@@ -458,7 +371,7 @@ fn expect_each_column_refused(style: Style, mistype: fn(Str) -> Text) {
   }
 
   for at, column in ["well", "signal"] {
-    (file, line) = style.write_typed(reading_rows(style.separator()), at, mistype(column))
+    (file, line) = style.write_typed(reading_rows(style.dialect), at, mistype(column))
     expect readings_problem("P1.csv", file) == quote_problem(line, column)
   }
 }
@@ -471,7 +384,7 @@ test "any invalid quotes in a heading that's read refuse the file" (slip: Slip, 
 test "the likeliest slips are refused in every dialect, and in any case" {
   (before, after) = each(("", `"`), (`"`, ""), (`"`, `" `), (` "`, `"`), (`"`, `""`), (`""`, `""`))
   is_quoted = each(false, true)
-  for style in plain_styles() {
+  for style in common_styles() {
     expect_each_column_refused(
       Style { ..style, is_quoted: [is_quoted; 13] },
       column => "{before}{column.upper_ascii()}{after}",
@@ -497,7 +410,7 @@ test "the same in another heading are ignored, unless a quote is left open" (
 }
 
 test "a quote that's left open isn't hidden by the next heading's stray one" {
-  separator = dialects[each(0..4)]
+  separator = each(Dialect.all).separator
   list = "tube,variant,volume_ul,temperature_c,\"repeats,5\" plate\nT-A,A,200,30,6,x\n"
   expect samples_problem(list.replace(",", separator)) == quote_problem(1, "repeats")
 
@@ -525,7 +438,7 @@ test "a valid file that lacks columns is told so, and its quotes aren't blamed" 
   style: Style,
   kept: Kept,
 ) {
-  plain = Style { ..style, extras: style.extras.filter(extra => not extra.heading.has(11)) }
+  plain = Style { ..style, extras: without_sample_headers(style.extras) }
   rows = sample_rows.map(row => row[..kept] + filler)
   expect samples_problem(plain.write(rows)) == "there's no column {sample_rows[0][kept]}"
 }
