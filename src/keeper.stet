@@ -7,8 +7,9 @@ import system
 import ./events { Event }
 import ./history { History }
 import ./inbox { Arrival, Blocked, Inbox, Source }
-import ./intake { Invalid }
+import ./intake
 import ./intake/file_names
+import ./intake/reasons { Invalid }
 import ./lab { Lab }
 import ./outbox { Outbox }
 import ./planner
