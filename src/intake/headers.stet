@@ -1,62 +1,75 @@
-// Finds the headings whose quotes aren't valid CSV. csv.repair can't say which those were, and
-// after it a slip looks just like a name that has a quote in it.
+// Splits a file's header into its headings. A quote that isn't valid CSV is a stray one, which a
+// heading may have and a row may not, since there it may be all that shows that a cell was split.
+// So csv.Reader only gets the rows. csv.repair won't do, as it can't say which headings it changed.
 import csv
+import ./names
+import ./reasons { Invalid }
 
-// A heading whose quotes aren't valid CSV.
-pub data Stray {
-  offset: Size,
-  without_quotes: Text,
-  // If it opens a quote and doesn't close it, where it was meant to end is only a guess.
-  left_open: csv.ErrorKind?,
-}
+pub type Quotes =
+  | valid
+  | stray
+  // A stray quote opens the heading and isn't closed, so where it was meant to end is only a guess.
+  | left_open(csv.ErrorKind)
 
-// The strays have been made valid, and all else is as it was, on the same lines.
-pub data Mended { text: Text, strays: List<Stray> }
+// `name` is the column that it names, once any stray quotes are dropped.
+pub data Heading { name: Text, line: Int, quotes: Quotes }
 
-// Only the header is mended, since in a row a stray quote may be all that shows that a cell was
-// split. `may_join` says whether `"a,b" c` is one heading, or two of which the first is left open.
-pub fn mend(text: Str, separator: csv.Separator, max_headings: Int, may_join: Bool) -> Mended {
-  var mended = Mended { text: "", strays: [] }, copied = 0
-  var start = text.size - text.trim_prefix("\u{feff}").size
-  start = text.bytes.skip(start, line_ends)
-  for _ in 0..max_headings {
-    heading = first_heading(text[start..], separator, may_join)
-    end = start + heading.size
-    if not heading.is_valid {
-      without_quotes = text[start..end].replace("\"", "")
-      mended.text.add("{text[copied..start]}\"{without_quotes}\"")
-      mended.strays.push(Stray { offset: start, without_quotes, left_open: heading.left_open })
-      copied = end
-    }
-
-    if text.get(end) != separator { break }
-    start = end + 1
-  }
-
-  mended.text.add(text[copied..])
-  mended
+pub data Header {
+  headings: List<Heading>,
+  // Where its last heading ends, and on which line.
+  end: Size,
+  last_line: Int,
+  // What's wrong with it, other than its quotes. If it has a fault, it may lack some headings.
+  fault: csv.ParseError?,
 }
 
 const line_ends = ascii_set("\r\n")
 
-data Heading { size: Size, is_valid: Bool = false, left_open: csv.ErrorKind? = none }
+// `may_join` says whether `"a,b" c` is one heading, or two of which the first is left open.
+pub fn split(text: Str, separator: csv.Separator, max_headings: Int, may_join: Bool) -> Header {
+  after_mark = text.size - text.trim_prefix("\u{feff}").size
+  var at = text.bytes.skip(after_mark, line_ends)
+  blank_lines = text[after_mark..at].replace("\r\n", "\n")
 
-fn first_heading(text: Str, separator: csv.Separator, may_join: Bool) -> Heading {
+  var headings = List<Heading>(), line = blank_lines.count("\n") + 1
+  loop {
+    (size, quotes) = first_heading(text[at..], separator, may_join)
+    typed = text[at..at + size]
+    headings.push(Heading { name: names.of_column(unquoted(typed, quotes)), line, quotes })
+    line += typed.count("\n")
+    at += size
+    if text.get(at) != separator or headings.size == max_headings { break }
+    at += 1
+  }
+
+  fault: csv.ParseError? = if blank_lines.find('\r') is some(before) {
+    csv.ParseError { line: before + 1, kind: :bare_cr }
+  } else if text.get(at) == separator {
+    csv.ParseError { line: headings[0].line, kind: :too_many_cells }
+  } else if text.get(at) == '\r' and text.get(at + 1) != '\n' {
+    csv.ParseError { line, kind: :bare_cr }
+  } else {
+    none
+  }
+
+  Header { headings, end: at, last_line: line, fault }
+}
+
+// Returns the size of the heading that the text begins with, and how it's quoted.
+fn first_heading(text: Str, separator: csv.Separator, may_join: Bool) -> (Size, Quotes) {
   size = unquoted_size(text, separator)
-  if not text.starts_with("\"") { return Heading { size, is_valid: not text[..size].has('"') } }
+  if not text.starts_with("\"") {
+    return (size, if text[..size].has('"') { :stray } else { :valid })
+  }
 
-  close = closing_quote(text) else return Heading { size, left_open: :unclosed_quote }
+  close = closing_quote(text) else return (size, :left_open(:unclosed_quote))
   trailing = unquoted_size(text[close + 1..], separator)
-  if trailing == 0 { return Heading { size: close + 1, is_valid: true } }
+  if trailing == 0 { return (close + 1, :valid) }
 
   // The quote that seems to close this heading may belong to a later one, or to a row.
   is_own = close < size
     or (may_join and text[close - 1] != separator and text[..close].find_in(line_ends) is none)
-  if is_own {
-    Heading { size: close + 1 + trailing }
-  } else {
-    Heading { size, left_open: :text_after_quote }
-  }
+  if is_own { (close + 1 + trailing, :stray) } else { (size, :left_open(:text_after_quote)) }
 }
 
 fn unquoted_size(text: Str, separator: csv.Separator) -> Size {
@@ -71,4 +84,27 @@ fn closing_quote(text: Str) -> Size? {
     if text.get(at + 1) != '"' { return at }
     at += 2
   }
+}
+
+fn unquoted(typed: Str, quotes: Quotes) -> Text {
+  if quotes != :valid { return typed.replace("\"", "") }
+  typed.trim_prefix("\"").trim_suffix("\"").replace("\"\"", "\"")
+}
+
+pub fn Header.has(self, column: Str) -> Bool { @headings.any(heading => heading.name == column) }
+
+// Returns none if no stray quote matters to a file that has these columns. One is harmless in a
+// heading that's ignored, so long as it's clear where that ends.
+pub fn Header.stray_quote_reason(self, columns: [Text]) -> Invalid? {
+  for heading in @headings {
+    if heading.quotes != :valid and columns.has(heading.name) {
+      return Invalid.on_line(heading.line, "the heading {heading.name} has a stray quote")
+    }
+
+    if heading.quotes is :left_open(kind) {
+      return Invalid.on_line(heading.line, "{kind.message()}")
+    }
+  }
+
+  none
 }

@@ -12,9 +12,9 @@ table Mark | text: Str {
 type QuoteCount = Int where 0 <= it <= 2
 
 // What's typed before a heading's name, after its second letter, and after it.
-data Slip { before: List<Mark>, inside: QuoteCount, after: List<Mark> }
+data Typing { before: List<Mark>, inside: QuoteCount, after: List<Mark> }
 
-fn Slip.apply(self, name: Str) -> Text {
+fn Typing.apply(self, name: Str) -> Text {
   @before.map(mark => mark.text).join("")
     + "{name[..2]}{"\"".repeat(@inside)}{name[2..]}"
     + @after.map(mark => mark.text).join("")
@@ -58,12 +58,12 @@ fn expect_each_column_refused(style: Style, mistype: fn(Str) -> Text) {
 
 // ## Stray quotes in a heading that's read
 
-test "any invalid quotes in a heading that's read refuse the file" (slip: Slip, style: Style) {
-  if strict_fault(slip.apply("name")) is none { return }
-  expect_each_column_refused(style.with_worded_extras(), column => slip.apply(column))
+test "any invalid quotes in a heading that's read refuse the file" (typing: Typing, style: Style) {
+  if strict_fault(typing.apply("name")) is none { return }
+  expect_each_column_refused(style.with_worded_extras(), column => typing.apply(column))
 }
 
-test "the likeliest slips are refused in every dialect, and in any case" {
+test "the likeliest stray quotes are refused in every dialect, and in any case" {
   (before, after) = each(("", `"`), (`"`, ""), (`"`, `" `), (` "`, `"`), (`"`, `""`), (`""`, `""`))
   is_quoted = each(false, true)
   for style in common_styles() {
@@ -89,7 +89,7 @@ test "a quote that's left open isn't hidden by the next heading's stray one" {
   expect readings_problem("P1.csv", readings.replace(",", separator)) == quote_problem(1, "well")
 }
 
-test "a slip is refused even if another separator would read the file without that column" {
+test "a stray quote is refused even if another separator would read the file without that column" {
   headings = `tube,variant,volume_ul,temperature_c,repeats",;tube;variant;volume_ul;temperature_c`
   expect samples_problem("{headings}\nT-A,A,200,30,6,;T-A;A;200;30\n")
     == quote_problem(1, "repeats")
@@ -98,10 +98,10 @@ test "a slip is refused even if another separator would read the file without th
 // ## Stray quotes in other headings
 
 test "invalid quotes in another heading are ignored, unless a quote is left open" (
-  slip: Slip,
+  typing: Typing,
   style: Style,
 ) {
-  typed = slip.apply("note")
+  typed = typing.apply("note")
   rows = full_rows.map(row => filler + row)
   (file, line) = style.with_worded_extras().write_typed(rows, 0, typed)
   if strict_fault(typed) == :unclosed_quote {
@@ -124,4 +124,19 @@ test "a heading that only resembles one that's read is ignored, even beside a st
   )
   file = "tube,variant,volume_ul,temperature_c,{heading},5\" plate\nT-A,A,200,30,6,x\n"
   expect samples_event(file) == submitted([request("A")])
+}
+
+// ## Line numbers
+
+test "a header's blank lines and line breaks count towards the line that a reason gives" {
+  (before, after, line, kind) = each(
+    ("\n\r\n\r", "\n", 3, csv.ErrorKind.bare_cr),
+    ("\n", "\rT,A,20,30,x\r", 3, csv.ErrorKind.bare_cr),
+    ("\n", ",".repeat(16_384), 2, csv.ErrorKind.too_many_cells),
+    ("\n", ",tube\n", 2, csv.ErrorKind.duplicate_column),
+    ("\n", "\n\nT,A\n", 5, csv.ErrorKind.wrong_cell_count),
+    ("\n", "\nT,A,20,30,5\"\n", 4, csv.ErrorKind.bare_quote),
+  )
+  expect samples_problem("{before}tube,variant,volume_ul,temperature_c,\"a\nb\"{after}")
+    == "line {line}: {kind.message()}"
 }

@@ -124,3 +124,8 @@ test "a header that's too wide or ends in a lone CR is refused for that, if it's
   expect samples_problem(`"tube";"variant";"volume_ul";"temperature_c"` + rest)
     == "line 1: {kind.message()}"
 }
+
+test "a header that's too wide is refused for that, though its columns come after the limit" {
+  expect samples_problem(";".repeat(max_columns) + "tube;variant;volume_ul;temperature_c\n")
+    == "line 1: {csv.ErrorKind.too_many_cells.message()}"
+}
