@@ -17,8 +17,22 @@ pub fn Arrival.recalled_plate(self) -> Int? {
   if @source == :readings { file_names.recalled_plate(@name) } else { none }
 }
 
-pub fn Arrival.is_for_any(self, plates: Set<Int>) -> Bool {
-  @source == :readings and file_names.parse(@name) is some(file) and plates.has(file.plate)
+// A plate's files wait for a recall that has come and isn't ready, so that they're all taken
+// together after a later look. A recall can turn out not to be ready at two moments: while its
+// folder is watched, and when it's about to be moved aside.
+pub type AwaitedRecalls { plates: Set<Int> }
+
+pub fn AwaitedRecalls.new() -> AwaitedRecalls { AwaitedRecalls { plates: Set() } }
+
+// Nothing waits for a file that isn't a recall.
+pub fn AwaitedRecalls.note_unready(edit self, file: Arrival) {
+  if file.recalled_plate() is some(plate) { @plates.add(plate) }
+}
+
+pub fn AwaitedRecalls.holds_back(self, file: Arrival) -> Bool {
+  file.source == :readings
+    and file_names.parse(file.name) is some(named)
+    and @plates.has(named.plate)
 }
 
 // The file couldn't be moved, and is still where it was.
@@ -103,17 +117,16 @@ fn Inbox.is_being_written(self, name: Str) -> Bool {
 pub fn Inbox.watch_for(self, settle: Duration) -> List<Arrival> {
   before = Map.of(@list(), file => (copy file.name, file))
   if tasks.sleep(settle) is not :woke { fail NoAnswer {} }
-  var ready = List<Arrival>(), awaited = Set<Int>()
+  var ready = List<Arrival>(), awaited = AwaitedRecalls.new()
   for file in @list() {
     if before.get(file.name) == file and not @is_being_written(file.name) {
       ready.push(file)
-    } else if file.recalled_plate() is some(plate) {
-      awaited.add(plate)
+    } else {
+      awaited.note_unready(file)
     }
   }
 
-  // A plate's files wait for a recall that has come, so that they're all ready together.
-  ready.filter(file => not file.is_for_any(awaited))
+  ready.filter(file => not awaited.holds_back(file))
 }
 
 // Moves a file aside. Returns false if it has changed or gone since it was seen.

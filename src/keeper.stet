@@ -6,7 +6,7 @@ import io
 import system
 import ./events { Event }
 import ./history { History }
-import ./inbox { Arrival, Blocked, Inbox, Source }
+import ./inbox { Arrival, AwaitedRecalls, Blocked, Inbox, Source }
 import ./intake
 import ./intake/file_names
 import ./intake/reasons { Invalid }
@@ -61,49 +61,84 @@ pub fn Keeper.open(top: Path, max_wait: Duration) -> Keeper {
   keeper
 }
 
+// What came of trying to move a file aside. One that has gone counts as changed.
+type Move = held | changed | blocked
+
 // Takes in files that are ready together, with the recalls first.
 pub fn Keeper.receive(edit self, arrivals: [Arrival]) {
-  recalls = Inbox.for_open_recalls(@top)
-
   // This is settled before any recall is taken, since that puts its plate out.
   plates_out = arrivals.map(arrival => @recalled_while_out(arrival))
-  var awaited = Set<Int>()
-  for at, arrival in arrivals {
-    if arrival.is_for_any(awaited) { continue }
-    opens_recall = plates_out[at] is some(plate) and not @open_recalls.has(plate)
-    from = if opens_recall { copy recalls } else { Inbox(@top, arrival.source) }
-    key = (arrival.source, copy arrival.name)
-    is_held = from.hold(arrival) catch Blocked(e) {
-      is_logged = @blocked_files.put(key, arrival) == arrival
-      if not is_logged { log(from, arrival.name, "can't be moved: {e.reason}") }
-      continue
-    }
-
-    // If a recall has changed since it was seen, its plate's files wait for the next look with it.
-    if not is_held {
-      if arrival.recalled_plate() is some(plate) { awaited.add(plate) }
-      continue
-    }
-
-    _ = @blocked_files.swap_remove(key)
-    if opens_recall and plates_out[at] is some(plate) {
-      @open_recalls[plate] = OpenRecall { name: arrival.name }
+  var awaited = AwaitedRecalls.new()
+  for at, file in arrivals {
+    if awaited.holds_back(file) { continue }
+    move = if plates_out[at] is some(plate) and not @open_recalls.has(plate) {
+      @open_recall(file, plate)
     } else {
-      @take_in(from, arrival.name)
-      @is_report_stale = true
+      @hold_and_take_in(file)
     }
+
+    if move == :changed { awaited.note_unready(file) }
   }
 
-  for _, recall in replace(edit @open_recalls, Map()) {
-    recalls.accept(recall.name)
-    log(recalls, recall.name, if recall.has_taken_back { "recalled" } else { "nothing new" })
+  @close_recalls()
+}
+
+// A blocked file is logged once, unless it changes.
+fn Keeper.hold(edit self, from: Inbox, file: Arrival) -> Move {
+  key = (file.source, copy file.name)
+  is_held = from.hold(file) catch Blocked(e) {
+    is_logged = @blocked_files.put(key, file) == file
+    if not is_logged { log(from, file.name, "can't be moved: {e.reason}") }
+    return :blocked
   }
+
+  if not is_held { return :changed }
+  _ = @blocked_files.swap_remove(key)
+  :held
+}
+
+fn Keeper.hold_and_take_in(edit self, file: Arrival) -> Move {
+  from = Inbox(@top, file.source)
+  move = @hold(from, file)
+  if move == :held {
+    @take_in(from, file.name)
+    @is_report_stale = true
+  }
+
+  move
 }
 
 // Returns the plate's number, if the file is the recall of a plate that's out.
 fn Keeper.recalled_while_out(self, file: Arrival) -> Int? {
   plate = try file.recalled_plate()
   if @state.runs.get(plate - 1)?.outcome == :running { plate } else { none }
+}
+
+fn Keeper.open_recall(edit self, file: Arrival, plate: Int) -> Move {
+  move = @hold(Inbox.for_open_recalls(@top), file)
+  if move == :held { @open_recalls[plate] = OpenRecall { name: file.name } }
+  move
+}
+
+// Returns whether an open recall has taken the event back.
+fn Keeper.take_back(edit self, event: Event) -> Bool {
+  plate = match event {
+    :read(readout) => readout.plate
+    :lost(loss) => loss.plate
+    else => return false
+  }
+
+  edit recall = @open_recalls.get(plate) else return false
+  recall.has_taken_back = true
+  true
+}
+
+fn Keeper.close_recalls(edit self) {
+  recalls = Inbox.for_open_recalls(@top)
+  for _, recall in replace(edit @open_recalls, Map()) {
+    recalls.accept(recall.name)
+    log(recalls, recall.name, if recall.has_taken_back { "recalled" } else { "nothing new" })
+  }
 }
 
 pub fn Keeper.has_blocked_work(self) -> Bool { @is_report_blocked or not @blocked_files.is_empty() }
@@ -125,19 +160,6 @@ fn read_event(from: Inbox, name: Str) -> Event {
     :readings if file_names.recalled_plate(name) is not none => intake.readings_event(name, [])
     :readings => intake.readings_event(name, read_contents(from, name))
   }
-}
-
-// Returns whether an open recall has taken the event back.
-fn Keeper.take_back(edit self, event: Event) -> Bool {
-  plate = match event {
-    :read(readout) => readout.plate
-    :lost(loss) => loss.plate
-    else => return false
-  }
-
-  edit recall = @open_recalls.get(plate) else return false
-  recall.has_taken_back = true
-  true
 }
 
 fn Keeper.take_in(edit self, from: Inbox, name: Str) {
