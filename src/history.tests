@@ -1,6 +1,9 @@
 import system { FakeDisk }
 import ./events { Loss }
 import ./fixtures { correction, even_signals, good_signals, readout, request, start, submitted }
+import ./old_histories {
+  OldEntry, old_launches_of_a, old_readout, old_request_for_a, write_old_history,
+}
 import ./patterns
 import ./planner
 import ./sheets
@@ -90,17 +93,12 @@ test "an entry is never replaced" {
 }
 
 test "a plate in an old history has the pattern that all plates had" {
-  io.make_folders("history")
   events = [
-    `{"event":"submitted","requests":[`
-      + `{"tube":"T1","variant":"A","volume":100,"temperature":30,"repeats":3}]}`,
-    `{"event":"launched","temperature":30,"repeats":[{"well":20,"variant":"A","tube":"T1"}]}`,
-    json.encode(readout(1, good_signals(patterns.original))),
+    old_request_for_a(100, 3),
+    old_launches_of_a([20])[0],
+    old_readout(1, good_signals(patterns.original)),
   ]
-  io.save(
-    "history/00000001.json",
-    `{"at":"2027-01-08T17:53:40Z","events":[` + events.join(",") + "]}",
-  )
+  write_old_history(".", [OldEntry { at: "2027-01-08T17:53:40Z", events }])
   state = load(".").1
   expect state.ledger.plates[0].pattern == patterns.original
   expect sheets.report(state).ends_with("\nA,30,testing,50.0,50.0,50.0,3,1,0,2,0,4,P00001:B9\n")

@@ -1,21 +1,34 @@
 // These tests run the real main on a simulated machine.
 import file_details
+
 import io
-import json
+
 import sim
+
 import system
+
 import tasks
+
 import server/scenarios {
   CommandResult, HostProcess, power_loss, read_file, set_disk_fault, remove_file, run_command,
   start_command, wait, write_file,
 }
+
+import ./events { Request }
 import ./fixtures { even_signals, failed_signals, good_signals, pattern_in, readings_file }
+
+import ./old_histories {
+  OldEntry, entry_file, old_launch, old_launches_of_a, old_readout, old_request_for_a, old_signals,
+  old_submission, write_old_history,
+}
 import ./patterns { for_new_plate }
-import ./plates
-import ./readings { Signal, Signals }
-import ./wells { Well }
+
+import ./plates { Repeat }
+
+import ./readings { Signal }
 
 const header = "tube,variant,volume_ul,temperature_c,repeats\n"
+
 const two_variants = header + "T1,A,200,30,2\nT2,B,40,30,2\n"
 
 fn with_lab(scene: fn()) {
@@ -30,6 +43,7 @@ fn work(options: Str = "--max-wait 0s") -> Text {
 }
 
 fn good_readings(plate: Int) -> Text { readings_file(good_signals(for_new_plate(plate))) }
+
 fn failed_readings(plate: Int) -> Text { readings_file(failed_signals(for_new_plate(plate))) }
 
 // The report's rows, without the header and the wells.
@@ -444,44 +458,21 @@ test "40 plates' new readings are all taken, though each one's recall comes 0.1 
   })
 }
 
-// Writes a history as the version before patterns did. It begins with a request for A at 30 °C.
-fn write_old_history(volume: Int, repeats: Int, entries: [Text]) {
-  request = `{"tube":"T1","variant":"A","volume":`
-    + "{volume}"
-    + `,"temperature":30,"repeats":`
-    + "{repeats}}"
-  submission = `{"event":"submitted","requests":[` + request + "]}"
-  for index, events in [submission][..] + entries {
-    entry = `{"at":"` + "{Clock.now()}" + `","events":[` + events + "]}"
-    write_file("lab/history/0000000{index + 1}.json", entry)
-  }
-}
-
-fn old_launches(positions: [Well]) -> Text {
-  opening = `{"event":"launched","temperature":30,"repeats":[{"well":`
-  positions.map(well => opening + "{well}" + `,"variant":"A","tube":"T1"}]}`).join(",")
-}
-
-// One well has a sample, and the references are 1.1 unless they're dead.
-fn old_signals(well: Well, sample: Signal, reference: Signal = 1.1) -> Signals {
-  var signals = even_signals(0.1, reference, 0.1)
-  signals[well] = sample
-  signals
-}
-
-fn old_readout(plate: Int, signals: Signals) -> Text {
-  `{"event":"read","plate":` + "{plate}" + `,"signals":` + json.encode(signals) + "}"
+// Gives the lab an old history with these entries, all of which are from this moment.
+fn start_with_old_history(entries: [List<Text>]) {
+  write_old_history("lab", entries.map(events => OldEntry { at: "{Clock.now()}", events }))
 }
 
 test "an old history's plates can be recalled, and their retries still count" with scenarios {
   scenarios.run(main, autostart: false, () => {
-    write_old_history(100, 3, [
-      old_launches([20, 10, 42]),
-      old_readout(1, old_signals(20, 0.6)),
-      old_readout(2, old_signals(10, 0.7, reference: 0.1)),
-      old_launches([67]),
-      old_readout(3, old_signals(53, 0.9)),
-      old_readout(4, old_signals(67, 0.8)),
+    start_with_old_history([
+      [old_request_for_a(100, 3)],
+      old_launches_of_a([20, 10, 42]),
+      [old_readout(1, old_signals(20, 0.6))],
+      [old_readout(2, old_signals(10, 0.7, reference: 0.1))],
+      old_launches_of_a([67]),
+      [old_readout(3, old_signals(53, 0.9))],
+      [old_readout(4, old_signals(67, 0.8))],
     ])
     write_file("lab/readings/P00002.csv", readings_file(old_signals(10, 0.7)))
     write_file("lab/readings/P00002.recall", "")
@@ -506,29 +497,18 @@ test "an old history's plates can be recalled, and their retries still count" wi
 test "in an old history too, only a variant that had no sample waits from its new tube's arrival"
     with scenarios {
   scenarios.run(main, autostart: false, () => {
-    write_file(
-      "lab/history/00000001.json",
-      """
-        \{"at":"2000-01-01T08:00:00Z","events":[\{"event":"submitted","requests":[
-          \{"tube":"T0","variant":"WT","volume":20,"temperature":30,"repeats":1},
-          \{"tube":"T5","variant":"V2","volume":0,"temperature":50,"repeats":1}]}]}
-        """,
-    )
-    write_file(
-      "lab/history/00000002.json",
-      """
-        \{"at":"2024-01-01T08:00:00Z","events":[\{"event":"submitted","requests":[
-          \{"tube":"T1","variant":"WT","volume":20,"temperature":40,"repeats":1},
-          \{"tube":"T6","variant":"V2","volume":20,"temperature":50,"repeats":1}]}]}
-        """,
-    )
-    write_file(
-      "lab/history/00000003.json",
-      """
-        \{"at":"2024-01-01T08:00:01Z","events":[\{"event":"launched","temperature":40,
-          "repeats":[\{"well":20,"variant":"WT","tube":"T0"}]}]}
-        """,
-    )
+    first = Request { tube: "T0", variant: "WT", volume: 20, temperature: 30, repeats: 1 }
+    empty = Request { tube: "T5", variant: "V2", volume: 0, temperature: 50, repeats: 1 }
+    later = [
+      Request { ..first, tube: "T1", temperature: 40 },
+      Request { ..empty, tube: "T6", volume: 20 },
+    ]
+    launch = old_launch(40, [Repeat { well: 20, variant: "WT", tube: "T0" }])
+    write_old_history("lab", [
+      OldEntry { at: "2000-01-01T08:00:00Z", events: [old_submission([first, empty])] },
+      OldEntry { at: "2024-01-01T08:00:00Z", events: [old_submission(later)] },
+      OldEntry { at: "2024-01-01T08:00:01Z", events: [launch] },
+    ])
     expect work("--max-wait 150000h") == "P00002: launched with 1 sample at 30 °C\n"
     expect results() == [
       "V2,50,testing,,,,1,0,0,1,0,1",
@@ -541,10 +521,11 @@ test "in an old history too, only a variant that had no sample waits from its ne
 test "an old plate's readings are rejected on a new plate, and a recall gives back no dose"
     with scenarios {
   scenarios.run(main, autostart: false, () => {
-    write_old_history(40, 2, [
-      old_launches([20, 10]),
-      old_readout(1, old_signals(20, 0.6, reference: 0.1)),
-      old_readout(2, old_signals(10, 0.6)),
+    start_with_old_history([
+      [old_request_for_a(40, 2)],
+      old_launches_of_a([20, 10]),
+      [old_readout(1, old_signals(20, 0.6, reference: 0.1))],
+      [old_readout(2, old_signals(10, 0.6))],
     ])
     for name in ["P00001.recall", "P00002.lost", "P00002.recall"] {
       write_file("lab/readings/{name}", "")
@@ -562,6 +543,7 @@ test "an old plate's readings are rejected on a new plate, and a recall gives ba
 }
 
 const plain_header = "tube,variant,volume_ul,temperature_c\n"
+
 const correction_header = "tube,variant,volume_ul,temperature_c,correction\n"
 
 test "mistyped volumes are corrected, and a file with a wrong correction changes nothing"
@@ -629,7 +611,7 @@ test "a correction takes its doses from the repeats that were queued last" with 
 test "a running worker corrects an old history's tube, and launches what has waited"
     with scenarios {
   scenarios.run(main, autostart: false, () => {
-    write_old_history(20, 2, [old_launches([20])])
+    start_with_old_history([[old_request_for_a(20, 2)], old_launches_of_a([20])])
     wait(5h)
     process = start_command("run lab")
     wait(3s)
@@ -683,7 +665,7 @@ test "lists with quoted headings and Windows line endings are taken, and can cor
 
 test "so are readings, with their columns in either order" with scenarios {
   scenarios.run(main, autostart: false, () => {
-    write_old_history(100, 2, [old_launches([20, 10])])
+    start_with_old_history([[old_request_for_a(100, 2)], old_launches_of_a([20, 10])])
     var english = "\"well\",\"signal\"\r\n", danish = "\u{feff}\"signal\";\"well\"\r\n"
     for line in readings_file(old_signals(20, 0.6)).lines()[1..] {
       english.add("\"{line.replace(",", "\",")}\r\n")
@@ -778,7 +760,7 @@ test "whichever entries are lost, nothing is launched or reported until they're 
 
     mask = each(1..16)
     lost = [0, 1, 2, 3].filter(bit => (mask >> bit) % 2 == 1).map(bit => {
-      file = "history/0000000{bit + 1}.json"
+      file = "history/{entry_file(bit + 1)}"
       contents = read_file("lab/{file}") else panic("there are four entries")
       (file, contents)
     })
@@ -1006,6 +988,7 @@ test "whatever is where the worker saves its other files, no file is written thr
 // What may be in the worker's way. A denied file can't even be looked at, and no file can be moved
 // out of a folder that's read-only.
 type FileBlock = nothing | denied_file | read_only_folder
+
 type ReportBlock = nothing | denied | read_only | folder
 
 fn set_denied(path: Str, is_denied: Bool) {
