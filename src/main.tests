@@ -1,54 +1,33 @@
 // These tests run the real main on a simulated machine.
 import file_details
-
 import io
-
 import sim
-
 import system
-
 import tasks
-
 import server/scenarios {
-  CommandResult, HostProcess, power_loss, read_file, set_disk_fault, remove_file, run_command,
+  CommandResult, HostProcess, power_loss, read_file, remove_file, run_command, set_disk_fault,
   start_command, wait, write_file,
 }
-
 import ./events { Request }
 import ./fixtures { even_signals, failed_signals, good_signals, pattern_in, readings_file }
-
 import ./old_histories {
   OldEntry, entry_file, old_launch, old_launches_of_a, old_readout, old_request_for_a, old_signals,
   old_submission, write_old_history,
 }
 import ./patterns { for_new_plate }
-
 import ./plates { Repeat }
-
 import ./readings { Signal }
+import ./scenes/helpers {
+  Ending, correction_header, failed_readings, first_status, good_readings, has_plate, header,
+  is_report_current, layout_path, plain_header, readings_with, results, run_robot, send_readings,
+  two_variants, work,
+}
 
-const header = "tube,variant,volume_ul,temperature_c,repeats\n"
+pub fn with_empty_lab(scene: fn()) { scenarios.run(main, autostart: false, scene) }
 
-const two_variants = header + "T1,A,200,30,2\nT2,B,40,30,2\n"
-
-fn with_lab(scene: fn()) {
+// The lab has a list waiting, which asks for two repeats each of A and B.
+pub fn with_lab(scene: fn()) {
   scenarios.run(main, autostart: false, files: [("lab/samples/first.csv", two_variants)], scene)
-}
-
-// Runs the worker over what's there, and returns its log.
-fn work(options: Str = "--max-wait 0s") -> Text {
-  ended = run_command("run lab --once {options}")
-  expect ended.exit_code == 0
-  ended.stderr
-}
-
-fn good_readings(plate: Int) -> Text { readings_file(good_signals(for_new_plate(plate))) }
-
-fn failed_readings(plate: Int) -> Text { readings_file(failed_signals(for_new_plate(plate))) }
-
-// The report's rows, without the header and the wells.
-fn results() -> List<Text> {
-  run_command("report lab").stdout.lines()[1..].map(line => copy line.cut_last(',').0)
 }
 
 test "samples go to plates, a failed plate is run again, and the rest is reported" with scenarios {
@@ -75,13 +54,13 @@ test "samples go to plates, a failed plate is run again, and the rest is reporte
     _ = work()
     expect results()
       == ["A,30,done,55.0,50.0,60.0,2,2,0,0,1,7", "B,30,needs_sample,50.0,50.0,50.0,2,1,0,1,1,0"]
-    expect read_file("lab/report.csv") == run_command("report lab").stdout
+    expect is_report_current()
     expect run_command("plates lab").stdout.count(",passed\n") == 2
   })
 }
 
 test "a later request for a tube doesn't take the doses of an earlier one" with scenarios {
-  scenarios.run(main, autostart: false, () => {
+  with_empty_lab(() => {
     write_file("lab/samples/a.csv", header + "T2,B,20,20,1\nT1,A,60,40,3\n")
     _ = work("--max-wait 1000h")
     write_file("lab/samples/b.csv", header + "T1,A,60,20,3\n")
@@ -96,7 +75,7 @@ test "a later request for a tube doesn't take the doses of an earlier one" with 
 
 test "of two temperatures that are asked for together, the lower gets its doses first"
     with scenarios {
-  scenarios.run(main, autostart: false, () => {
+  with_empty_lab(() => {
     write_file("lab/samples/a.csv", header + "T1,A,80,40,3\nT1,A,80,20,3\n")
     _ = work("--max-wait 1000h")
     expect results() == ["A,20,testing,,,,3,0,0,3,0,4", "A,40,needs_sample,,,,3,0,0,3,0,4"]
@@ -151,9 +130,7 @@ test "swapped and turned readings are rejected, and their plates go on waiting" 
       == "the controls fail here, but fit plate P00002\n"
     expect results() == before
 
-    for number in 1..=2 {
-      write_file("lab/readings/P0000{number}.csv", good_readings(number))
-    }
+    for number in 1..=2 { send_readings(number, good_readings(number)) }
 
     expect work() == "readings/P00001.csv: passed\nreadings/P00002.csv: passed\n"
   })
@@ -193,7 +170,7 @@ test "a sample's wait goes on across restarts" with scenarios {
 }
 
 test "another request that draws on the older tube doesn't start a wait again" with scenarios {
-  scenarios.run(main, autostart: false, () => {
+  with_empty_lab(() => {
     write_file("lab/samples/a.csv", header + "T0,WT,20,30,1\n")
     _ = work("")
     wait(3h)
@@ -288,14 +265,9 @@ test "a recalled plate is running again, whatever the file holds, and isn't made
   })
 }
 
-// The controls pass, and 0.9 is 80%.
-fn readings_with(plate: Int, sample: Signal) -> Text {
-  readings_file(even_signals(0.1, 1.1, sample, for_new_plate(plate)))
-}
-
 test "a recall takes back what's sent with it for a plate that's out, which can be sent again"
     with scenarios {
-  scenarios.run(main, autostart: false, () => {
+  with_empty_lab(() => {
     write_file("lab/samples/a.csv", header + "T1,A,100,30,1\nT2,B,100,40,1\nT3,C,100,50,1\n")
     _ = work()
     write_file("lab/readings/P00003.csv", good_readings(3))
@@ -304,7 +276,7 @@ test "a recall takes back what's sent with it for a plate that's out, which can 
     write_file("lab/readings/P00001.csv", good_readings(1))
     write_file("lab/readings/P00002.lost", "")
     write_file("lab/readings/P00003.csv", readings_with(3, 0.9))
-    for number in 1..=3 { write_file("lab/readings/P0000{number}.recall", "") }
+    for number in 1..=3 { write_file("lab/readings/{plates.name(number)}.recall", "") }
     expect work() == """
       readings/P00003.recall: recalled
       readings/P00001.csv: taken back by its recall
@@ -324,27 +296,6 @@ test "a recall takes back what's sent with it for a plate that's out, which can 
     expect work() == "readings/P00001.csv: passed\n"
     expect results()[0] == "A,30,done,50.0,50.0,50.0,1,1,0,0,0,4"
   })
-}
-
-// What can be sent about P00001, and what its status is if that counts.
-table Ending | file: Str           | status: Str {
-  passed     | "P00001.csv"        | "passed"
-  failed     | "p1.CSV"            | "failed: the references are too weak"
-  turned     | "P00001.turned.csv" | "passed"
-  lost       | "P00001.lost"       | "lost"
-}
-
-fn Ending.send(self) {
-  write_file("lab/readings/{@file}", match self {
-    :passed => good_readings(1)
-    :failed => failed_readings(1)
-    :turned => readings_file(good_signals(for_new_plate(1)).reversed())
-    :lost => ""
-  })
-}
-
-fn first_status() -> Text {
-  run_command("plates lab").stdout.lines()[1].cut_last(',').1 else ""
 }
 
 test "whatever comes with the recall of a plate that's out, the lab is left as it was"
@@ -436,18 +387,16 @@ test "a single pass leaves a plate's files for the next, if its recall comes whi
 test "40 plates' new readings are all taken, though each one's recall comes 0.1 s later"
     with scenarios {
   set_time_limit(120s)
-  scenarios.run(main, autostart: false, () => {
+  with_empty_lab(() => {
     write_file("lab/samples/a.csv", header + "T1,A,800,30,40\n")
     _ = work()
-    for plate in 1..=40 {
-      write_file("lab/readings/{plates.name(plate)}.csv", good_readings(plate))
-    }
+    for plate in 1..=40 { send_readings(plate, good_readings(plate)) }
 
     process = start_command("run lab")
     wait(5s)
 
     for plate in 1..=40 {
-      write_file("lab/readings/{plates.name(plate)}.csv", readings_with(plate, 0.9))
+      send_readings(plate, readings_with(plate, 0.9))
       wait(100ms)
       write_file("lab/readings/{plates.name(plate)}.recall", "")
     }
@@ -464,7 +413,7 @@ fn start_with_old_history(entries: [List<Text>]) {
 }
 
 test "an old history's plates can be recalled, and their retries still count" with scenarios {
-  scenarios.run(main, autostart: false, () => {
+  with_empty_lab(() => {
     start_with_old_history([
       [old_request_for_a(100, 3)],
       old_launches_of_a([20, 10, 42]),
@@ -496,7 +445,7 @@ test "an old history's plates can be recalled, and their retries still count" wi
 
 test "in an old history too, only a variant that had no sample waits from its new tube's arrival"
     with scenarios {
-  scenarios.run(main, autostart: false, () => {
+  with_empty_lab(() => {
     first = Request { tube: "T0", variant: "WT", volume: 20, temperature: 30, repeats: 1 }
     empty = Request { tube: "T5", variant: "V2", volume: 0, temperature: 50, repeats: 1 }
     later = [
@@ -520,7 +469,7 @@ test "in an old history too, only a variant that had no sample waits from its ne
 
 test "an old plate's readings are rejected on a new plate, and a recall gives back no dose"
     with scenarios {
-  scenarios.run(main, autostart: false, () => {
+  with_empty_lab(() => {
     start_with_old_history([
       [old_request_for_a(40, 2)],
       old_launches_of_a([20, 10]),
@@ -542,13 +491,9 @@ test "an old plate's readings are rejected on a new plate, and a recall gives ba
   })
 }
 
-const plain_header = "tube,variant,volume_ul,temperature_c\n"
-
-const correction_header = "tube,variant,volume_ul,temperature_c,correction\n"
-
 test "mistyped volumes are corrected, and a file with a wrong correction changes nothing"
     with scenarios {
-  scenarios.run(main, autostart: false, () => {
+  with_empty_lab(() => {
     write_file("lab/samples/a.csv", plain_header + "T1,V1,20,30\nT2,V2,2000,30\n")
     expect work().count("launched") == 3
 
@@ -592,7 +537,7 @@ test "mistyped volumes are corrected, and a file with a wrong correction changes
 }
 
 test "a correction takes its doses from the repeats that were queued last" with scenarios {
-  scenarios.run(main, autostart: false, () => {
+  with_empty_lab(() => {
     write_file("lab/samples/a.csv", plain_header + "T1,V1,800,40\nT1,V1,800,20\n")
     expect work("--max-wait 1000h") == "samples/a.csv: accepted\n"
     write_file(
@@ -610,7 +555,7 @@ test "a correction takes its doses from the repeats that were queued last" with 
 
 test "a running worker corrects an old history's tube, and launches what has waited"
     with scenarios {
-  scenarios.run(main, autostart: false, () => {
+  with_empty_lab(() => {
     start_with_old_history([[old_request_for_a(20, 2)], old_launches_of_a([20])])
     wait(5h)
     process = start_command("run lab")
@@ -636,7 +581,7 @@ test "a bad file is rejected whole, and doesn't hold up the others" with scenari
 
 test "lists with quoted headings and Windows line endings are taken, and can correct a tube"
     with scenarios {
-  scenarios.run(main, autostart: false, () => {
+  with_empty_lab(() => {
     columns = `"tube","variant","volume_ul","temperature_c"`
     lists = [
       ("a", columns, `"T1","V1","20","30"`),
@@ -664,7 +609,7 @@ test "lists with quoted headings and Windows line endings are taken, and can cor
 }
 
 test "so are readings, with their columns in either order" with scenarios {
-  scenarios.run(main, autostart: false, () => {
+  with_empty_lab(() => {
     start_with_old_history([[old_request_for_a(100, 2)], old_launches_of_a([20, 10])])
     var english = "\"well\",\"signal\"\r\n", danish = "\u{feff}\"signal\";\"well\"\r\n"
     for line in readings_file(old_signals(20, 0.6)).lines()[1..] {
@@ -686,7 +631,7 @@ test "so are readings, with their columns in either order" with scenarios {
 
 test "a stray quote rejects a list if it's in a heading that's read, and not in another"
     with scenarios {
-  scenarios.run(main, autostart: false, () => {
+  with_empty_lab(() => {
     lists = [
       ("a", "tube,variant,volume_ul,temperature_c,repeats\"\nT1,V1,200,30,6\n"),
       ("b", "tube,variant,volume_ul,\"repeats\" ,temperature_c\r\nT2,V2,200,6,30\r\n"),
@@ -789,8 +734,6 @@ test "a worker that only starts up still notes the history's size" with scenario
   })
 }
 
-fn has_plate(number: Int) -> Bool { read_file("lab/plates/P0000{number}.csv") is not none }
-
 test "a running worker launches partial plates on time, and stops at a signal" with scenarios {
   set_time_limit(120s)
   with_lab(() => {
@@ -805,7 +748,7 @@ test "a running worker launches partial plates on time, and stops at a signal" w
     wait(145s)
     expect not has_plate(3)
     wait(15s)
-    expect has_plate(3) and read_file("lab/report.csv") == run_command("report lab").stdout
+    expect has_plate(3) and is_report_current()
 
     process.signal(:term)
     expect process.wait_for_exit(1s) == 0
@@ -1035,9 +978,7 @@ fn send_past_blocks() -> Blocks {
   _ = work()
   write_file("lab/samples/a.csv", header + "T3,C,20,20,1\n")
   write_file("lab/samples/b.csv", header + "T4,D,20,40,1\n")
-  for number in 1..=2 {
-    write_file("lab/readings/P0000{number}.csv", good_readings(number))
-  }
+  for number in 1..=2 { send_readings(number, good_readings(number)) }
 
   blocks.set_files(true)
   set_report_block(blocks.report, true)
@@ -1072,10 +1013,6 @@ fn Blocks.expect_the_rest_done(self, log: Str) {
     reason = if @report == :folder { "it's a folder" } else { "access is denied" }
     expect log.contains("report.csv: can't be replaced: {reason}\n")
   }
-}
-
-fn is_report_current() -> Bool {
-  read_file("lab/report.csv") == run_command("report lab").stdout
 }
 
 const all_taken_in: List<Text> = [
@@ -1172,7 +1109,7 @@ test "researchers, the reader and someone checking can all act at once" with sce
       }),
       () => tasks.each_index(2, i => {
         while not has_plate(i + 1) { _ = tasks.sleep(500ms) }
-        write_file("lab/readings/P0000{i + 1}.csv", good_readings(i + 1))
+        send_readings(i + 1, good_readings(i + 1))
       }),
       () => for _ in 0..10 {
         // A file's samples are all in the report, or none of them.
@@ -1184,22 +1121,6 @@ test "researchers, the reader and someone checking can all act at once" with sce
     wait(10s)
     expect results().count(row => row.contains(",done,50.0,")) == 80 and not has_plate(3)
   })
-}
-
-// Takes away the layouts, as a robot may, and returns a "plate tube" for each dose that it draws.
-fn run_robot() -> List<Text> {
-  var drawn = List<Text>()
-  for number in 1..=9 {
-    path = "lab/plates/P0000{number}.csv"
-    layout = read_file(path) else continue
-    remove_file(path)
-    expect layout.lines().size == 97
-    for tube in ["T1", "T2", "T3"] {
-      if layout.contains(",{tube},") { drawn.push("P{number} {tube}") }
-    }
-  }
-
-  drawn
 }
 
 test "whatever fails, each file counts once and each plate is made once" with scenarios {
@@ -1223,7 +1144,7 @@ test "whatever fails, each file counts once and each plate is made once" with sc
       "B,30,needs_sample,50.0,50.0,50.0,2,1,0,1,1,0",
       "C,30,needs_sample,,,,3,0,2,1,0,0",
     ]
-    expect read_file("lab/report.csv") == run_command("report lab").stdout
+    expect is_report_current()
     expect read_file("lab/accepted/second.csv") is not none
     expect read_file("lab/rejected/bad.csv") == "nonsense"
     expect read_file("lab/rejected/bad.csv.reason.txt") == "there's no column tube\n"
@@ -1239,11 +1160,8 @@ test "whatever fails, a recall takes back the old readings and not those sent wi
     write_file("lab/readings/P00002.lost", "")
     _ = work("")
     _ = run_robot()
-    write_file(
-      "lab/readings/P00001.csv",
-      readings_file(even_signals(0.1, 1.1, 0.9, for_new_plate(1))),
-    )
-    for number in 1..=2 { write_file("lab/readings/P0000{number}.recall", "") }
+    write_file("lab/readings/P00001.csv", readings_with(1, 0.9))
+    for number in 1..=2 { write_file("lab/readings/{plates.name(number)}.recall", "") }
 
     simulate(() => { _ = run_command("run lab --once --max-wait 0s") })
     _ = work()
@@ -1341,7 +1259,7 @@ fn Shift.make_plate(edit self, number: Int, layout: Str) {
   }
 
   @made[number] = variants
-  write_file("lab/readings/{plates.name(number)}.csv", readings_file(signals))
+  send_readings(number, readings_file(signals))
 }
 
 fn Shift.go_on(edit self, seconds: Int) {
@@ -1352,7 +1270,7 @@ fn Shift.go_on(edit self, seconds: Int) {
     }
 
     for number in 1..=12 {
-      path = "lab/plates/{plates.name(number)}.csv"
+      path = layout_path(number)
       layout = read_file(path) else continue
       remove_file(path)
       @make_plate(number, layout)
@@ -1389,7 +1307,7 @@ fn expect_no_loss_or_double(except: [sim.FaultKind], seconds: Int) {
     })
 
     shift.go_on(25)
-    expect read_file("lab/report.csv") == run_command("report lab").stdout
+    expect is_report_current()
 
     power_loss()
     expect results()
