@@ -1,6 +1,7 @@
 // What the scenes share. They all use the folder lab.
 import server/scenarios { read_file, remove_file, run_command, write_file }
 import ../fixtures { even_signals, failed_signals, good_signals, readings_file }
+import ../old_histories { OldEntry, write_old_history }
 import ../patterns { for_new_plate }
 import ../plates
 import ../readings { Signal }
@@ -42,7 +43,18 @@ pub fn Ending.send(self) {
   })
 }
 
+pub fn set_denied(path: Str, is_denied: Bool) {
+  scenarios.main_host().edit_disk(disk => {
+    if is_denied { disk.denied.push(path) } else { disk.denied.retain(other => other != path) }
+  })
+}
+
 // ## Running the lab
+
+// Gives the lab an old history with these entries, all of which are from this moment.
+pub fn start_with_old_history(entries: [List<Text>]) {
+  write_old_history("lab", entries.map(events => OldEntry { at: "{Clock.now()}", events }))
+}
 
 // Runs the worker over what's there, and returns its log.
 pub fn work(options: Str = "--max-wait 0s") -> Text {
