@@ -111,3 +111,10 @@ test "a single pass that's interrupted doesn't report success" with scenarios {
     expect process.wait_for_exit(1s) == 143
   })
 }
+
+test "a wait that isn't a duration is refused by its option's name" with scenarios {
+  with_empty_lab(() => {
+    ended = run_command("run lab --once --max-wait soon")
+    expect ended.exit_code == 2 and ended.stdout == "" and ended.stderr.contains("--max-wait")
+  })
+}

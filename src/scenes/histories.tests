@@ -149,3 +149,14 @@ test "a worker that only starts up still notes the history's size" with scenario
     expect run_command("run lab --once").exit_code == 1
   })
 }
+
+test "a gap is refused even if the history's size was never noted" with scenarios {
+  with_empty_lab(() => {
+    start_with_old_history([[old_request_for_a(100, 4)], old_launches_of_a([20, 10, 43, 67])])
+    remove_file("lab/history/00000001.json")
+    expect run_command("run lab --once") == CommandResult {
+      exit_code: 1,
+      stderr: "platefiller: history/00000001.json is damaged: it's missing\n",
+    }
+  })
+}

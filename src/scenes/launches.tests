@@ -1,7 +1,7 @@
 // When plates are launched.
 import server/scenarios { read_file, remove_file, start_command, wait, write_file }
 import ../main { with_empty_lab, with_lab }
-import ./helpers { has_plate, header, is_report_current, two_variants, work }
+import ./helpers { has_plate, header, is_report_current, results, two_variants, work }
 
 test "a running worker launches partial plates on time, and stops at a signal" with scenarios {
   set_time_limit(120s)
@@ -58,5 +58,19 @@ test "a layout that the robot has taken doesn't come back" with scenarios {
     write_file("lab/samples/first.csv", two_variants)
     expect work() == "samples/first.csv: nothing new\n"
     expect read_file("lab/plates/P00001.csv") is none
+  })
+}
+
+test "a full plate goes at once, and the last variant by name waits for the next" with scenarios {
+  with_empty_lab(() => {
+    numbers = List.filled_by(81, i => (i + 1).zero_pad(2))
+    write_file(
+      "lab/samples/a.csv",
+      header + numbers.reversed().map(n => "T{n},V{n},20,30,1\n").join(""),
+    )
+    expect work("--max-wait 1000h")
+      == "samples/a.csv: accepted\nP00001: launched with 80 samples at 30 °C\n"
+    expect results()[..80] == numbers[..80].map(n => "V{n},30,testing,,,,1,0,1,0,0,0")
+    expect results()[80..] == ["V81,30,testing,,,,1,0,0,1,0,1"]
   })
 }

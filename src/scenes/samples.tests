@@ -1,7 +1,7 @@
 // Lists of samples, and the doses that they bring.
 import server/scenarios { read_file, write_file }
 import ../main { with_empty_lab, with_lab }
-import ./helpers { has_plate, header, results, work }
+import ./helpers { has_plate, header, plain_header, results, work }
 
 test "a bad file is rejected whole, and doesn't hold up the others" with scenarios {
   with_lab(() => {
@@ -93,5 +93,19 @@ test "of two temperatures that are asked for together, the lower gets its doses 
     expect results() == ["A,20,testing,,,,3,0,0,3,0,4", "A,40,needs_sample,,,,3,0,0,3,0,4"]
     _ = work()
     expect results() == ["A,20,testing,,,,3,0,3,0,0,0", "A,40,needs_sample,,,,3,0,1,2,0,0"]
+  })
+}
+
+test "a heading whose quotes are valid CSV is taken at its word, and a .part file is left alone"
+    with scenarios {
+  with_empty_lab(() => {
+    heading = each(`"repeats"""`, "“repeats”", "'repeats'")
+    write_file(
+      "lab/samples/a.csv",
+      "tube,variant,volume_ul,temperature_c,{heading}\nT90,W1,200,40,6\n",
+    )
+    write_file("lab/samples/later.csv.part", plain_header + "T92,W3,200,40\n")
+    expect work("--max-wait 1000h") == "samples/a.csv: accepted\n"
+    expect results() == ["W1,40,testing,,,,3,0,0,3,0,10"]
   })
 }
