@@ -86,6 +86,9 @@ pub fn Assay.set_aside(edit self, count: Size, arrivals: [Moment], now: Moment) 
   @sample_since = List.filled_by(count, at => min(@sample_since.get(at) else now, arrivals[at]))
 }
 
+// This, `measure` and `spoil` each state their condition twice. The `proved require` rejects a
+// release if a caller could break it, but removes no guard. The plain `require` moves the guard
+// from the body to the call, where it's checked before anything has changed.
 pub fn Assay.start(edit self, well: Well) {
   require not @queue.is_empty()
   proved require not @queue.is_empty()

@@ -17,7 +17,8 @@ pub type History { top: Path, size: Size }
 
 pub fn folder(top: Path) -> Path { "{top}/history" }
 
-const size_note = "history_size"  // in .work/
+const work_folder = ".work"
+const size_note = "history_size"
 
 const extension = ".json"
 
@@ -29,9 +30,12 @@ fn is_entry(name: Str) -> Bool { name.strip_suffix(extension)?.parse_digits(10) 
 
 // The note is written after the entry, so it may be behind, or not there yet.
 fn noted_size(top: Path) -> Size {
-  note = io.read("{top}/.work/{size_note}") catch io.Error { reason: :missing, .. } { return 0 }
+  note = io.read("{top}/{work_folder}/{size_note}") catch io.Error { reason: :missing, .. } {
+    return 0
+  }
+
   if note.trim().to_int() is some(number) and Size.of(number) is some(size) { return size }
-  fail Damaged { file: ".work/history_size", problem: "it isn't a number of entries" }
+  fail Damaged { file: "{work_folder}/{size_note}", problem: "it isn't a number of entries" }
 }
 
 // Replays every event. Each is checked as it was at first, so no history can give a Lab that breaks
@@ -66,5 +70,5 @@ pub fn History.append(edit self, at: Moment, events: [Event]) {
 
 // Every entry has to be on disk by now.
 pub fn History.note_size(self) {
-  io.Folder.open_or_create("{@top}/.work").save(size_note, "{@size}\n")
+  io.Folder.open_or_create("{@top}/{work_folder}").save(size_note, "{@size}\n")
 }

@@ -43,7 +43,7 @@ test "readings fit no plate if they're weak, lack a control or have a pattern th
   expect find(signals, launched()[..5], 3) is none
 }
 
-// Judges the signals on every plate, both ways round, as the ticket words it.
+// Judges the signals on every plate, both ways round, where `find` only compares their patterns.
 fn plain_fit(signals: Signals, all: [Plate], number: Int) -> Fit? {
   turned = wells.all().map(well => signals[(7 - well / 12) * 12 + 11 - well % 12])
   if Reading(signals, all[number - 1].pattern).fault() is none { return none }

@@ -103,7 +103,7 @@ test "scatter in either kind of control spoils the plate once Z′ is below 0.5"
   expect failed.activity(1) is none
 }
 
-// What follows is a plain version of NOTES.md's pass rule and README.md's scaling. It decides with
+// What follows is a plain version of README.md's pass rule and scaling. It decides with
 // whole numbers of any size, so it has no rounding error to allow for.
 fn levels_of(signals: Signals, pattern: Pattern, role: patterns.Role) -> List<Int> {
   wells.all().filter(well => pattern.role(well) == role).filter_map(well => signals[well]?.units)

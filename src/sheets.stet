@@ -7,8 +7,8 @@ import ./ledger
 import ./plates { Plate }
 import ./wells
 
-// No cell can run as a formula, since intake only lets in names that begin with a letter or a
-// digit.
+// Names are written as they are, since programs read these files too. None begins as a formula
+// does, but a spreadsheet that splits at semicolons may find one inside a name such as `V1;=1+1;`.
 fn new_sheet(header: Str) -> csv.Writer {
   var sheet = csv.Writer.for_programs(',', line_ending: :lf)
   for column in header.split(',') { sheet.write_cell(column) }
