@@ -27,11 +27,17 @@ const line_ends = ascii_set("\r\n")
 
 // `may_join` says whether `"a,b" c` is one heading, or two of which the first is left open.
 pub fn split(text: Str, separator: csv.Separator, max_headings: Int, may_join: Bool) -> Header {
-  after_mark = text.size - text.trim_prefix("\u{feff}").size
-  var at = text.bytes.skip(after_mark, line_ends)
-  blank_lines = text[after_mark..at].replace("\r\n", "\n")
+  var at = text.size - text.trim_prefix("\u{feff}").size, line = 1
+  var fault: csv.ParseError? = none
 
-  var headings = List<Heading>(), line = blank_lines.count("\n") + 1
+  // Blank lines may come first.
+  while text.get(at) is some(byte) and line_ends.has(byte) {
+    if fault is none and is_lone_cr(text, at) { fault = csv.ParseError { line, kind: :bare_cr } }
+    if byte == '\n' { line += 1 }
+    at += 1
+  }
+
+  var headings = List<Heading>()
   loop {
     (size, quotes) = first_heading(text[at..], separator, may_join)
     typed = text[at..at + size]
@@ -42,18 +48,16 @@ pub fn split(text: Str, separator: csv.Separator, max_headings: Int, may_join: B
     at += 1
   }
 
-  fault: csv.ParseError? = if blank_lines.find('\r') is some(before) {
-    csv.ParseError { line: before + 1, kind: :bare_cr }
-  } else if text.get(at) == separator {
-    csv.ParseError { line: headings[0].line, kind: :too_many_cells }
-  } else if text.get(at) == '\r' and text.get(at + 1) != '\n' {
-    csv.ParseError { line, kind: :bare_cr }
-  } else {
-    none
+  if text.get(at) == separator {
+    fault = fault else csv.ParseError { line: headings[0].line, kind: :too_many_cells }
+  } else if is_lone_cr(text, at) {
+    fault = fault else csv.ParseError { line, kind: :bare_cr }
   }
 
   Header { headings, end: at, last_line: line, fault }
 }
+
+fn is_lone_cr(text: Str, at: Int) -> Bool { text.get(at) == '\r' and text.get(at + 1) != '\n' }
 
 // Returns the size of the heading that the text begins with, and how it's quoted.
 fn first_heading(text: Str, separator: csv.Separator, may_join: Bool) -> (Size, Quotes) {
