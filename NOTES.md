@@ -14,7 +14,7 @@ No question about the spec is open. README.md has the main rules, and the progra
 9. Readings that pass on a new plate never count turned round, nor for a plate with another pattern.
 10. Recalled readings are in no result, unless they're sent again. Nor are readings that are taken in together with the recall of a plate that's out.
 11. A crash loses no file, counts no tube twice, and sends no plate to the robot twice.
-12. A file or a report that the system refuses to move or replace holds up no other file and no plate.
+12. A blocked file or report holds up no other file and no plate. One with a write lease isn't found to be blocked, and is among README.md's known limits.
 13. Writing the report never changes another file.
 14. Valid quoting and line endings never change what a file says.
 15. A list is never accepted with its `repeats` or its `correction` passed over because that heading's quotes aren't valid CSV. A heading whose quotes are valid CSV is taken at its word, so `"repeats"""`, `“repeats”` and `'repeats'` are unknown columns.
@@ -29,7 +29,7 @@ No question about the spec is open. README.md has the main rules, and the progra
 - Names of tubes and variants are put in capitals and trimmed, and have to begin with a letter or a digit. A name is refused if it has an unusual space, two spaces in a row, a control character or a character that Unicode lists as not drawn. Names that only look alike, such as T-1 and T–1 or 007 and 7, are different.
 
 ### Corrections
-- The doses that a correction can't go below include those on plates that were lost or recalled. Nothing marks the wells that may have been short of sample.
+- What has been booked from a tube includes the doses on plates that were lost or recalled. Nothing marks the wells that may have been short of sample.
 - The tube has to be known from an earlier file, and not just from another row of the same one. Lists that are ready together are taken by name. Of two corrections of a tube, the one that's taken last stands, even if it was sent first and was blocked.
 - A correction starts no new wait, so repeats that get a dose by it may be launched at once. If it takes doses away, the repeats that were queued last go without. That's judged by the whole file, so a repeat keeps its dose and its wait if one row empties its tube and another brings a new one.
 - A correction to the volume that's on record is logged as `nothing new`, unless the file has other news. An earlier correction that's sent again after a later one counts as a new one.
@@ -52,7 +52,7 @@ No question about the spec is open. README.md has the main rules, and the progra
 - Activities and medians are rounded to a tenth, and a half goes to the even one.
 - The file's name alone says which plate the readings are for, and whether to turn them back. The controls only decide whether they're taken.
 - The search for a plate that mixed-up readings fit includes those that are read or lost. For a .turned.csv, `turned round` in a reason is said of the readings after they were turned back.
-- Once a plate has been read, the same readings again change nothing. Different ones are rejected because it has been read, whichever plate they fit.
+- Once a plate is read or lost, sending the same again changes nothing. Different readings are rejected for that reason, whichever plate they fit.
 
 ### Recalls
 - A repeat that's called off loses its place. If the recalled well is spoiled again, the repeat joins at the back and starts a new wait.
